@@ -1,0 +1,74 @@
+// The desk's view of one instrument's log. Entries arrive late, twice or out of order, and are read
+// strictly in order, so nothing after a missing entry counts until that entry has come.
+import ./entries { Bracket, Entry, opens_well }
+import ./lab { Control, InstrumentId }
+
+// What an entry means for the work since the last passing control.
+pub type Verdict = undecided | cleared(Bracket) | failed_control | restart
+
+pub type Journal {
+  pub readonly instrument: InstrumentId,
+  pub readonly control: Control,
+  pub readonly next_number: Size = 0,
+  unread: Map<Size, Entry> = Map(),
+  // The last control and the entries after it. It's empty if that failed, or a restart followed.
+  open_run: List<Entry> = [],
+}
+  claim every number, entry in @unread {
+    entry.number == number and entry.instrument == @instrument
+  }
+  claim if not @open_run.is_empty() {
+    opens_well(@open_run, @control)
+      and @open_run[0].instrument == @instrument
+      and @open_run[0].number + @open_run.size == @next_number
+  }
+
+pub fn Journal.new(instrument: InstrumentId, control: Control) -> Journal {
+  Journal { instrument, control }
+}
+
+pub fn Journal.receive(edit self, take entry: Entry) {
+  require entry.instrument == @instrument
+
+  if entry.number >= @next_number { @unread[entry.number] = entry }
+}
+
+// Returns none if the next entry hasn't arrived.
+pub fn Journal.read_next(edit self) -> (Entry, Verdict)? {
+  claim (result is none) == not (old @unread).has(old @next_number)
+  claim if result is some((entry, verdict)) {
+    entry.number == old @next_number
+      and @next_number == entry.number + 1
+      and (verdict is :restart) == (entry.event is :restarted)
+      and (verdict is :failed_control)
+        == (entry.event is :control(level) and not @control.passes(level))
+  }
+
+  // A passing control clears all that followed the one before it, if nothing broke the run.
+  claim if result is some((entry, verdict)) and entry.event is :control(level) {
+    if @control.passes(level) and not (old @open_run).is_empty() {
+      verdict is :cleared(bracket)
+        and bracket.control == @control
+        and bracket.entries == old @open_run + [entry]
+    }
+  }
+
+  entry = try @unread.swap_remove(@next_number)
+  @next_number += 1
+  var run = replace(edit @open_run, [])
+  verdict: Verdict = match entry.event {
+    :restarted => :restart
+    :control(level) if not @control.passes(level) => :failed_control
+    :control(_) => {
+      @open_run = [entry]
+      if run.is_empty() { :undecided } else { :cleared(Bracket.new(@control, run + [entry])) }
+    }
+    :drew(_) | :reading(_, _) => {
+      if not run.is_empty() { run.push(entry) }
+      @open_run = run
+      :undecided
+    }
+  }
+
+  (entry, verdict)
+}

@@ -1,0 +1,96 @@
+// The rules that an instrument follows. It knows nothing of the other instruments.
+import ./entries { Entry, Event }
+import ./groups { Capability }
+import ./lab { Control, InstrumentId, Level, Minute, SampleId }
+import ./messages { Offer, ToDesk, ToInstrument }
+
+// How many unacknowledged entries are repeated each minute, so that a long outage isn't a flood.
+const resend_window = 16
+
+pub type Specimen = control | sample(SampleId)
+
+// Only the log and its two counts survive a restart.
+pub type Instrument {
+  id: InstrumentId,
+  capability: Capability,
+  control: Control,
+  pub readonly log: List<Entry> = [],
+  sent: Size = 0,
+  acknowledged: Size = 0,
+  rack: Deque<SampleId> = Deque(),  // What's been drawn and is still to be measured
+  busy_until: Int?,
+}
+  claim every number, entry in @log { entry.number == number and entry.instrument == @id }
+  claim every method {
+    @log.size >= old @log.size and @log[..old @log.size] == old @log
+  }
+
+// It begins with a control, at minute 0.
+pub fn Instrument.new(id: InstrumentId, capability: Capability, control: Control) -> Instrument {
+  Instrument { id, capability, control, busy_until: capability.minutes }
+}
+
+// Power has come back. What was in the rack is gone, and the next thing measured is a control.
+pub fn Instrument.restart(edit self, now: Minute) {
+  claim @log.size == old @log.size + 1 and @log[old @log.size].event is :restarted
+
+  @write(now, :restarted)
+  @rack.clear()
+  @busy_until = now + @capability.minutes
+}
+
+// Runs one minute, and returns the messages to send.
+pub fn Instrument.step(
+  edit self,
+  now: Minute,
+  inbox: [ToInstrument],
+  measure: fn(Specimen) -> Level,
+) -> List<ToDesk> {
+  if @busy_until is some(end) and end <= now { @finish_measuring(now, measure) }
+  for message in inbox {
+    match message {
+      :offer(offer) => @consider(now, offer)
+      :acknowledge(next_number) => @acknowledged = max(@acknowledged, next_number)
+    }
+  }
+
+  @outbox()
+}
+
+fn Instrument.finish_measuring(edit self, now: Minute, measure: fn(Specimen) -> Level) {
+  @busy_until = now + @capability.minutes
+  if @rack.pop_front() is some(sample) {
+    @write(now, :reading(sample, measure(:sample(sample))))
+    return
+  }
+
+  // A control that fails is repeated until one passes.
+  level = measure(:control)
+  @write(now, :control(level))
+  if @control.passes(level) { @busy_until = none }
+}
+
+fn Instrument.consider(edit self, now: Minute, offer: Offer) {
+  // An offer that's stale or has been answered changes nothing, and answering makes it stale.
+  claim if offer.entry_number != old @log.size { identical(self, old self) }
+  claim identical(self, old self) or @log.size == offer.entry_number + 1
+
+  if @busy_until is not none or offer.entry_number != @log.size { return }
+  group = @capability.form_group(now, offer.tickets).map(ticket => ticket.sample)
+  for sample in group { @rack.push_back(sample) }
+  if not group.is_empty() { @busy_until = now + @capability.minutes }
+  @write(now, :drew(group))
+}
+
+fn Instrument.write(edit self, now: Minute, take event: Event) {
+  @log.push(Entry { instrument: @id, number: @log.size, at: now, event })
+}
+
+fn Instrument.outbox(edit self) -> List<ToDesk> {
+  repeated = @log[@acknowledged..@sent].first_items(resend_window)
+  var outbox = repeated.map(entry => ToDesk.entry(entry))
+  for entry in @log[@sent..] { outbox.push(:entry(entry)) }
+  @sent = @log.size
+  if @busy_until is none { outbox.push(:ready(@log.size)) }
+  outbox
+}

@@ -1,0 +1,15 @@
+// What the desk and the instruments tell each other. Any message may be lost, delayed or repeated.
+import ./entries { Entry }
+import ./groups { Ticket }
+
+// An offer is good only while `entry_number` is the next number in the instrument's log. So it
+// can't be taken twice, and whatever entry gets that number tells the desk what became of it.
+pub data Offer { entry_number: Size, tickets: List<Ticket> }
+
+pub type ToInstrument =
+  | offer(Offer)
+  | acknowledge(next_number: Size)  // The desk has every entry before this one.
+
+pub type ToDesk =
+  | entry(Entry)
+  | ready(next_number: Size)  // The instrument is idle, and its last control passed.

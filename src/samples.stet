@@ -1,0 +1,141 @@
+// The desk's record of one sample: what's left of it, each attempt, and how it ended.
+import ./entries { Cleared }
+import ./groups { Capability }
+import ./lab { InstrumentId, Milliliters, Minute, Positive, SampleId }
+
+// Why an attempt was pulled back.
+pub type Doubt = failed_control | restart | silence
+
+// How far the instrument's log has been seen to take an attempt. One that's pulled back for silence
+// isn't closed, since its report may only be late.
+pub type Stage = offered | drawn | closed
+
+pub data Attempt {
+  instrument: InstrumentId,
+  offered_at: Minute,
+  ml: Positive,
+  stage: Stage = :offered,
+  doubt: Doubt? = none,
+}
+
+// Why a sample has to be collected again.
+pub type Obstacle = no_other_instrument | too_little_left | too_late | no_result
+
+pub type Outcome = released(Minute, Cleared) | recollect(Minute, Obstacle)
+
+pub type Sample {
+  pub readonly id: SampleId,
+  pub readonly collected_ml: Milliliters,
+  pub readonly deadline: Minute,
+  pub readonly left_ml: Int,
+  pub readonly attempts: List<Attempt> = [],
+  pub readonly outcome: Outcome? = none,
+}
+  claim @left_ml >= 0 and @left_ml == @collected_ml - @attempts.sum(attempt => attempt.ml)
+  claim if @outcome is some(:released(at, cleared)) { cleared.sample == @id and at <= @deadline }
+  claim every method { old @outcome is none or identical(@outcome, old @outcome) }
+  claim every method {
+    @id == old @id and @collected_ml == old @collected_ml and @deadline == old @deadline
+  }
+
+pub fn Sample.new(id: SampleId, ml: Milliliters, deadline: Minute) -> Sample {
+  Sample { id, collected_ml: ml, deadline, left_ml: ml }
+}
+
+// It has no outcome, and no attempt that's still trusted.
+pub fn Sample.is_waiting(self) -> Bool {
+  @outcome is none and @attempts.all(attempt => attempt.doubt is not none)
+}
+
+// An offer with no answer doesn't count, since it may yet be handed back.
+fn Sample.was_last_on(self, instrument: InstrumentId) -> Bool {
+  @attempts.last_where(attempt => attempt.stage is not :offered) is some(attempt)
+    and attempt.instrument == instrument
+}
+
+pub fn Sample.may_go_to(self, instrument: InstrumentId, ml: Positive) -> Bool {
+  @is_waiting() and not @was_last_on(instrument) and ml <= @left_ml
+}
+
+// The volume is subtracted as the offer is made, because the desk may never hear what became of it.
+pub fn Sample.begin_attempt(edit self, now: Minute, instrument: InstrumentId, ml: Positive) {
+  require @may_go_to(instrument, ml)
+  claim @left_ml == old @left_ml - ml
+  claim @attempts == old @attempts + [Attempt { instrument, offered_at: now, ml }]
+
+  @attempts.push(Attempt { instrument, offered_at: now, ml })
+  @left_ml -= ml
+}
+
+fn Sample.open_attempt(self, instrument: InstrumentId) -> Size {
+  @attempts.find_where(attempt => attempt.stage is not :closed and attempt.instrument == instrument)
+    else panic("a sample in an instrument's group has an open attempt there")
+}
+
+pub fn Sample.is_entrusted_to(self, instrument: InstrumentId) -> Bool {
+  @outcome is none and @attempts[@open_attempt(instrument)].doubt is none
+}
+
+pub fn Sample.confirm_draw(edit self, instrument: InstrumentId) {
+  @attempts[@open_attempt(instrument)].stage = :drawn
+}
+
+// The instrument's log shows that it never drew from this sample, so that was no attempt.
+pub fn Sample.hand_back(edit self, instrument: InstrumentId) {
+  @left_ml += @attempts.remove(@open_attempt(instrument)).ml
+}
+
+pub fn Sample.pull_back(edit self, instrument: InstrumentId, doubt: Doubt) {
+  claim @left_ml == old @left_ml and identical(@outcome, old @outcome)
+
+  edit attempt = @attempts[@open_attempt(instrument)]
+  if doubt is not :silence { attempt.stage = :closed }
+  if attempt.doubt is none { attempt.doubt = doubt }
+}
+
+// The first result to be cleared is the one released, even if its attempt was given up as silent.
+pub fn Sample.release(edit self, now: Minute, cleared: Cleared) {
+  require cleared.sample == @id
+  claim if old @outcome is none and now <= @deadline { @outcome is some(:released(_, _)) }
+
+  @attempts[@open_attempt(cleared.bracket.closing().instrument)].stage = :closed
+  if @outcome is none and now <= @deadline { @outcome = :released(now, cleared) }
+}
+
+// Gives up on the sample if nothing can save it. `transit` is the time to allow for each message.
+pub fn Sample.review(edit self, now: Minute, fleet: [Capability], transit: Positive) {
+  claim if now >= @deadline { @outcome is not none }
+
+  // Before its deadline, it's given up only if no attempt is open and no instrument could take it.
+  claim if old @outcome is none and @outcome is not none and now < @deadline {
+    @attempts.all(attempt => attempt.stage is :closed) and every index, capability in fleet {
+      (@attempts.size > 0 and @attempts[@attempts.size - 1].instrument == InstrumentId(index))
+        or capability.ml > @left_ml
+        or now + 2 * transit + 2 * capability.minutes > @deadline
+    }
+  }
+
+  if @outcome is not none { return }
+  if @attempts.all(attempt => attempt.stage is :closed)
+      and @obstacle(now, fleet, transit) is some(obstacle) {
+    @outcome = :recollect(now, obstacle)
+  } else if now >= @deadline {
+    @outcome = :recollect(now, :no_result)
+  }
+}
+
+// Returns what stops the instrument that comes closest to taking the sample, or none if one could.
+fn Sample.obstacle(self, now: Minute, fleet: [Capability], transit: Positive) -> Obstacle? {
+  var closest = Obstacle.no_other_instrument
+  for index, capability in fleet {
+    if @was_last_on(InstrumentId(index)) { continue }
+    if capability.ml <= @left_ml {
+      if capability.can_finish(now + transit, @deadline - transit) { return none }
+      closest = :too_late
+    } else if closest is :no_other_instrument {
+      closest = :too_little_left
+    }
+  }
+
+  closest
+}

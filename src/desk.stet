@@ -1,0 +1,213 @@
+// The rules that the desk follows. It offers samples to instruments, reads their logs, and decides
+// what's released, rerun or collected again. It knows only what its messages tell it.
+import ./entries { Entry }
+import ./groups { Capability, Ticket }
+import ./journal { Journal, Verdict }
+import ./lab { Control, InstrumentId, Milliliters, Minute, Positive, SampleId }
+import ./messages { Envelope, Offer, ToDesk, ToInstrument }
+import ./samples { Doubt, Sample }
+
+pub data Policy {
+  control: Control,
+  transit: Positive,  // The minutes to allow for a message
+}
+
+// The work that's out at one instrument.
+type Group { entry_number: Size, samples: List<SampleId>, is_drawn: Bool = false }
+
+// What the desk knows of one instrument.
+type Station { journal: Journal, group: Group? = none }
+
+pub type Desk {
+  policy: Policy,
+  fleet: List<Capability>,
+  stations: List<Station>,
+  pub readonly samples: List<Sample> = [],
+}
+
+pub fn Desk.new(policy: Policy, take fleet: List<Capability>) -> Desk {
+  stations = List.filled_by(fleet.size, index => Station {
+    journal: Journal.new(InstrumentId(index), policy.control),
+  })
+
+  Desk { policy, fleet, stations }
+}
+
+pub fn Desk.add_sample(edit self, ml: Milliliters, deadline: Minute) {
+  @samples.push(Sample.new(SampleId(@samples.size), ml, deadline))
+}
+
+pub fn Desk.is_done(self) -> Bool { @samples.all(sample => sample.outcome is not none) }
+
+// Runs one minute, and returns the messages to send.
+pub fn Desk.step(
+  edit self,
+  now: Minute,
+  inbox: [Envelope<ToDesk>],
+) -> List<Envelope<ToInstrument>> {
+  claim every sample in @samples {
+    if sample.deadline <= now { sample.outcome is not none }
+  }
+
+  var outbox = List<Envelope<ToInstrument>>()
+  for instrument in @read_entries(now, inbox) {
+    next_number = @stations[Int(instrument)].journal.next_number
+    outbox.push(Envelope { instrument, message: :acknowledge(next_number) })
+  }
+
+  for instrument in @ready_instruments(inbox) { @make_offer(now, instrument) }
+  for index, station in @stations {
+    instrument = InstrumentId(index)
+    if station.group is some(group) and not group.is_drawn {
+      outbox.push(Envelope { instrument, message: :offer(@offer_of(group, instrument)) })
+    }
+  }
+
+  for edit sample in @samples { sample.review(now, @fleet, @policy.transit) }
+  outbox
+}
+
+// Returns the instruments that sent entries.
+fn Desk.read_entries(edit self, now: Minute, inbox: [Envelope<ToDesk>]) -> Set<InstrumentId> {
+  var senders = Set<InstrumentId>()
+  for envelope in inbox {
+    :entry(arrived) = envelope.message else continue
+    senders.add(arrived.instrument)
+    edit station = @stations[Int(arrived.instrument)]
+    station.journal.receive(arrived)
+    while station.journal.read_next() is some((entry, verdict)) {
+      station.follow_offer(entry, edit @samples)
+      station.follow_verdict(now, verdict, edit @samples)
+    }
+  }
+
+  senders
+}
+
+// If this is the entry that an offer named, it shows what was drawn. The rest is handed back.
+fn Station.follow_offer(edit self, entry: Entry, edit samples: [Sample]) {
+  edit group = @group else return
+  if entry.number != group.entry_number { return }
+  drawn: Set<SampleId> = if entry.event is :drew(ids) { Set.of(ids) } else { Set() }
+  for id in group.samples {
+    edit sample = samples[Int(id)]
+    if drawn.has(id) {
+      sample.confirm_draw(entry.instrument)
+    } else {
+      sample.hand_back(entry.instrument)
+    }
+  }
+
+  group.samples.retain(id => drawn.has(id))
+  group.is_drawn = true
+  if group.samples.is_empty() { @group = none }
+}
+
+fn Station.follow_verdict(edit self, now: Minute, take verdict: Verdict, edit samples: [Sample]) {
+  match take verdict {
+    :undecided => return
+    :cleared(bracket) => for cleared in take bracket.readings() {
+      samples[Int(cleared.sample)].release(now, cleared)
+    }
+    :failed_control => @pull_back(:failed_control, edit samples)
+    :restart => @pull_back(:restart, edit samples)
+  }
+
+  @group = none
+}
+
+fn Station.pull_back(self, doubt: Doubt, edit samples: [Sample]) {
+  // It puts each sample of this instrument's group in doubt, and touches no other.
+  claim every index, sample in samples {
+    if @group is some(group) and group.samples.has(SampleId(index)) {
+      sample.attempts.any(
+        attempt => attempt.instrument == @journal.instrument and attempt.doubt is not none
+      )
+    } else {
+      identical(sample, (old samples)[index])
+    }
+  }
+
+  group = @group else return
+  for id in group.samples { samples[Int(id)].pull_back(@journal.instrument, doubt) }
+}
+
+// Those that have just said they're ready, and whose logs the desk has read to the end. The fastest
+// comes first, since it will be offered the most urgent samples.
+fn Desk.ready_instruments(self, inbox: [Envelope<ToDesk>]) -> List<InstrumentId> {
+  var ready = Set<InstrumentId>()
+  for envelope in inbox {
+    station = @stations[Int(envelope.instrument)]
+    if envelope.message == :ready(station.journal.next_number) and station.group is none {
+      ready.add(envelope.instrument)
+    }
+  }
+
+  ready.keys().sorted_by(instrument => (@fleet[Int(instrument)].minutes, Int(instrument)))
+}
+
+fn Desk.make_offer(edit self, now: Minute, instrument: InstrumentId) {
+  chosen = @choose(now, instrument).map(ticket => ticket.sample)
+  if chosen.is_empty() { return }
+  for id in chosen {
+    // allow(slow-guard): It only loops over one sample's attempts.
+    @samples[Int(id)].begin_attempt(now, instrument, @fleet[Int(instrument)].ml)
+  }
+
+  edit station = @stations[Int(instrument)]
+  station.group = Group { entry_number: station.journal.next_number, samples: chosen }
+}
+
+fn Desk.choose(self, now: Minute, instrument: InstrumentId) -> List<Ticket> {
+  spec minutes = @fleet[Int(instrument)].minutes
+  spec ml = @fleet[Int(instrument)].ml
+
+  // There's time for the offer, the whole group, its closing control and the report.
+  claim every ticket in result {
+    @samples[Int(ticket.sample)].may_go_to(instrument, ml)
+      and now + 2 * @policy.transit + (result.size + 1) * minutes
+        <= @samples[Int(ticket.sample)].deadline
+  }
+
+  // A sample that this instrument could finish is left out only for others at least as urgent.
+  claim every index, sample in @samples {
+    if sample.may_go_to(instrument, ml)
+        and now + 2 * @policy.transit + 2 * minutes <= sample.deadline {
+      result.any(ticket => ticket.sample == SampleId(index))
+        or (result.size > 0
+          and result.all(ticket => @samples[Int(ticket.sample)].deadline <= sample.deadline))
+    }
+  }
+
+  capability = @fleet[Int(instrument)]
+  capability.form_group(now + @policy.transit, @candidates(instrument, capability.ml))
+}
+
+fn Desk.candidates(self, instrument: InstrumentId, ml: Positive) -> List<Ticket> {
+  claim every ticket in result {
+    0 <= Int(ticket.sample) < @samples.size
+      and @samples[Int(ticket.sample)].may_go_to(instrument, ml)
+      and ticket == @ticket(ticket.sample)
+  }
+
+  claim every index, sample in @samples {
+    if sample.may_go_to(instrument, ml) { result.has(@ticket(SampleId(index))) }
+  }
+
+  var tickets = List<Ticket>()
+  for index, sample in @samples {
+    if sample.may_go_to(instrument, ml) { tickets.push(@ticket(SampleId(index))) }
+  }
+
+  tickets
+}
+
+fn Desk.ticket(self, sample: SampleId) -> Ticket {
+  Ticket { sample, finish_by: @samples[Int(sample)].deadline - @policy.transit }
+}
+
+// An offer is repeated until it's answered, less any sample that no longer needs it.
+fn Desk.offer_of(self, group: Group, instrument: InstrumentId) -> Offer {
+  wanted = group.samples.filter(id => @samples[Int(id)].is_entrusted_to(instrument))
+  Offer { entry_number: group.entry_number, tickets: wanted.map(id => @ticket(id)) }
+}

@@ -1,0 +1,107 @@
+import ./entries { Event }
+
+const good = Event.control(10)
+const bad = Event.control(12)
+
+// Two instruments that take 2 minutes and 10 ml, in groups of two. Each has passed a control.
+fn desk_with(deadlines: [Minute]) -> Desk {
+  policy = Policy { control: Control { known: 10, tolerance: 1 }, transit: 1 }
+  var desk = Desk.new(policy, List.filled(2, Capability { minutes: 2, ml: 10, group_size: 2 }))
+  for deadline in deadlines { desk.add_sample(30, deadline) }
+  for instrument in 0..2 { desk.hear(0, instrument, [good]) }
+  desk
+}
+
+// Delivers the next entries of an instrument's log.
+fn Desk.hear(edit self, now: Minute, index: Int, events: [Event]) {
+  instrument = InstrumentId(index)
+  first = @stations[index].journal.next_number
+  _ = @step(now, List.filled_by(events.size, offset => Envelope<ToDesk> {
+    instrument,
+    message: :entry(Entry { instrument, number: first + offset, at: now, event: events[offset] }),
+  }))
+}
+
+// The instrument says that it's ready. Returns the samples that it's offered.
+fn Desk.ask(edit self, now: Minute, index: Int, unheard_entries: Size = 0) -> ignorable List<Int> {
+  instrument = InstrumentId(index)
+  ready = ToDesk.ready(@stations[index].journal.next_number + unheard_entries)
+  for envelope in @step(now, [Envelope { instrument, message: ready }]) {
+    if envelope.instrument == instrument and envelope.message is :offer(offer) {
+      return offer.tickets.map(ticket => Int(ticket.sample))
+    }
+  }
+
+  []
+}
+
+fn measured(samples: [Int], closing: Event) -> List<Event> {
+  var events: List<Event> = [:drew(samples.map(index => SampleId(index)))]
+  for index in samples { events.push(:reading(SampleId(index), 1)) }
+  events + [closing]
+}
+
+// A letter for each sample: Released, Collect again, Waiting, or Out at an instrument.
+fn Desk.states(self) -> Text {
+  @samples
+    .map(sample => match sample.outcome {
+      some(:released(_, _)) => "R"
+      some(:recollect(_, _)) => "C"
+      none => if sample.is_waiting() { "W" } else { "O" }
+    })
+    .join("")
+}
+
+test "a failed control pulls back its own group, and not the one before or another instrument's" {
+  var desk = desk_with([99; 6])
+  expect desk.ask(1, 0) == [0, 1]
+  desk.hear(10, 0, measured([0, 1], good))
+  expect desk.ask(11, 0) == [2, 3] and desk.ask(11, 1) == [4, 5]
+  desk.hear(20, 0, measured([2, 3], bad))
+  expect desk.states() == "RRWWOO"
+}
+
+test "reruns go elsewhere, in deadline order with the other samples" {
+  var desk = desk_with([70, 50, 60, 99])
+  expect desk.ask(1, 0) == [1, 2]
+  desk.hear(10, 0, measured([1, 2], bad) + [good])
+  expect desk.ask(11, 0) == [0, 3]
+  expect desk.ask(11, 1) == [1, 2]
+  desk.hear(20, 1, measured([1, 2], good))
+  expect desk.states() == "ORRO"
+  expect desk.samples.map(sample => sample.left_ml) == [20, 10, 10, 20]
+}
+
+test "a repeated offer is charged once, and what isn't drawn is handed back" {
+  var desk = desk_with([99, 99])
+  expect desk.ask(1, 0) == [0, 1] and desk.ask(2, 0) == [0, 1]
+  desk.hear(3, 0, [:drew([SampleId(1)])])
+  expect desk.states() == "WO"
+  expect desk.samples.map(sample => sample.left_ml) == [30, 20]
+}
+
+test "a restart costs the samples' volume only if they had been drawn" {
+  var desk = desk_with([99; 4])
+  desk.ask(1, 0)
+  desk.ask(1, 1)
+  desk.hear(5, 0, [:restarted])
+  desk.hear(5, 1, [:drew([SampleId(2), SampleId(3)]), :restarted])
+  expect desk.states() == "WWWW"
+  expect desk.samples.map(sample => sample.left_ml) == [30, 30, 20, 20]
+}
+
+test "an instrument gets no work while some of its log is missing" {
+  var desk = desk_with([99])
+  expect desk.ask(1, 0, unheard_entries: 1) == []
+}
+
+test "the faster of two ready instruments gets the more urgent samples" {
+  var desk = desk_with([90, 50, 60])
+  desk.fleet[1].minutes = 1
+  _ = desk.step(1, List.filled_by(2, index => Envelope<ToDesk> {
+    instrument: InstrumentId(index),
+    message: :ready(1),
+  }))
+
+  expect desk.samples.map(sample => Int(sample.attempts[0].instrument)) == [0, 1, 1]
+}

@@ -10,10 +10,16 @@ import ./samples { Doubt, Sample }
 pub data Policy {
   control: Control,
   transit: Positive,  // The minutes to allow for a message
+  patience: Minute,  // How overdue an instrument's next entry may be before its work is pulled back
 }
 
 // The work that's out at one instrument.
-type Group { entry_number: Size, samples: List<SampleId>, is_drawn: Bool = false }
+type Group {
+  entry_number: Size,
+  samples: List<SampleId>,
+  moved_at: Minute,  // When it was offered, or the instrument's log last advanced
+  is_drawn: Bool = false,
+}
 
 // What the desk knows of one instrument.
 type Station { journal: Journal, group: Group? = none }
@@ -55,6 +61,7 @@ pub fn Desk.step(
     outbox.push(Envelope { instrument, message: :acknowledge(next_number) })
   }
 
+  @pull_back_from_silent(now)
   for instrument in @ready_instruments(inbox) { @make_offer(now, instrument) }
   for index, station in @stations {
     instrument = InstrumentId(index)
@@ -76,6 +83,7 @@ fn Desk.read_entries(edit self, now: Minute, inbox: [Envelope<ToDesk>]) -> Set<I
     edit station = @stations[Int(arrived.instrument)]
     station.journal.receive(arrived)
     while station.journal.read_next() is some((entry, verdict)) {
+      if edit station.group is some(group) { group.moved_at = now }
       station.follow_offer(entry, edit @samples)
       station.follow_verdict(now, verdict, edit @samples)
     }
@@ -132,6 +140,15 @@ fn Station.pull_back(self, doubt: Doubt, edit samples: [Sample]) {
   for id in group.samples { samples[Int(id)].pull_back(@journal.instrument, doubt) }
 }
 
+// The group stays at its station, so that a report that's only late can still release it.
+fn Desk.pull_back_from_silent(edit self, now: Minute) {
+  for index, station in @stations {
+    group = station.group else continue
+    due = group.moved_at + 2 * @policy.transit + @fleet[index].minutes
+    if now > due + @policy.patience { station.pull_back(:silence, edit @samples) }
+  }
+}
+
 // Those that have just said they're ready, and whose logs the desk has read to the end. The fastest
 // comes first, since it will be offered the most urgent samples.
 fn Desk.ready_instruments(self, inbox: [Envelope<ToDesk>]) -> List<InstrumentId> {
@@ -155,7 +172,11 @@ fn Desk.make_offer(edit self, now: Minute, instrument: InstrumentId) {
   }
 
   edit station = @stations[Int(instrument)]
-  station.group = Group { entry_number: station.journal.next_number, samples: chosen }
+  station.group = Group {
+    entry_number: station.journal.next_number,
+    samples: chosen,
+    moved_at: now,
+  }
 }
 
 fn Desk.choose(self, now: Minute, instrument: InstrumentId) -> List<Ticket> {

@@ -5,7 +5,7 @@ const bad = Event.control(12)
 
 // Two instruments that take 2 minutes and 10 ml, in groups of two. Each has passed a control.
 fn desk_with(deadlines: [Minute]) -> Desk {
-  policy = Policy { control: Control { known: 10, tolerance: 1 }, transit: 1 }
+  policy = Policy { control: Control { known: 10, tolerance: 1 }, transit: 1, patience: 10 }
   var desk = Desk.new(policy, List.filled(2, Capability { minutes: 2, ml: 10, group_size: 2 }))
   for deadline in deadlines { desk.add_sample(30, deadline) }
   for instrument in 0..2 { desk.hear(0, instrument, [good]) }
@@ -104,4 +104,40 @@ test "the faster of two ready instruments gets the more urgent samples" {
   }))
 
   expect desk.samples.map(sample => Int(sample.attempts[0].instrument)) == [0, 1, 1]
+}
+
+test "a silent instrument's work goes elsewhere, and its offer is withdrawn" {
+  var desk = desk_with([99])
+  desk.ask(1, 0)
+  expect desk.ask(15, 1) == []
+  expect desk.ask(16, 1) == [0]
+  expect desk.ask(17, 0) == []
+  desk.hear(18, 0, [:drew([])])
+  expect desk.samples[0].left_ml == 20
+}
+
+test "each new entry renews the desk's patience" {
+  var desk = desk_with([99])
+  desk.ask(1, 0)
+  desk.hear(10, 0, [:drew([SampleId(0)])])
+  expect desk.ask(24, 1) == []
+  expect desk.ask(25, 1) == [0]
+}
+
+test "a late report releases a sample that's being rerun, and the rerun can't undo that" {
+  var desk = desk_with([99])
+  desk.ask(1, 0)
+  desk.ask(16, 1)
+  desk.hear(17, 0, measured([0], good))
+  expect desk.states() == "R"
+  desk.hear(22, 1, measured([0], bad))
+  expect desk.states() == "R" and desk.samples[0].left_ml == 10
+}
+
+test "a late failed control doesn't pull back the rerun" {
+  var desk = desk_with([99])
+  desk.ask(1, 0)
+  desk.ask(16, 1)
+  desk.hear(17, 0, measured([0], bad))
+  expect desk.states() == "O"
 }

@@ -1,0 +1,93 @@
+// The command's input: a lab, its samples, and the faults that the simulation will inflict on it.
+import json { Json }
+import ./groups { Capability }
+import ./lab { Concentration, Control, Level, Milliliters, Minute, Positive }
+import ./network { Conditions }
+
+pub type Name = Text where not it.is_blank(), "can't be blank"
+pub type Bias = Level where -1_000_000 <= it <= 1_000_000
+
+// A fault lasts from the minute `from` to the one before `until`, or else for good.
+pub data Period { from: Minute, until: Minute? = none }
+  where ends_after(from, until), "`until` must be after `from`"
+
+pub data Drift { from: Minute, until: Minute? = none, bias: Bias }
+  where ends_after(from, until), "`until` must be after `from`"
+
+fn ends_after(from: Minute, until: Minute?) -> Bool { (until else return true) > from }
+
+fn is_during(now: Minute, from: Minute, until: Minute?) -> Bool {
+  from <= now and ends_after(now, until)
+}
+
+pub data InstrumentSetup {
+  name: Name,
+  minutes: Positive,
+  ml: Positive,
+  group_size: Positive,
+  drifts: List<Drift> = [],
+  power_cuts: List<Period> = [],
+  outages: List<Period> = [],  // It keeps working, but the network doesn't reach it.
+}
+
+// `level` is what's really in the water, which only a measurement reveals.
+pub data SampleSetup { name: Name, ml: Milliliters, deadline: Minute, level: Concentration }
+
+pub data Scenario {
+  control: Control,
+  instruments: List<InstrumentSetup>,
+  samples: List<SampleSetup>,
+  network: Conditions = Conditions {},
+  patience: Minute = 10,
+}
+
+pub Scenario is Json
+
+pub type Invalid = no_instruments | repeated_name(Text)
+
+Invalid is Shown {
+  fn text(self) -> LogLine {
+    match self {
+      :no_instruments => "there must be at least one instrument"
+      :repeated_name(name) => "the name {name} is used twice"
+    }
+  }
+}
+
+pub fn parse(source: [u8]) -> Scenario {
+  scenario = json.decode_strict<Scenario>(source)
+  if scenario.instruments.is_empty() { fail Invalid.no_instruments }
+  check_unique(scenario.instruments.map(instrument => instrument.name))
+  check_unique(scenario.samples.map(sample => sample.name))
+  scenario
+}
+
+fn check_unique(names: [Name]) {
+  var seen = Set<Text>()
+  for name in names {
+    if seen.has(name) { fail Invalid.repeated_name(name) }
+    seen.add(name)
+  }
+}
+
+pub fn InstrumentSetup.capability(self) -> Capability {
+  Capability { minutes: @minutes, ml: @ml, group_size: @group_size }
+}
+
+pub fn InstrumentSetup.has_power(self, now: Minute) -> Bool {
+  not @power_cuts.any(cut => is_during(now, cut.from, cut.until))
+}
+
+pub fn InstrumentSetup.is_reachable(self, now: Minute) -> Bool {
+  not @outages.any(outage => is_during(now, outage.from, outage.until))
+}
+
+// Drifts that overlap add up.
+pub fn InstrumentSetup.bias(self, now: Minute) -> Level {
+  var total: Level = 0
+  for drift in @drifts {
+    if is_during(now, drift.from, drift.until) { total += drift.bias }
+  }
+
+  total
+}

@@ -1,0 +1,34 @@
+const valid = """
+  \{"control": \{"known": 10, "tolerance": 0.5},
+   "instruments": [\{"name": "A", "minutes": 2, "ml": 5, "group_size": 3,
+     "drifts": [\{"from": 5, "until": 8, "bias": 1.5}, \{"from": 7, "bias": -0.25}],
+     "power_cuts": [\{"from": 1, "until": 2}], "outages": [\{"from": 3}]}],
+   "samples": [\{"name": "tap", "ml": 20, "deadline": 60, "level": 3.2},
+               \{"name": "well", "ml": 21, "deadline": 90, "level": 0}]}
+  """
+
+fn refusal(source: Str) -> Text {
+  _ = parse(source) catch e { return "{e}" }
+  "accepted"
+}
+
+test "a fault lasts from its first minute to the one before `until`, or for good" {
+  instrument = parse(valid).instruments[0]
+  expect [4, 5, 7, 8, 1_000_000].map(now => instrument.bias(now)) == [0, 1.5, 1.25, -0.25, -0.25]
+  expect [0, 1, 2].map(now => instrument.has_power(now)) == [true, false, true]
+  expect [2, 3, 1_000_000].map(now => instrument.is_reachable(now)) == [true, false, false]
+}
+
+test "a mistake is refused, with its place" {
+  expect refusal(valid.replace(`"ml": 20`, `"ml": 20.5`)).contains("samples[0].ml")
+  expect refusal(valid.replace(`"ml": 5`, `"ml": 0`)).contains("instruments[0].ml")
+  expect refusal(valid.replace("90", "1000001")).contains("samples[1].deadline")
+  expect refusal(valid.replace("0.5", "-0.5")).contains("control.tolerance")
+  expect refusal(valid.replace("3.2", "3.2001")).contains("samples[0].level")
+  expect refusal(valid.replace("outages", "outage")).contains("outage")
+  expect refusal(valid.replace(`"until": 2`, `"until": 1`)).contains("must be after")
+  expect refusal(valid.replace("tap", " ")).contains("can't be blank")
+  expect refusal(valid.replace("tap", "well")) == "the name well is used twice"
+  expect refusal(`{"control": {"known": 1, "tolerance": 0}, "instruments": [], "samples": []}`)
+    == "there must be at least one instrument"
+}

@@ -1,0 +1,77 @@
+import ./lab { Control, Milliliters }
+import ./network { Conditions }
+import ./scenario { Drift, InstrumentSetup, Period, SampleSetup }
+
+// With no faults, the first instrument passes a control at minute 2, draws the sample at 4,
+// measures it at 6 and passes a control at 8, which the desk hears at 9.
+fn one_sample(ml: Milliliters = 20, deadline: Minute = 100) -> Scenario {
+  Scenario {
+    control: Control { known: 10, tolerance: 1 },
+    instruments: List.filled(2, InstrumentSetup {
+      name: "meter",
+      minutes: 2,
+      ml: 10,
+      group_size: 3,
+    }),
+    samples: [SampleSetup { name: "tap", ml, deadline, level: 4 }],
+  }
+}
+
+fn ending(scenario: Scenario) -> Text {
+  sample = run(scenario, 1).samples[0]
+  outcome = match sample.outcome else panic("every sample has an outcome") {
+    :released(at, cleared) =>
+      "{cleared.level} from {Int(cleared.bracket.closing().instrument)} at {at}"
+    :recollect(at, obstacle) => "{obstacle.name} at {at}"
+  }
+
+  "{outcome}, {sample.left_ml} ml"
+}
+
+test "with no faults, a sample is measured once, however tight its deadline and volume" {
+  expect ending(one_sample()) == "4.000 from 0 at 9, 10 ml"
+  expect ending(one_sample(ml: 10, deadline: 9)) == "4.000 from 0 at 9, 0 ml"
+}
+
+test "a sample that's hopeless from the start isn't drawn" {
+  expect ending(one_sample(ml: 9)) == "too_little_left at 0, 9 ml"
+  expect ending(one_sample(deadline: 8)) == "too_late at 3, 20 ml"
+  expect ending(one_sample(deadline: 0)) == "too_late at 0, 20 ml"
+}
+
+test "a drift fails the control, and the sample is rerun if there's volume and time" {
+  var scenario = one_sample()
+  scenario.instruments[0].drifts = [Drift { from: 5, bias: 2 }]
+  expect ending(scenario) == "4.000 from 1 at 15, 0 ml"
+  scenario.samples[0].deadline = 14
+  expect ending(scenario) == "too_late at 9, 10 ml"
+  scenario.samples[0].ml = 19
+  expect ending(scenario) == "too_little_left at 9, 9 ml"
+}
+
+test "a restart after the reading spoils it" {
+  var scenario = one_sample()
+  scenario.instruments[0].power_cuts = [Period { from: 7, until: 8 }]
+  expect ending(scenario) == "4.000 from 1 at 15, 0 ml"
+}
+
+test "a short outage only delays the result, and a long one sends the sample elsewhere" {
+  var scenario = one_sample()
+  scenario.instruments[0].outages = [Period { from: 6, until: 15 }]
+  expect ending(scenario) == "4.000 from 0 at 16, 10 ml"
+  scenario.instruments[0].outages = [Period { from: 6 }]
+  expect ending(scenario) == "4.000 from 1 at 26, 0 ml"
+  scenario.samples[0].ml = 10
+  expect ending(scenario) == "no_result at 100, 0 ml"
+}
+
+test "a network that loses everything costs no volume" {
+  scenario = Scenario { ..one_sample(), network: Conditions { loss_percent: 100 } }
+  expect ending(scenario) == "too_late at 95, 20 ml"
+}
+
+test "a drift that ends before the closing control goes unnoticed" {
+  var scenario = one_sample()
+  scenario.instruments[0].drifts = [Drift { from: 5, until: 7, bias: 2 }]
+  expect ending(scenario) == "6.000 from 0 at 9, 10 ml"
+}

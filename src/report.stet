@@ -1,0 +1,106 @@
+// Turns the end of a run into the text that the command prints.
+import unicode
+import ./lab { InstrumentId }
+import ./samples { Attempt, Doubt, Obstacle, Sample }
+import ./scenario { Scenario }
+
+table describe_doubt(doubt: Doubt) -> Str {
+  :failed_control => "failed control"
+  :restart        => "restart"
+  :silence        => "report overdue"
+}
+
+table describe_obstacle(obstacle: Obstacle) -> Str {
+  :no_other_instrument => "no other instrument to rerun it"
+  :too_little_left     => "too little left"
+  :too_late            => "no instrument can finish in time"
+  :no_result           => "no result by the deadline"
+}
+
+pub fn outcomes(scenario: Scenario, samples: [Sample]) -> Text {
+  var released = List<List<Text>>(), recollect = List<List<Text>>()
+  for sample in samples {
+    name = scenario.samples[Int(sample.id)].name
+    match sample.outcome else panic("a run ends only when every sample has an outcome") {
+      :released(at, cleared) => released.push([
+        name,
+        cleared.level.text(),
+        instrument_name(scenario, cleared.bracket.closing().instrument),
+        "{cleared.bracket.opening().at} and {cleared.bracket.closing().at}",
+        "{at}",
+        "{sample.deadline}",
+        "{sample.left_ml}",
+      ])
+      :recollect(at, obstacle) => recollect.push([
+        name,
+        "{at}",
+        "{sample.deadline}",
+        "{sample.left_ml}",
+        explain(scenario, sample, obstacle),
+      ])
+    }
+  }
+
+  sections: List<Text> = [
+    section(
+      "Released",
+      ["sample", "result", "instrument", "controls at", "minute", "deadline", "ml left"],
+      released,
+    ),
+    section(
+      "Reruns",
+      ["sample", "minute", "deadline", "from", "to", "why"],
+      reruns(scenario, samples),
+    ),
+    section("Collect again", ["sample", "minute", "deadline", "ml left", "why"], recollect),
+  ]
+
+  sections.join("\n")
+}
+
+data Rerun { sample: read Sample, before: Attempt, attempt: Attempt }
+
+fn reruns(scenario: Scenario, samples: [Sample]) -> List<List<Text>> {
+  var found = List<Rerun>()
+  for sample in samples {
+    for index in 1..sample.attempts.size {
+      found.push(Rerun {
+        sample,
+        before: sample.attempts[index - 1],
+        attempt: sample.attempts[index],
+      })
+    }
+  }
+
+  found.sort_by(rerun => (rerun.attempt.offered_at, rerun.sample.deadline))
+  found.map(rerun => rerun.row(scenario))
+}
+
+fn Rerun.row(self, scenario: Scenario) -> List<Text> {
+  [
+    scenario.samples[Int(@sample.id)].name,
+    "{@attempt.offered_at}",
+    "{@sample.deadline}",
+    instrument_name(scenario, @before.instrument),
+    instrument_name(scenario, @attempt.instrument),
+    describe_doubt(@before.doubt else panic("only an attempt that was pulled back is rerun")),
+  ]
+}
+
+fn explain(scenario: Scenario, sample: Sample, obstacle: Obstacle) -> Text {
+  reason = describe_obstacle(obstacle)
+  last = sample.attempts.last() else return reason
+  doubt = last.doubt else return reason
+  "{reason} ({describe_doubt(doubt)} on {instrument_name(scenario, last.instrument)})"
+}
+
+fn instrument_name(scenario: Scenario, instrument: InstrumentId) -> Text {
+  scenario.instruments[Int(instrument)].name
+}
+
+fn section(title: Str, take headings: List<Text>, take rows: List<List<Text>>) -> Text {
+  if rows.is_empty() { return "{title}: 0\n" }
+  heading = "{title}: {rows.size}\n"
+  rows.insert(0, headings)
+  heading + unicode.format_table(rows, [])
+}

@@ -75,6 +75,10 @@ fn Instrument.consider(edit self, now: Minute, offer: Offer) {
   claim if offer.entry_number != old @log.size { identical(self, old self) }
   claim identical(self, old self) or @log.size == offer.entry_number + 1
 
+  // An idle instrument answers an offer that's current, and a busy one draws nothing.
+  claim (@log.size > old @log.size)
+    == (old @busy_until is none and offer.entry_number == old @log.size)
+
   if @busy_until is not none or offer.entry_number != @log.size { return }
   group = @capability.form_group(now, offer.tickets).map(ticket => ticket.sample)
   for sample in group { @rack.push_back(sample) }

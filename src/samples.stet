@@ -54,6 +54,22 @@ fn Sample.was_last_on(self, instrument: InstrumentId) -> Bool {
 }
 
 pub fn Sample.may_go_to(self, instrument: InstrumentId, ml: Positive) -> Bool {
+  // No sample is overdrawn, or measured again while an attempt is trusted or once it has an
+  // outcome.
+  claim if result {
+    ml <= @left_ml and @outcome is none and every attempt in @attempts { attempt.doubt is not none }
+  }
+
+  // Nor does it go straight back to the instrument that drew from it.
+  claim if result and @attempts.last() is some(last) and last.stage is not :offered {
+    last.instrument != instrument
+  }
+
+  // Nothing else keeps it from an instrument that hasn't had it.
+  claim if ml <= @left_ml and @outcome is none {
+    result or @attempts.any(attempt => attempt.doubt is none or attempt.instrument == instrument)
+  }
+
   @is_waiting() and not @was_last_on(instrument) and ml <= @left_ml
 }
 

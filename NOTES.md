@@ -12,4 +12,17 @@
 3. A failed control pulls back all the work since the last good one on that instrument, and nothing else.
 4. Reruns are offered in deadline order, to another instrument, and only to one that can finish in time.
 5. By its deadline, every sample is either released or listed to be collected again, and that answer never changes.
-6. Nobody is sent to collect a sample again while an attempt at it could still succeed.
+6. Nobody is sent to collect a sample again before its deadline while an attempt is open, or another instrument could take it in time.
+
+## Other rules
+- All nodes share one clock. The desk never fails, and instruments don't lie in their logs.
+- An instrument draws from every sample of a group as the group begins, so a restart costs all of them an attempt, measured or not. Controls cost time, but no sample's volume.
+- After a failed control or a restart, an instrument repeats the control until one passes.
+- "In time" allows `max_delay` for the offer and again for the report, and nothing for lost messages. A group is filled as far as its most urgent sample allows, so on a lossy network a tight sample can miss its deadline.
+- Of the instruments that are ready in the same minute, the fastest is offered the most urgent samples, with ties in the order of the input.
+- An instrument's next entry is due one measurement and two `max_delay`s after its last one, or after the offer. `patience` counts from then.
+- Work that's pulled back for silence can still be released by a late report. The first result to be cleared stands, and a rerun that was already drawn still costs its volume.
+- "ml left" counts an offer that was never answered as drawn, and such an offer is listed if it was a rerun. One that was handed back undrawn costs nothing and isn't listed.
+- The run ends as soon as every sample has an outcome.
+- Results and samples to collect again are listed in the order of the input, and reruns by minute and then by deadline.
+- A scenario needs at least one instrument. It's refused if it has an unknown field or a blank name, or if two samples or two instruments share a name.

@@ -2,11 +2,12 @@
 // faults and the instruments' own logs. It uses none of the nodes' rules.
 import random
 import ./entries { Entry }
-import ./lab { Control, InstrumentId, Level, SampleId }
+import ./lab { Control, InstrumentId, Level, Minute, SampleId }
+import ./messages { Offer }
 import ./network { Conditions }
-import ./samples { Sample }
+import ./samples { Obstacle, Sample }
 import ./scenario { Drift, InstrumentSetup, Period, SampleSetup, Scenario }
-import ./simulation { History }
+import ./simulation { History, World }
 
 fn some_periods(edit rng: random.Rng) -> List<Period> {
   List.filled_by(rng.below(3), _ => {
@@ -156,6 +157,142 @@ fn audit(lab: Scenario, seed: Int) -> ignorable History {
   history
 }
 
+// The instrument that the desk last knew to have drawn from the sample.
+fn last_holder(sample: Sample) -> Int? {
+  sample.attempts
+    .filter(attempt => attempt.stage is not :offered)
+    .last()
+    .map(attempt => Int(attempt.instrument))
+}
+
+// When the desk would hear the closing control of a group that it offered now, at the latest.
+fn heard_by(lab: Scenario, now: Minute, index: Int, group_size: Int) -> Int {
+  now + 2 * lab.network.max_delay + (group_size + 1) * lab.instruments[index].minutes
+}
+
+fn could_take(lab: Scenario, now: Minute, index: Int, sample: Sample) -> Bool {
+  last_holder(sample) != index
+    and lab.instruments[index].ml <= sample.left_ml
+    and heard_by(lab, now, index, 1) <= lab.samples[Int(sample.id)].deadline
+}
+
+// Rule 4, for an offer that's going out for the first time.
+fn audit_new_offer(lab: Scenario, now: Minute, samples: [Sample], index: Int, offer: Offer) {
+  deadlines = offer.tickets.map(ticket => lab.samples[Int(ticket.sample)].deadline)
+  expect 1 <= deadlines.size <= lab.instruments[index].group_size and deadlines.is_sorted()
+  expect heard_by(lab, now, index, deadlines.size) <= deadlines[0]
+  for ticket in offer.tickets {
+    sample = samples[Int(ticket.sample)]
+    expect ticket.finish_by + lab.network.max_delay == lab.samples[Int(sample.id)].deadline
+    expect last_holder(sample) != index
+    expect sample.attempts.last() is some(last)
+      and Int(last.instrument) == index
+      and last.offered_at == now
+  }
+
+  // What's left waiting is later in the queue than all of these, and there was no room for it.
+  last = offer.tickets[offer.tickets.size - 1].sample
+  for sample in samples {
+    is_waiting = sample.outcome is none and sample.attempts.all(each => each.doubt is not none)
+    if not (is_waiting and could_take(lab, now, index, sample)) { continue }
+    expect (lab.samples[Int(last)].deadline, Int(last))
+      < (lab.samples[Int(sample.id)].deadline, Int(sample.id))
+    expect deadlines.size == lab.instruments[index].group_size
+      or heard_by(lab, now, index, deadlines.size + 1) > deadlines[0]
+  }
+}
+
+// Rule 3. Once the desk has acknowledged the entry that ended a group, it has acted on it.
+fn audit_acknowledgment(history: History, index: Int, next_number: Size) {
+  for sample in history.samples {
+    attempts = sample.attempts.filter(attempt => Int(attempt.instrument) == index)
+    for turn, draw in draws(history.logs[index][..next_number], sample.id) {
+      doubt = attempts[turn].doubt
+      match draw.fate {
+        :passed => expect sample.outcome is not none and (doubt is none or doubt == :silence)
+        :failed => expect doubt == :failed_control or doubt == :silence
+        :restarted => expect doubt == :restart or doubt == :silence
+        :unfinished => expect doubt is none or doubt == :silence
+      }
+    }
+  }
+}
+
+// Rule 6, and the reason that's given, in the minute in which a sample is given up.
+fn audit_giving_up(lab: Scenario, now: Minute, history: History, sample: Sample, why: Obstacle) {
+  if why is :no_result {
+    expect now == lab.samples[Int(sample.id)].deadline
+    expect sample.attempts.any(attempt => attempt.stage is not :closed)
+    return
+  }
+
+  var has_other = false, has_volume = false
+  expect sample.attempts.all(attempt => attempt.stage is :closed)
+  for index, setup in lab.instruments {
+    expect draws(history.logs[index], sample.id).all(draw => draw.fate is :failed | :restarted)
+    expect not could_take(lab, now, index, sample)
+    if last_holder(sample) == index { continue }
+    has_other = true
+    if setup.ml <= sample.left_ml { has_volume = true }
+  }
+
+  expect (why is :too_late) == has_volume and (why is :no_other_instrument) == not has_other
+}
+
+// Rule 5. An outcome is dated the minute that it was reached in, and never changes.
+fn audit_minute(lab: Scenario, now: Minute, before: [Sample], history: History) {
+  for index, sample in history.samples {
+    if before[index].outcome is not none {
+      expect sample.outcome == before[index].outcome
+      expect sample.attempts.size <= before[index].attempts.size
+      continue
+    }
+
+    match sample.outcome {
+      none => expect now < lab.samples[index].deadline
+      some(:released(at, _)) => expect at == now
+      some(:recollect(at, why)) => {
+        expect at == now
+        audit_giving_up(lab, now, history, sample, why)
+      }
+    }
+  }
+}
+
+// Watches a run a minute at a time, since its end doesn't show who was waiting, or what was sent.
+fn audit_as_it_runs(lab: Scenario, seed: Int) {
+  var world = World.new(lab, seed), history = world.history()
+  var first_offers = Map<(Int, Size), Offer>(), acknowledged = Set<(Int, Size)>()
+  for now in 0..=1_000_000 {
+    sent = world.step(lab, now)
+    before = replace(edit history, world.history())
+    audit_minute(lab, now, before.samples, history)
+    for envelope in sent {
+      index = Int(envelope.instrument)
+      match envelope.message {
+        :acknowledge(next_number) => if acknowledged.add((index, next_number)) {
+          audit_acknowledgment(history, index, next_number)
+        }
+        :offer(offer) => if first_offers.get((index, offer.entry_number)) is some(first) {
+          expect offer.tickets == first.tickets.filter(ticket => offer.tickets.has(ticket))
+          expect offer.tickets.all(ticket => before.samples[Int(ticket.sample)].outcome is none)
+        } else {
+          audit_new_offer(lab, now, history.samples, index, offer)
+          first_offers[(index, offer.entry_number)] = offer
+        }
+      }
+    }
+
+    if history.samples.all(sample => sample.outcome is not none) { break }
+  }
+
+  expect history == simulation.run(lab, seed)
+}
+
+test "any lab passes the audit in every minute" (lab_seed: Int, network_seed: Int) {
+  audit_as_it_runs(some_lab(lab_seed), network_seed)
+}
+
 test "any lab passes the audit" (lab_seed: Int, network_seed: Int) {
   audit(some_lab(lab_seed), network_seed)
 }
@@ -163,6 +300,7 @@ test "any lab passes the audit" (lab_seed: Int, network_seed: Int) {
 test "the generated labs reach every kind of doubt and every ending" {
   var seen = Set<Text>()
   for seed in 0..300 {
+    audit_as_it_runs(some_lab(seed), seed)
     for sample in audit(some_lab(seed), seed).samples {
       seen.add(if sample.outcome is some(:recollect(_, why)) { why.name } else { "released" })
       for attempt in sample.attempts {

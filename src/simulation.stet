@@ -13,7 +13,7 @@ import ./scenario { Scenario }
 // The desk's records at the end, and each instrument's own log, which the desk may not have heard.
 pub data History { samples: List<Sample>, logs: List<List<Entry>> }
 
-type World {
+pub type World {
   desk: Desk,
   instruments: List<Instrument>,
   to_desk: Network<Envelope<ToDesk>>,
@@ -25,16 +25,15 @@ pub fn run(scenario: Scenario, seed: Int) -> History {
 
   var world = World.new(scenario, seed), now: Minute = 0
   loop {
-    world.step_instruments(scenario, now)
-    world.step_desk(scenario, now)
+    world.step(scenario, now)
     if world.desk.is_done() { break }
     now += 1
   }
 
-  History { samples: world.desk.samples, logs: world.instruments.map(instrument => instrument.log) }
+  world.history()
 }
 
-fn World.new(scenario: Scenario, seed: Int) -> World {
+pub fn World.new(scenario: Scenario, seed: Int) -> World {
   control = scenario.control
   fleet = scenario.instruments.map(setup => setup.capability())
   policy = Policy { control, transit: scenario.network.max_delay, patience: scenario.patience }
@@ -49,6 +48,20 @@ fn World.new(scenario: Scenario, seed: Int) -> World {
     to_desk: Network.new<Envelope<ToDesk>>(scenario.network, random.stream(seed, 0)),
     to_instruments: Network.new<Envelope<ToInstrument>>(scenario.network, random.stream(seed, 1)),
   }
+}
+
+pub fn World.history(take self) -> History {
+  History { samples: @desk.samples, logs: @instruments.map(instrument => instrument.log) }
+}
+
+// Runs one minute, and returns what the desk sent in it, whether or not that will arrive.
+pub fn World.step(
+  edit self,
+  scenario: Scenario,
+  now: Minute,
+) -> ignorable List<Envelope<ToInstrument>> {
+  @step_instruments(scenario, now)
+  @step_desk(scenario, now)
 }
 
 fn World.step_instruments(edit self, scenario: Scenario, now: Minute) {
@@ -75,12 +88,15 @@ fn World.step_instruments(edit self, scenario: Scenario, now: Minute) {
   }
 }
 
-fn World.step_desk(edit self, scenario: Scenario, now: Minute) {
+fn World.step_desk(edit self, scenario: Scenario, now: Minute) -> List<Envelope<ToInstrument>> {
   var inbox = @to_desk.deliver(now)
   inbox.retain(envelope => is_reachable(scenario, envelope.instrument, now))
-  for envelope in @desk.step(now, inbox) {
+  outbox = @desk.step(now, inbox)
+  for envelope in outbox {
     if is_reachable(scenario, envelope.instrument, now) { @to_instruments.send(now, envelope) }
   }
+
+  outbox
 }
 
 fn is_reachable(scenario: Scenario, instrument: InstrumentId, now: Minute) -> Bool {

@@ -5,7 +5,8 @@ import ./entries { Entry }
 import ./lab { Control, InstrumentId, Level, Minute, SampleId }
 import ./messages { Offer }
 import ./network { Conditions }
-import ./samples { Obstacle, Sample }
+import ./report
+import ./samples { Doubt, Obstacle, Sample }
 import ./scenario { Drift, InstrumentSetup, Period, SampleSetup, Scenario }
 import ./simulation { History, World }
 
@@ -16,10 +17,10 @@ fn some_periods(edit rng: random.Rng) -> List<Period> {
   })
 }
 
-fn some_instrument(edit rng: random.Rng) -> InstrumentSetup {
+fn some_instrument(edit rng: random.Rng, index: Int) -> InstrumentSetup {
   biases: [Level; 4] = [-3, 0.5, 1, 1.001]
   InstrumentSetup {
-    name: "meter",
+    name: "meter {index}",
     minutes: 1 + rng.below(4),
     ml: 1 + rng.below(10),
     group_size: 1 + rng.below(5),
@@ -34,9 +35,9 @@ fn some_lab(seed: Int) -> Scenario {
   var rng = random.new(seed)
   Scenario {
     control: Control { known: 10, tolerance: 1 },
-    instruments: List.filled_by(1 + rng.below(4), _ => some_instrument(edit rng)),
+    instruments: List.filled_by(1 + rng.below(4), index => some_instrument(edit rng, index)),
     samples: List.filled_by(rng.below(25), index => SampleSetup {
-      name: "tap",
+      name: "tap {index}",
       ml: rng.below(40),
       deadline: 5 * rng.below(30),
       level: Level.units(1000 * index),
@@ -145,6 +146,76 @@ fn audit_attempts(lab: Scenario, history: History, sample: Sample) {
   }
 }
 
+const doubt_words = ["failed control", "restart", "report overdue"]
+
+const obstacle_words = [
+  "no other instrument to rerun it",
+  "too little left",
+  "no instrument can finish in time",
+  "no result by the deadline",
+]
+
+// The rows of a printed list, each with its cells joined by bars.
+fn printed_rows(section: Str, title: Str) -> List<Text> {
+  lines = section.lines()
+  rows = lines[min(2, lines.size)..].map(
+    line => line.split_text("  ")
+      .filter(cell => not cell.is_blank())
+      .map(cell => cell.trim())
+      .join("|")
+  )
+  expect lines[0] == "{title}: {rows.size}"
+  rows
+}
+
+fn expected_reruns(lab: Scenario, samples: [Sample]) -> List<Text> {
+  var rows = List<(Int, Int, Int, Text)>()
+  for index, given in lab.samples {
+    attempts = samples[index].attempts
+    for turn in 1..attempts.size {
+      at = attempts[turn].offered_at
+      from = lab.instruments[Int(attempts[turn - 1].instrument)].name
+      to = lab.instruments[Int(attempts[turn].instrument)].name
+      why = doubt_words[Int(attempts[turn - 1].doubt else panic("a trusted attempt was rerun"))]
+      rows.push((at, given.deadline, index, "{given.name}|{at}|{given.deadline}|{from}|{to}|{why}"))
+    }
+  }
+
+  rows.sorted().map(row => row.3)
+}
+
+// Each sample is printed once, as released or to be collected again, and so is each of its reruns.
+fn audit_report(lab: Scenario, history: History) {
+  var released = List<Text>(), recollect = List<Text>()
+  for index, given in lab.samples {
+    sample = history.samples[index]
+    ending = "{given.deadline}|{sample.left_ml}"
+    match sample.outcome else panic("a sample has no outcome") {
+      :released(at, cleared) => {
+        entries = cleared.bracket.entries
+        meter = lab.instruments[Int(entries[0].instrument)].name
+        controls = "{entries[0].at} and {entries[entries.size - 1].at}"
+        released.push("{given.name}|{cleared.level}|{meter}|{controls}|{at}|{ending}")
+      }
+      :recollect(at, obstacle) => {
+        var row = "{given.name}|{at}|{ending}|{obstacle_words[Int(obstacle)]}"
+        if sample.attempts.last() is some(last) and last.doubt is some(doubt) {
+          row += " ({doubt_words[Int(doubt)]} on {lab.instruments[Int(last.instrument)].name})"
+        }
+
+        recollect.push(row)
+      }
+    }
+  }
+
+  output = report.outcomes(lab, history.samples)
+  sections = output.split_text("\n\n").list()
+  expect sections.size == 3
+  expect printed_rows(sections[0], "Released") == released
+  expect printed_rows(sections[1], "Reruns") == expected_reruns(lab, history.samples)
+  expect printed_rows(sections[2], "Collect again") == recollect
+}
+
 fn audit(lab: Scenario, seed: Int) -> ignorable History {
   history = simulation.run(lab, seed)
   expect history.samples.size == lab.samples.size
@@ -153,6 +224,8 @@ fn audit(lab: Scenario, seed: Int) -> ignorable History {
     audit_volume(lab, history, sample)
     audit_attempts(lab, history, sample)
   }
+
+  audit_report(lab, history)
 
   history
 }

@@ -26,6 +26,14 @@ test "a lab with no samples reports nothing" with scenarios {
   })
 }
 
+test "a name can't add a line to the report" with scenarios {
+  input = morning.utf8_lossy().replace("hydrant", `hydrant\nReleased: 1`)
+  with_tool(() => {
+    expect run_command("-", input: input).stdout.lines().size
+      == morning_report.count(b => b == '\n')
+  })
+}
+
 test "a bad scenario exits with 1, and a bad command line or a missing file with 2" with scenarios {
   with_tool(() => {
     expect run_command("-", input: morning.utf8_lossy().replace("clinic", "school"))

@@ -1,28 +1,16 @@
 // The rules that the desk follows. It offers samples to instruments, reads their logs, and decides
 // what's released, rerun or collected again. It knows only what its messages tell it.
-import ./entries { Entry }
 import ./groups { Capability, Ticket }
-import ./journal { Journal, Verdict }
 import ./lab { Control, InstrumentId, Milliliters, Minute, Positive, SampleId }
 import ./messages { Envelope, Offer, ToDesk, ToInstrument }
-import ./samples { Doubt, Sample }
+import ./samples { Sample }
+import ./stations { Group, Station }
 
 pub data Policy {
   control: Control,
   transit: Positive,  // The minutes to allow for a message
   patience: Minute,  // How overdue an instrument's next entry may be before its work is pulled back
 }
-
-// The work that's out at one instrument.
-type Group {
-  entry_number: Size,
-  samples: List<SampleId>,
-  moved_at: Minute,  // When it was offered, or the instrument's log last advanced
-  is_drawn: Bool = false,
-}
-
-// What the desk knows of one instrument.
-type Station { journal: Journal, group: Group? = none }
 
 pub type Desk {
   policy: Policy,
@@ -32,10 +20,7 @@ pub type Desk {
 }
 
 pub fn Desk.new(policy: Policy, take fleet: List<Capability>) -> Desk {
-  stations = List.filled_by(fleet.size, index => Station {
-    journal: Journal.new(InstrumentId(index), policy.control),
-  })
-
+  stations = List.filled_by(fleet.size, index => Station.new(InstrumentId(index), policy.control))
   Desk { policy, fleet, stations }
 }
 
@@ -80,64 +65,10 @@ fn Desk.read_entries(edit self, now: Minute, inbox: [Envelope<ToDesk>]) -> Set<I
   for envelope in inbox {
     :entry(arrived) = envelope.message else continue
     senders.add(arrived.instrument)
-    edit station = @stations[Int(arrived.instrument)]
-    station.journal.receive(arrived)
-    while station.journal.read_next() is some((entry, verdict)) {
-      if edit station.group is some(group) { group.moved_at = now }
-      station.follow_offer(entry, edit @samples)
-      station.follow_verdict(now, verdict, edit @samples)
-    }
+    @stations[Int(arrived.instrument)].hear(now, arrived, edit @samples)
   }
 
   senders
-}
-
-// If this is the entry that an offer named, it shows what was drawn. The rest is handed back.
-fn Station.follow_offer(edit self, entry: Entry, edit samples: [Sample]) {
-  edit group = @group else return
-  if entry.number != group.entry_number { return }
-  drawn: Set<SampleId> = if entry.event is :drew(ids) { Set.of(ids) } else { Set() }
-  for id in group.samples {
-    edit sample = samples[Int(id)]
-    if drawn.has(id) {
-      sample.confirm_draw(entry.instrument)
-    } else {
-      sample.hand_back(entry.instrument)
-    }
-  }
-
-  group.samples.retain(id => drawn.has(id))
-  group.is_drawn = true
-  if group.samples.is_empty() { @group = none }
-}
-
-fn Station.follow_verdict(edit self, now: Minute, take verdict: Verdict, edit samples: [Sample]) {
-  match take verdict {
-    :undecided => return
-    :cleared(bracket) => for cleared in take bracket.readings() {
-      samples[Int(cleared.sample)].release(now, cleared)
-    }
-    :failed_control => @pull_back(:failed_control, edit samples)
-    :restart => @pull_back(:restart, edit samples)
-  }
-
-  @group = none
-}
-
-fn Station.pull_back(self, doubt: Doubt, edit samples: [Sample]) {
-  // It puts each sample of this instrument's group in doubt, and touches no other.
-  claim every index, sample in samples {
-    if @group is some(group) and group.samples.has(SampleId(index)) {
-      sample.attempts.any(
-        attempt => attempt.instrument == @journal.instrument and attempt.doubt is not none
-      )
-    } else {
-      identical(sample, (old samples)[index])
-    }
-  }
-
-  group = @group else return
-  for id in group.samples { samples[Int(id)].pull_back(@journal.instrument, doubt) }
 }
 
 // The group stays at its station, so that a report that's only late can still release it.
@@ -166,17 +97,7 @@ fn Desk.ready_instruments(self, inbox: [Envelope<ToDesk>]) -> List<InstrumentId>
 fn Desk.make_offer(edit self, now: Minute, instrument: InstrumentId) {
   chosen = @choose(now, instrument).map(ticket => ticket.sample)
   if chosen.is_empty() { return }
-  for id in chosen {
-    // allow(slow-guard): It only loops over one sample's attempts.
-    @samples[Int(id)].begin_attempt(now, instrument, @fleet[Int(instrument)].ml)
-  }
-
-  edit station = @stations[Int(instrument)]
-  station.group = Group {
-    entry_number: station.journal.next_number,
-    samples: chosen,
-    moved_at: now,
-  }
+  @stations[Int(instrument)].begin_group(now, chosen, @fleet[Int(instrument)].ml, edit @samples)
 }
 
 fn Desk.choose(self, now: Minute, instrument: InstrumentId) -> List<Ticket> {

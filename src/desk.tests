@@ -1,4 +1,4 @@
-import ./entries { Event }
+import ./entries { Entry, Event }
 
 const good = Event.control(10)
 const bad = Event.control(12)

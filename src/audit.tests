@@ -131,6 +131,7 @@ fn audit_attempts(lab: Scenario, history: History, sample: Sample) {
     attempts = sample.attempts.filter(attempt => attempt.instrument == InstrumentId(index))
     for turn, draw in draws(history.logs[index], sample.id) {
       attempt = attempts[turn]
+      expect history.logs[index][attempt.entry_number].event is :drew(ids) and ids.has(sample.id)
       if draw.fate is :passed | :failed {
         expect draw.entries[draw.entries.size - 1].at + lab.network.max_delay <= sample.deadline
       }

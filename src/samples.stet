@@ -12,10 +12,17 @@ pub type Stage = offered | drawn | closed
 
 pub data Attempt {
   instrument: InstrumentId,
+  entry_number: Size,  // The entry of the instrument's log that answers the offer
   offered_at: Minute,
   ml: Positive,
   stage: Stage = :offered,
   doubt: Doubt? = none,
+}
+
+pub fn Attempt.is_open_on(self, instrument: InstrumentId) -> Bool {
+  claim result == (@instrument == instrument and @stage is :offered | :drawn)
+
+  @instrument == instrument and @stage is not :closed
 }
 
 // Why a sample has to be collected again.
@@ -33,10 +40,32 @@ pub type Sample {
 }
   claim @left_ml >= 0 and @left_ml == @collected_ml - @attempts.sum(attempt => attempt.ml)
   claim if @outcome is some(:released(at, cleared)) { cleared.sample == @id and at <= @deadline }
+  claim are_reruns(@attempts)
+  claim every method except [hand_back] { @left_ml <= old @left_ml }
   claim every method { old @outcome is none or identical(@outcome, old @outcome) }
   claim every method {
     @id == old @id and @collected_ml == old @collected_ml and @deadline == old @deadline
   }
+
+// Each attempt was pulled back before the next began. An instrument gets a sample again only in a
+// later group, and once another instrument has drawn from it.
+spec fn are_reruns(attempts: [Attempt]) -> Bool {
+  every later in 0..attempts.size {
+    every earlier in 0..later {
+      attempts[earlier].doubt is not none
+        and if attempts[earlier].instrument == attempts[later].instrument {
+          attempts[earlier].stage is :closed
+            and attempts[earlier].entry_number < attempts[later].entry_number
+            and any between in earlier + 1..later {
+              attempts[between].instrument != attempts[later].instrument
+                and attempts[between].stage is not :offered
+            }
+        } else {
+          true
+        }
+    }
+  }
+}
 
 pub fn Sample.new(id: SampleId, ml: Milliliters, deadline: Minute) -> Sample {
   Sample { id, collected_ml: ml, deadline, left_ml: ml }
@@ -74,17 +103,30 @@ pub fn Sample.may_go_to(self, instrument: InstrumentId, ml: Positive) -> Bool {
 }
 
 // The volume is subtracted as the offer is made, because the desk may never hear what became of it.
-pub fn Sample.begin_attempt(edit self, now: Minute, instrument: InstrumentId, ml: Positive) {
+pub fn Sample.begin_attempt(
+  edit self,
+  now: Minute,
+  instrument: InstrumentId,
+  entry_number: Size,
+  ml: Positive,
+) {
   require @may_go_to(instrument, ml)
-  claim @left_ml == old @left_ml - ml
-  claim @attempts == old @attempts + [Attempt { instrument, offered_at: now, ml }]
+  require @attempts.all(
+    attempt => attempt.instrument != instrument
+      or (attempt.stage is :closed and attempt.entry_number < entry_number)
+  )
+  claim @left_ml == old @left_ml - ml and @outcome is none
+  claim @attempts == old @attempts + [Attempt { instrument, entry_number, offered_at: now, ml }]
 
-  @attempts.push(Attempt { instrument, offered_at: now, ml })
+  @attempts.push(Attempt { instrument, entry_number, offered_at: now, ml })
   @left_ml -= ml
 }
 
 fn Sample.open_attempt(self, instrument: InstrumentId) -> Size {
-  @attempts.find_where(attempt => attempt.stage is not :closed and attempt.instrument == instrument)
+  claim result < @attempts.size
+  claim every index, attempt in @attempts { attempt.is_open_on(instrument) == (index == result) }
+
+  @attempts.find_where(attempt => attempt.is_open_on(instrument))
     else panic("a sample in an instrument's group has an open attempt there")
 }
 
@@ -93,16 +135,33 @@ pub fn Sample.is_entrusted_to(self, instrument: InstrumentId) -> Bool {
 }
 
 pub fn Sample.confirm_draw(edit self, instrument: InstrumentId) {
+  spec open = (old self).open_attempt(instrument)
+  claim @attempts
+    == (old @attempts).with_item_at(open, Attempt { ..(old @attempts)[open], stage: :drawn })
+  claim identical(@outcome, old @outcome)
+
   @attempts[@open_attempt(instrument)].stage = :drawn
 }
 
 // The instrument's log shows that it never drew from this sample, so that was no attempt.
 pub fn Sample.hand_back(edit self, instrument: InstrumentId) {
+  spec open = (old self).open_attempt(instrument)
+  require @attempts[@open_attempt(instrument)].stage is :offered
+  claim @attempts == (old @attempts).without(open)
+  claim @left_ml == old @left_ml + (old @attempts)[open].ml and identical(@outcome, old @outcome)
+
   @left_ml += @attempts.remove(@open_attempt(instrument)).ml
 }
 
 pub fn Sample.pull_back(edit self, instrument: InstrumentId, doubt: Doubt) {
+  spec open = (old self).open_attempt(instrument)
+  spec was = (old @attempts)[open]
   claim @left_ml == old @left_ml and identical(@outcome, old @outcome)
+  claim @attempts == (old @attempts).with_item_at(open, Attempt {
+    ..was,
+    stage: if doubt is :silence { was.stage } else { :closed },
+    doubt: was.doubt else doubt,
+  })
 
   edit attempt = @attempts[@open_attempt(instrument)]
   if doubt is not :silence { attempt.stage = :closed }

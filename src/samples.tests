@@ -9,7 +9,7 @@ const fleet = [Capability { minutes: 5, ml: 10, group_size: 1 }; 2]
 
 fn tried_once(ml: Milliliters) -> Sample {
   var sample = Sample.new(SampleId(0), ml, deadline: 60)
-  sample.begin_attempt(0, first, 10)
+  sample.begin_attempt(0, first, 1, 10)
   sample
 }
 
@@ -27,7 +27,7 @@ fn Sample.outcome_at(take self, now: Minute) -> Outcome? {
 test "an attempt costs its volume even if it's pulled back, and an offer that's handed back doesn't" {
   var sample = tried_once(25)
   sample.pull_back(first, :failed_control)
-  sample.begin_attempt(20, second, 10)
+  sample.begin_attempt(20, second, 1, 10)
   expect sample.left_ml == 5
   sample.hand_back(second)
   expect sample.left_ml == 15 and sample.attempts.size == 1
@@ -44,7 +44,7 @@ test "a doubtful sample goes elsewhere, if there's enough of it" {
 test "it may go back to an instrument only once another is known to have had it" {
   var sample = tried_once(30)
   sample.pull_back(first, :failed_control)
-  sample.begin_attempt(20, second, 10)
+  sample.begin_attempt(20, second, 1, 10)
   sample.pull_back(second, :silence)
   expect not sample.may_go_to(first, 10)
   sample.confirm_draw(second)
@@ -80,7 +80,7 @@ test "a result after the deadline isn't released" {
 test "the first result to be cleared stands" {
   var sample = tried_once(20)
   sample.pull_back(first, :silence)
-  sample.begin_attempt(20, second, 10)
+  sample.begin_attempt(20, second, 1, 10)
   sample.release(30, cleared_on(second))
   sample.release(31, cleared_on(first))
   expect sample.outcome is some(:released(30, cleared))

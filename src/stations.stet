@@ -28,7 +28,7 @@ pub fn Station.begin_group(
 ) {
   for id in chosen {
     // allow(slow-guard): It only loops over one sample's attempts.
-    samples[Int(id)].begin_attempt(now, @journal.instrument, ml)
+    samples[Int(id)].begin_attempt(now, @journal.instrument, @journal.next_number, ml)
   }
 
   @group = Group { entry_number: @journal.next_number, samples: chosen, moved_at: now }

@@ -18,13 +18,29 @@ pub type Desk {
   stations: List<Station>,
   pub readonly samples: List<Sample> = [],
 }
+  claim @stations.size == @fleet.size
+  claim every index, station in @stations {
+    station.journal.instrument == InstrumentId(index) and station.journal.control == @policy.control
+  }
+
+  // Rules 2 and 3: the samples' attempts are just what the logs that have been read say they are.
+  claim every station in @stations { station.accounts_for(@samples) }
+
+pub spec fn Desk.has_not_begun(self) -> Bool {
+  every station in @stations { station.journal.next_number == 0 and station.group is none }
+}
 
 pub fn Desk.new(policy: Policy, take fleet: List<Capability>) -> Desk {
+  claim result.has_not_begun()
+
   stations = List.filled_by(fleet.size, index => Station.new(InstrumentId(index), policy.control))
   Desk { policy, fleet, stations }
 }
 
 pub fn Desk.add_sample(edit self, ml: Milliliters, deadline: Minute) {
+  proved require @has_not_begun()
+  claim @has_not_begun()
+
   @samples.push(Sample.new(SampleId(@samples.size), ml, deadline))
 }
 
@@ -63,6 +79,11 @@ pub fn Desk.step(
 fn Desk.read_entries(edit self, now: Minute, inbox: [Envelope<ToDesk>]) -> Set<InstrumentId> {
   var senders = Set<InstrumentId>()
   for envelope in inbox {
+    invariant every station in @stations { station.accounts_for(@samples) }
+    invariant every index, station in @stations {
+      station.journal.instrument == InstrumentId(index)
+    }
+
     :entry(arrived) = envelope.message else continue
     senders.add(arrived.instrument)
     @stations[Int(arrived.instrument)].hear(now, arrived, edit @samples)
@@ -95,6 +116,8 @@ fn Desk.ready_instruments(self, inbox: [Envelope<ToDesk>]) -> List<InstrumentId>
 }
 
 fn Desk.make_offer(edit self, now: Minute, instrument: InstrumentId) {
+  require @stations[Int(instrument)].group is none
+
   chosen = @choose(now, instrument).map(ticket => ticket.sample)
   if chosen.is_empty() { return }
   @stations[Int(instrument)].begin_group(now, chosen, @fleet[Int(instrument)].ml, edit @samples)

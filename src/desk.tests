@@ -1,3 +1,5 @@
+import sim
+import tasks
 import ./entries { Entry, Event }
 
 const good = Event.control(10)
@@ -140,4 +142,24 @@ test "a late failed control doesn't pull back the rerun" {
   desk.ask(16, 1)
   desk.hear(17, 0, measured([0], bad))
   expect desk.states() == "O"
+}
+
+// Whether the desk stops the program at these entries, which follow an offer of sample 0.
+fn is_stopped_by(events: [Event]) -> Bool {
+  sim.allow_panics(3)
+  tasks.isolated(() => {
+    var desk = desk_with([99, 0])
+    desk.ask(1, 0)
+    desk.hear(10, 0, events)
+    false
+  }) catch _ {
+    true
+  }
+}
+
+test "a log that breaks the instrument's own rules stops the desk" {
+  expect not is_stopped_by(measured([0], good))
+  expect is_stopped_by([:drew([SampleId(0), SampleId(1)])])
+  expect is_stopped_by(measured([0], good) + [:drew([SampleId(0)])])
+  expect is_stopped_by([:drew([SampleId(0)]), good])
 }

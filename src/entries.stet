@@ -10,7 +10,13 @@ pub type Event =
 // Each instrument numbers its entries from 0, and carries on counting after a restart.
 pub data Entry { instrument: InstrumentId, number: Size, at: Minute, event: Event }
 
-spec fn is_passing_control(entry: Entry, control: Control) -> Bool {
+pub spec fn Entry.shows_draw(self, sample: SampleId) -> Bool {
+  @event is :drew(samples) and samples.has(sample)
+}
+
+pub spec fn Entry.ends_group(self) -> Bool { @event is :control(_) | :restarted }
+
+pub spec fn is_passing_control(entry: Entry, control: Control) -> Bool {
   entry.event is :control(measured) and control.passes(measured)
 }
 
@@ -52,6 +58,8 @@ pub type Cleared {
   claim any entry in @bracket.entries { entry.event == :reading(@sample, @level) }
 
 pub fn Bracket.readings(take self) -> List<Cleared> {
+  claim every cleared in result { identical(cleared.bracket.value, self) }
+
   bracket = Frozen.of(self)
   var cleared = List<Cleared>()
   for entry in bracket.entries {

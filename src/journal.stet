@@ -10,6 +10,8 @@ pub type Journal {
   pub readonly instrument: InstrumentId,
   pub readonly control: Control,
   pub readonly next_number: Size = 0,
+  // The entries that have been read so far.
+  pub readonly history: ProofOnly<List<Entry>> = proof_only([]),
   unread: Map<Size, Entry> = Map(),
   // The last control and the entries after it. It's empty if that failed, or a restart followed.
   open_run: List<Entry> = [],
@@ -17,6 +19,8 @@ pub type Journal {
   claim every number, entry in @unread {
     entry.number == number and entry.instrument == @instrument
   }
+  claim @history.size == @next_number
+  claim every method { @instrument == old @instrument and @control == old @control }
   claim if not @open_run.is_empty() {
     opens_well(@open_run, @control)
       and @open_run[0].instrument == @instrument
@@ -29,6 +33,7 @@ pub fn Journal.new(instrument: InstrumentId, control: Control) -> Journal {
 
 pub fn Journal.receive(edit self, take entry: Entry) {
   require entry.instrument == @instrument
+  claim @history == old @history
 
   if entry.number >= @next_number { @unread[entry.number] = entry }
 }
@@ -36,8 +41,12 @@ pub fn Journal.receive(edit self, take entry: Entry) {
 // Returns none if the next entry hasn't arrived.
 pub fn Journal.read_next(edit self) -> (Entry, Verdict)? {
   claim (result is none) == not (old @unread).has(old @next_number)
+  claim if result is none { identical(self, old self) }
   claim if result is some((entry, verdict)) {
-    entry.number == old @next_number
+    entry == (old @unread)[old @next_number]
+      and entry.instrument == @instrument
+      and @history == old @history + [entry]
+      and entry.number == old @next_number
       and @next_number == entry.number + 1
       and (verdict is :restart) == (entry.event is :restarted)
       and (verdict is :failed_control)
@@ -53,7 +62,13 @@ pub fn Journal.read_next(edit self) -> (Entry, Verdict)? {
     }
   }
 
+  // Nothing else clears anything.
+  claim if result is some((entry, :cleared(bracket))) {
+    entry.event is :control(_) and bracket.control == @control and bracket.closing() == entry
+  }
+
   entry = try @unread.swap_remove(@next_number)
+  @history = proof_only(@history + [entry])
   @next_number += 1
   var run = replace(edit @open_run, [])
   verdict: Verdict = match entry.event {

@@ -1,4 +1,5 @@
 // The desk's record of one sample: what's left of it, each attempt, and how it ended.
+import ./bookkeeping { is_answered, is_cleared, is_pulled_back }
 import ./entries { Cleared }
 import ./groups { Capability }
 import ./lab { InstrumentId, Milliliters, Minute, Positive, SampleId }
@@ -71,6 +72,17 @@ pub fn Sample.new(id: SampleId, ml: Milliliters, deadline: Minute) -> Sample {
   Sample { id, collected_ml: ml, deadline, left_ml: ml }
 }
 
+pub spec fn Sample.is_open_on(self, instrument: InstrumentId) -> Bool {
+  any attempt in @attempts { attempt.is_open_on(instrument) }
+}
+
+// The desk has yet to read this instrument's answer to an offer of it.
+pub spec fn Sample.is_offered_to(self, instrument: InstrumentId) -> Bool {
+  any attempt in @attempts {
+    attempt.instrument == instrument and attempt.stage is :offered
+  }
+}
+
 // It has no outcome, and no attempt that's still trusted.
 pub fn Sample.is_waiting(self) -> Bool {
   @outcome is none and @attempts.all(attempt => attempt.doubt is not none)
@@ -135,33 +147,21 @@ pub fn Sample.is_entrusted_to(self, instrument: InstrumentId) -> Bool {
 }
 
 pub fn Sample.confirm_draw(edit self, instrument: InstrumentId) {
-  spec open = (old self).open_attempt(instrument)
-  claim @attempts
-    == (old @attempts).with_item_at(open, Attempt { ..(old @attempts)[open], stage: :drawn })
-  claim identical(@outcome, old @outcome)
+  claim is_answered(old self, self, instrument, was_drawn: true)
 
   @attempts[@open_attempt(instrument)].stage = :drawn
 }
 
 // The instrument's log shows that it never drew from this sample, so that was no attempt.
 pub fn Sample.hand_back(edit self, instrument: InstrumentId) {
-  spec open = (old self).open_attempt(instrument)
-  require @attempts[@open_attempt(instrument)].stage is :offered
-  claim @attempts == (old @attempts).without(open)
-  claim @left_ml == old @left_ml + (old @attempts)[open].ml and identical(@outcome, old @outcome)
+  proved require @is_offered_to(instrument)
+  claim is_answered(old self, self, instrument, was_drawn: false)
 
   @left_ml += @attempts.remove(@open_attempt(instrument)).ml
 }
 
 pub fn Sample.pull_back(edit self, instrument: InstrumentId, doubt: Doubt) {
-  spec open = (old self).open_attempt(instrument)
-  spec was = (old @attempts)[open]
-  claim @left_ml == old @left_ml and identical(@outcome, old @outcome)
-  claim @attempts == (old @attempts).with_item_at(open, Attempt {
-    ..was,
-    stage: if doubt is :silence { was.stage } else { :closed },
-    doubt: was.doubt else doubt,
-  })
+  claim @left_ml == old @left_ml and is_pulled_back(old self, self, instrument, doubt)
 
   edit attempt = @attempts[@open_attempt(instrument)]
   if doubt is not :silence { attempt.stage = :closed }
@@ -171,7 +171,16 @@ pub fn Sample.pull_back(edit self, instrument: InstrumentId, doubt: Doubt) {
 // The first result to be cleared is the one released, even if its attempt was given up as silent.
 pub fn Sample.release(edit self, now: Minute, cleared: Cleared) {
   require cleared.sample == @id
-  claim if old @outcome is none and now <= @deadline { @outcome is some(:released(_, _)) }
+  claim is_cleared(
+    old self,
+    self,
+    cleared.bracket.closing().instrument,
+    cleared.bracket.control,
+    now,
+  )
+  claim if old @outcome is none {
+    @outcome == if now <= @deadline { some(:released(now, cleared)) } else { none }
+  }
 
   @attempts[@open_attempt(cleared.bracket.closing().instrument)].stage = :closed
   if @outcome is none and now <= @deadline { @outcome = :released(now, cleared) }

@@ -1,8 +1,13 @@
 // What the desk knows of one instrument: its log so far, and the samples that are out there.
-import ./entries { Entry }
+// The panics here check that the instrument has kept its own rules, which the claims rely on.
+import ./bookkeeping {
+  changes_just, following_keeps_matching, follows, is_answered, is_cleared, is_offered,
+  is_pulled_back, is_same_elsewhere, matches_log,
+}
+import ./entries { Bracket, Entry }
 import ./journal { Journal, Verdict }
 import ./lab { Control, InstrumentId, Minute, Positive, SampleId }
-import ./samples { Doubt, Sample }
+import ./samples { Attempt, Doubt, Sample }
 
 // The work that's out at one instrument.
 pub data Group {
@@ -13,6 +18,42 @@ pub data Group {
 }
 
 pub type Station { pub readonly journal: Journal, pub readonly group: Group? = none }
+  claim if @group is some(group) { group.samples.all_distinct(id => id) }
+  claim every method {
+    @journal.instrument == old @journal.instrument and @journal.control == old @journal.control
+  }
+
+pub spec fn Station.held(self) -> [SampleId] {
+  if @group is some(group) { group.samples } else { [] }
+}
+
+// The samples' records agree with this instrument's log, and its group is their open attempts.
+pub spec fn Station.accounts_for(self, samples: [Sample]) -> Bool {
+  @is_in_step() and every index, sample in samples {
+    sample.id == SampleId(index)
+      and matches_log(sample, @journal.instrument, @journal.control, @journal.history)
+      and @lists(sample)
+  }
+}
+
+// An offer is answered by the very next entry.
+spec fn Station.is_in_step(self) -> Bool {
+  group = @group else return true
+  if group.is_drawn {
+    group.entry_number < @journal.next_number
+  } else {
+    group.entry_number == @journal.next_number
+  }
+}
+
+spec fn Station.lists(self, sample: Sample) -> Bool {
+  @held().has(sample.id) == sample.is_open_on(@journal.instrument)
+    and every attempt in sample.attempts {
+      if attempt.is_open_on(@journal.instrument) and @group is some(group) {
+        attempt.entry_number == group.entry_number and (attempt.stage is :drawn) == group.is_drawn
+      }
+    }
+}
 
 pub fn Station.new(instrument: InstrumentId, control: Control) -> Station {
   Station { journal: Journal.new(instrument, control) }
@@ -26,7 +67,33 @@ pub fn Station.begin_group(
   ml: Positive,
   edit samples: [Sample],
 ) {
-  for id in chosen {
+  proved require @group is none and @accounts_for(samples)
+  claim @accounts_for(samples) and identical(@journal, old @journal)
+  claim @group == Group { entry_number: @journal.next_number, samples: chosen, moved_at: now }
+  spec attempt = Attempt {
+    instrument: old @journal.instrument,
+    entry_number: old @journal.next_number,
+    offered_at: now,
+    ml,
+  }
+
+  claim changes_just(
+    chosen,
+    old samples,
+    samples,
+    (was, sample) => is_offered(was, sample, attempt),
+  )
+
+  for done, id in chosen {
+    invariant chosen[..done].all_distinct(each => each)
+    invariant changes_just(
+      chosen[..done],
+      old samples,
+      samples,
+      (was, sample) => is_offered(was, sample, attempt),
+    )
+    invariant every each in chosen[..done] { 0 <= Int(each) < samples.size }
+
     // allow(slow-guard): It only loops over one sample's attempts.
     samples[Int(id)].begin_attempt(now, @journal.instrument, @journal.next_number, ml)
   }
@@ -36,20 +103,101 @@ pub fn Station.begin_group(
 
 // Acts on the entry that has arrived, and on any later ones that were waiting for it.
 pub fn Station.hear(edit self, now: Minute, arrived: Entry, edit samples: [Sample]) {
+  proved require @accounts_for(samples)
+  claim @accounts_for(samples)
+  claim every index, sample in samples {
+    is_same_elsewhere((old samples)[index], sample, @journal.instrument)
+  }
+
   @journal.receive(arrived)
-  while @journal.read_next() is some((entry, verdict)) {
-    if edit @group is some(group) { group.moved_at = now }
-    @follow_offer(entry, edit samples)
-    @follow_verdict(now, verdict, edit samples)
+  while @follow_next(now, edit samples) {
+    invariant @accounts_for(samples)
+    invariant every index, sample in samples {
+      is_same_elsewhere((old samples)[index], sample, @journal.instrument)
+    }
   }
 }
 
-// If this is the entry that an offer named, it shows what was drawn. The rest is handed back.
+// Returns false if the next entry hasn't arrived.
+fn Station.follow_next(edit self, now: Minute, edit samples: [Sample]) -> Bool {
+  proved require @accounts_for(samples)
+  claim @accounts_for(samples)
+  claim if not result {
+    identical(self, old self) and identical(samples, old samples)
+  }
+
+  claim if result {
+    @journal.history.last() is some(entry)
+      and @journal.history == old @journal.history + [entry]
+      and every index, sample in samples {
+        follows((old samples)[index], sample, entry, @journal.control, now)
+      }
+  }
+
+  (entry, verdict) = @journal.read_next() else return false
+  if edit @group is some(group) { group.moved_at = now }
+  if @group is some(group) and entry.number == group.entry_number {
+    @follow_offer(entry, edit samples)
+  } else {
+    @follow_verdict(now, entry, verdict, edit samples)
+  }
+
+  prove every index, sample in samples {
+    follows((old samples)[index], sample, entry, @journal.control, now)
+  }
+
+  prove every index, sample in samples {
+    matches_log(sample, @journal.instrument, @journal.control, @journal.history)
+  } by {
+    following_keeps_matching(
+      (old samples)[index],
+      sample,
+      entry,
+      @journal.control,
+      now,
+      old @journal.history,
+    )
+  }
+
+  true
+}
+
+// The entry that an offer named shows what was drawn. The rest is handed back.
 fn Station.follow_offer(edit self, entry: Entry, edit samples: [Sample]) {
-  edit group = @group else return
-  if entry.number != group.entry_number { return }
+  proved require every index, sample in samples {
+    if @held().has(SampleId(index)) {
+      sample.id == SampleId(index) and sample.is_offered_to(entry.instrument)
+    }
+  }
+
+  claim identical(@journal, old @journal)
+  claim every id: SampleId { @held().has(id) == entry.shows_draw(id) }
+  claim every id in @held() { (old self).held().has(id) }
+  claim if @group is some(group) {
+    old @group is some(was) and group.is_drawn and group.entry_number == was.entry_number
+  }
+
+  claim changes_just(
+    (old self).held(),
+    old samples,
+    samples,
+    (was, sample) => is_answered(was, sample, entry.instrument, entry.shows_draw(was.id)),
+  )
+
+  edit group = @group else panic("only an offer is answered")
   drawn: Set<SampleId> = if entry.event is :drew(ids) { Set.of(ids) } else { Set() }
-  for id in group.samples {
+  if not Set.of(group.samples).has_all(drawn) {
+    panic("an instrument draws only what it's offered")
+  }
+
+  for done, id in group.samples {
+    invariant changes_just(
+      group.samples[..done],
+      old samples,
+      samples,
+      (was, sample) => is_answered(was, sample, entry.instrument, entry.shows_draw(was.id)),
+    )
+
     edit sample = samples[Int(id)]
     if drawn.has(id) {
       sample.confirm_draw(entry.instrument)
@@ -63,12 +211,27 @@ fn Station.follow_offer(edit self, entry: Entry, edit samples: [Sample]) {
   if group.samples.is_empty() { @group = none }
 }
 
-fn Station.follow_verdict(edit self, now: Minute, take verdict: Verdict, edit samples: [Sample]) {
+// Any other entry draws nothing, and may end the group.
+inline fn Station.follow_verdict(
+  edit self,
+  now: Minute,
+  entry: Entry,
+  take verdict: Verdict,
+  edit samples: [Sample],
+) {
+  if entry.event is :drew(ids) and not ids.is_empty() {
+    panic("an instrument draws only what it's offered")
+  }
+
   match take verdict {
-    :undecided => return
-    :cleared(bracket) => for cleared in take bracket.readings() {
-      samples[Int(cleared.sample)].release(now, cleared)
+    :undecided => {
+      if entry.event is :control(_) and @group is not none {
+        panic("an instrument draws only after a passing control")
+      }
+
+      return
     }
+    :cleared(bracket) => @release(now, bracket, edit samples)
     :failed_control => @pull_back(:failed_control, edit samples)
     :restart => @pull_back(:restart, edit samples)
   }
@@ -76,18 +239,53 @@ fn Station.follow_verdict(edit self, now: Minute, take verdict: Verdict, edit sa
   @group = none
 }
 
-pub fn Station.pull_back(self, doubt: Doubt, edit samples: [Sample]) {
-  // It puts each sample of this instrument's group in doubt, and touches no other.
+fn Station.release(self, now: Minute, take bracket: Bracket, edit samples: [Sample]) {
+  spec instrument = (old bracket).closing().instrument
+  spec control = (old bracket).control
   claim every index, sample in samples {
-    if @group is some(group) and group.samples.has(SampleId(index)) {
-      sample.attempts.any(
-        attempt => attempt.instrument == @journal.instrument and attempt.doubt is not none
-      )
-    } else {
-      identical(sample, (old samples)[index])
+    if @held().has(SampleId(index)) or not identical(sample, (old samples)[index]) {
+      is_cleared((old samples)[index], sample, instrument, control, now)
     }
   }
 
+  readings = bracket.readings()
+  measured = Set.of(readings.map(cleared => cleared.sample))
+  if @group is some(group) and not group.samples.all(id => measured.has(id)) {
+    panic("an instrument measures all that it draws")
+  }
+
+  for done, cleared in readings {
+    invariant every index, sample in samples {
+      if readings[..done].any(each => each.sample == SampleId(index)) {
+        is_cleared((old samples)[index], sample, instrument, control, now)
+      } else {
+        identical(sample, (old samples)[index])
+      }
+    }
+
+    samples[Int(cleared.sample)].release(now, cleared)
+  }
+}
+
+pub fn Station.pull_back(self, doubt: Doubt, edit samples: [Sample]) {
+  // It puts the open attempt of each sample in this instrument's group in doubt, and touches no
+  // other.
+  claim changes_just(
+    @held(),
+    old samples,
+    samples,
+    (was, sample) => is_pulled_back(was, sample, @journal.instrument, doubt),
+  )
+
   group = @group else return
-  for id in group.samples { samples[Int(id)].pull_back(@journal.instrument, doubt) }
+  for done, id in group.samples {
+    invariant changes_just(
+      group.samples[..done],
+      old samples,
+      samples,
+      (was, sample) => is_pulled_back(was, sample, @journal.instrument, doubt),
+    )
+
+    samples[Int(id)].pull_back(@journal.instrument, doubt)
+  }
 }

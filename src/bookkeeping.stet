@@ -1,0 +1,207 @@
+// What it means for the desk's record of a sample to agree with an instrument's log. These are
+// rules 2 and 3 of NOTES.md, in the words that claims use. None of this runs.
+import ./entries { Entry, is_passing_control }
+import ./lab { Control, InstrumentId, Minute, SampleId }
+import ./samples { Attempt, Doubt, Sample }
+
+// Every draw in the log is charged as an attempt, and the log bears out every attempt.
+pub spec fn matches_log(
+  sample: Sample,
+  instrument: InstrumentId,
+  control: Control,
+  log: [Entry],
+) -> Bool {
+  (every number, entry in log {
+    if entry.shows_draw(sample.id) {
+      any attempt in sample.attempts {
+        attempt.instrument == instrument and attempt.entry_number == number
+      }
+    }
+  })
+    and every attempt in sample.attempts {
+      if attempt.instrument == instrument { is_borne_out(attempt, sample.id, control, log) }
+    }
+}
+
+// An attempt is either unanswered or drawn. A draw is closed by the first control or restart after
+// it, and is in doubt just if that's a failed control or a restart, or it was already overdue.
+pub spec fn is_borne_out(
+  attempt: Attempt,
+  sample: SampleId,
+  control: Control,
+  log: [Entry],
+) -> Bool {
+  answer = attempt.entry_number
+  was_overdue = attempt.doubt == :silence
+  if answer >= log.size {
+    answer == log.size and attempt.stage is :offered and (was_overdue or attempt.doubt is none)
+  } else if ending(log, answer) is some(end) {
+    log[answer].shows_draw(sample)
+      and attempt.stage is :closed
+      and (was_overdue or attempt.doubt == doubt_cast_by(end, control))
+  } else {
+    log[answer].shows_draw(sample)
+      and attempt.stage is :drawn
+      and (was_overdue or attempt.doubt is none)
+  }
+}
+
+// The first control or restart from this entry on.
+pub spec fn ending(log: [Entry], number: Size) -> Entry? {
+  if number >= log.size { return none }
+  log[number..].first_where(entry => entry.ends_group())
+}
+
+pub spec fn doubt_cast_by(end: Entry, control: Control) -> Doubt? {
+  if is_passing_control(end, control) { return none }
+  if end.event is :restarted { :restart } else { :failed_control }
+}
+
+pub proof fn ending_after_one_more(log: [Entry], entry: Entry, number: Size) {
+  about ending(log + [entry], number)
+
+  require number <= log.size
+
+  claim ending(log + [entry], number)
+    == if ending(log, number) is some(end) {
+      some(end)
+    } else if entry.ends_group() {
+      some(entry)
+    } else {
+      none
+    }
+}
+
+spec fn open_index(sample: Sample, instrument: InstrumentId) -> Size? {
+  sample.attempts.find_where(attempt => attempt.is_open_on(instrument))
+}
+
+pub spec fn is_same_sample(before: Sample, after: Sample) -> Bool {
+  after.id == before.id
+    and after.collected_ml == before.collected_ml
+    and after.deadline == before.deadline
+}
+
+pub spec fn is_offered(before: Sample, after: Sample, attempt: Attempt) -> Bool {
+  is_same_sample(before, after)
+    and before.outcome is none
+    and after.outcome is none
+    and after.attempts == before.attempts + [attempt]
+}
+
+// The open attempt is confirmed if it was drawn, and otherwise taken off the record.
+pub spec fn is_answered(
+  before: Sample,
+  after: Sample,
+  instrument: InstrumentId,
+  was_drawn: Bool,
+) -> Bool {
+  open = open_index(before, instrument) else return false
+  is_same_sample(before, after)
+    and after.outcome == before.outcome
+    and after.attempts
+      == if was_drawn {
+        before.attempts.with_item_at(open, Attempt { ..before.attempts[open], stage: :drawn })
+      } else {
+        before.attempts.without(open)
+      }
+}
+
+// The open attempt is put in doubt, and no other.
+pub spec fn is_pulled_back(
+  before: Sample,
+  after: Sample,
+  instrument: InstrumentId,
+  doubt: Doubt,
+) -> Bool {
+  open = open_index(before, instrument) else return false
+  was = before.attempts[open]
+  is_same_sample(before, after)
+    and after.outcome == before.outcome
+    and after.attempts == before.attempts.with_item_at(open, Attempt {
+      ..was,
+      stage: if doubt is :silence { was.stage } else { :closed },
+      doubt: was.doubt else doubt,
+    })
+}
+
+// The open attempt is closed, and its result is released unless it's late or not the first.
+pub spec fn is_cleared(
+  before: Sample,
+  after: Sample,
+  instrument: InstrumentId,
+  control: Control,
+  now: Minute,
+) -> Bool {
+  open = open_index(before, instrument) else return false
+  is_same_sample(before, after)
+    and after.attempts
+      == before.attempts.with_item_at(open, Attempt { ..before.attempts[open], stage: :closed })
+    and if before.outcome is none and now <= before.deadline {
+      after.outcome is some(:released(at, cleared))
+        and at == now
+        and cleared.bracket.control == control
+    } else {
+      after.outcome == before.outcome
+    }
+}
+
+// All that reading one entry does to a sample's record.
+pub spec fn follows(
+  before: Sample,
+  after: Sample,
+  entry: Entry,
+  control: Control,
+  now: Minute,
+) -> Bool {
+  instrument = entry.instrument
+  if before.is_offered_to(instrument) {
+    is_answered(before, after, instrument, entry.shows_draw(before.id))
+  } else if not (before.is_open_on(instrument) and entry.ends_group()) {
+    identical(after, before) and not entry.shows_draw(before.id)
+  } else if doubt_cast_by(entry, control) is some(doubt) {
+    is_pulled_back(before, after, instrument, doubt)
+  } else {
+    is_cleared(before, after, instrument, control, now)
+  }
+}
+
+pub proof fn following_keeps_matching(
+  before: Sample,
+  after: Sample,
+  entry: Entry,
+  control: Control,
+  now: Minute,
+  log: [Entry],
+) {
+  require matches_log(before, entry.instrument, control, log)
+  require follows(before, after, entry, control, now)
+  claim matches_log(after, entry.instrument, control, log + [entry])
+}
+
+// Whatever one instrument did, the attempts on the others are as they were.
+pub spec fn is_same_elsewhere(before: Sample, after: Sample, instrument: InstrumentId) -> Bool {
+  is_same_sample(before, after)
+    and (every attempt in before.attempts {
+      attempt.instrument == instrument or after.attempts.has(attempt)
+    })
+    and (every attempt in after.attempts {
+      attempt.instrument == instrument or before.attempts.has(attempt)
+    })
+}
+
+// Each of these samples has changed in this way, and no other has changed at all.
+pub spec fn changes_just(
+  ids: [SampleId],
+  before: [Sample],
+  after: [Sample],
+  change: fn(Sample, Sample) -> Bool,
+) -> Bool {
+  after.size == before.size and every index, sample in after {
+    if ids.has(SampleId(index)) {
+      change(before[index], sample)
+    } else {
+      identical(sample, before[index])
+    }
+  }
+}

@@ -190,6 +190,23 @@ pub spec fn is_same_elsewhere(before: Sample, after: Sample, instrument: Instrum
     })
 }
 
+// Reading a log begins no attempt, calls none overdue, and reaches no outcome but a release.
+pub spec fn is_after_reading(before: Sample, after: Sample, control: Control, now: Minute) -> Bool {
+  if before.attempts.all(attempt => attempt.stage is :closed) { return identical(after, before) }
+  is_same_sample(before, after)
+    and (after.outcome == before.outcome
+      or (before.outcome is none
+        and after.outcome is some(:released(at, cleared))
+        and at == now
+        and cleared.bracket.control == control))
+    and every attempt in after.attempts {
+      any was in before.attempts {
+        attempt == Attempt { ..was, stage: attempt.stage, doubt: attempt.doubt }
+          and (attempt.doubt == :silence) == (was.doubt == :silence)
+      }
+    }
+}
+
 // Each of these samples has changed in this way, and no other has changed at all.
 pub spec fn changes_just(
   ids: [SampleId],

@@ -1,5 +1,6 @@
 // The rules that the desk follows. It offers samples to instruments, reads their logs, and decides
 // what's released, rerun or collected again. It knows only what its messages tell it.
+import ./bookkeeping { is_after_reading, is_same_sample }
 import ./groups { Capability, Ticket }
 import ./lab { Control, InstrumentId, Milliliters, Minute, Positive, SampleId }
 import ./messages { Envelope, Offer, ToDesk, ToInstrument }
@@ -13,8 +14,8 @@ pub data Policy {
 }
 
 pub type Desk {
-  policy: Policy,
-  fleet: List<Capability>,
+  pub readonly policy: Policy,
+  pub readonly fleet: List<Capability>,
   stations: List<Station>,
   pub readonly samples: List<Sample> = [],
 }
@@ -25,13 +26,54 @@ pub type Desk {
 
   // Rules 2 and 3: the samples' attempts are just what the logs that have been read say they are.
   claim every station in @stations { station.accounts_for(@samples) }
+  claim every index, sample in @samples {
+    sample.id == SampleId(index) and keeps_policy(sample, @policy, @fleet)
+  }
+  claim every method { @policy == old @policy and @fleet == old @fleet }
+
+  // Rule 5: no sample is dropped or replaced, and no outcome changes.
+  claim every method except [add_sample] { are_kept(old @samples, @samples) }
+
+// Each attempt took that instrument's milliliters, and was offered in time for it to finish. A
+// result is vouched for by the lab's own control, and a sample is given up only with good reason.
+pub spec fn keeps_policy(sample: Sample, policy: Policy, fleet: [Capability]) -> Bool {
+  (every attempt in sample.attempts {
+    fleet.get(Int(attempt.instrument)) is some(capability)
+      and attempt.ml == capability.ml
+      and attempt.offered_at + 2 * policy.transit + 2 * capability.minutes <= sample.deadline
+  })
+    and match sample.outcome {
+      none => true
+      some(:released(_, cleared)) => cleared.bracket.control == policy.control
+      some(:recollect(at, obstacle)) => sample.is_stopped_by(obstacle, at, fleet, policy.transit)
+    }
+}
+
+pub spec fn are_kept(before: [Sample], after: [Sample]) -> Bool {
+  after.size == before.size and every index, was in before {
+    is_same_sample(was, after[index])
+      and (was.outcome is none or after[index].outcome == was.outcome)
+  }
+}
+
+// Every sample that's due has an outcome, and each new outcome is dated now.
+pub spec fn are_as_of(now: Minute, before: [Sample], after: [Sample]) -> Bool {
+  are_kept(before, after) and every index, sample in after {
+    if sample.outcome is some(outcome) {
+      before[index].outcome is not none or outcome.minute() == now
+    } else {
+      now < sample.deadline
+    }
+  }
+}
 
 pub spec fn Desk.has_not_begun(self) -> Bool {
   every station in @stations { station.journal.next_number == 0 and station.group is none }
 }
 
 pub fn Desk.new(policy: Policy, take fleet: List<Capability>) -> Desk {
-  claim result.has_not_begun()
+  claim result.has_not_begun() and result.samples.is_empty()
+  claim result.policy == policy and result.fleet == fleet
 
   stations = List.filled_by(fleet.size, index => Station.new(InstrumentId(index), policy.control))
   Desk { policy, fleet, stations }
@@ -40,6 +82,7 @@ pub fn Desk.new(policy: Policy, take fleet: List<Capability>) -> Desk {
 pub fn Desk.add_sample(edit self, ml: Milliliters, deadline: Minute) {
   proved require @has_not_begun()
   claim @has_not_begun()
+  claim @samples == old @samples + [Sample.new(SampleId(old @samples.size), ml, deadline)]
 
   @samples.push(Sample.new(SampleId(@samples.size), ml, deadline))
 }
@@ -52,9 +95,7 @@ pub fn Desk.step(
   now: Minute,
   inbox: [Envelope<ToDesk>],
 ) -> List<Envelope<ToInstrument>> {
-  claim every sample in @samples {
-    if sample.deadline <= now { sample.outcome is not none }
-  }
+  claim are_as_of(now, old @samples, @samples)
 
   var outbox = List<Envelope<ToInstrument>>()
   for instrument in @read_entries(now, inbox) {
@@ -71,17 +112,26 @@ pub fn Desk.step(
     }
   }
 
-  for edit sample in @samples { sample.review(now, @fleet, @policy.transit) }
+  @review_samples(now)
   outbox
 }
 
 // Returns the instruments that sent entries.
 fn Desk.read_entries(edit self, now: Minute, inbox: [Envelope<ToDesk>]) -> Set<InstrumentId> {
+  claim every index, sample in @samples {
+    is_after_reading((old @samples)[index], sample, @policy.control, now)
+  }
+
   var senders = Set<InstrumentId>()
   for envelope in inbox {
     invariant every station in @stations { station.accounts_for(@samples) }
     invariant every index, station in @stations {
       station.journal.instrument == InstrumentId(index)
+        and station.journal.control == @policy.control
+    }
+
+    invariant every index, sample in @samples {
+      is_after_reading((old @samples)[index], sample, @policy.control, now)
     }
 
     :entry(arrived) = envelope.message else continue
@@ -94,6 +144,8 @@ fn Desk.read_entries(edit self, now: Minute, inbox: [Envelope<ToDesk>]) -> Set<I
 
 // The group stays at its station, so that a report that's only late can still release it.
 fn Desk.pull_back_from_silent(edit self, now: Minute) {
+  claim every index, sample in @samples { sample.outcome == (old @samples)[index].outcome }
+
   for index, station in @stations {
     group = station.group else continue
     due = group.moved_at + 2 * @policy.transit + @fleet[index].minutes
@@ -117,6 +169,7 @@ fn Desk.ready_instruments(self, inbox: [Envelope<ToDesk>]) -> List<InstrumentId>
 
 fn Desk.make_offer(edit self, now: Minute, instrument: InstrumentId) {
   require @stations[Int(instrument)].group is none
+  claim every index, sample in @samples { sample.outcome == (old @samples)[index].outcome }
 
   chosen = @choose(now, instrument).map(ticket => ticket.sample)
   if chosen.is_empty() { return }
@@ -175,4 +228,12 @@ fn Desk.ticket(self, sample: SampleId) -> Ticket {
 fn Desk.offer_of(self, group: Group, instrument: InstrumentId) -> Offer {
   wanted = group.samples.filter(id => @samples[Int(id)].is_entrusted_to(instrument))
   Offer { entry_number: group.entry_number, tickets: wanted.map(id => @ticket(id)) }
+}
+
+fn Desk.review_samples(edit self, now: Minute) {
+  claim identical(@stations, old @stations)
+  claim are_as_of(now, old @samples, @samples)
+  claim every index, sample in @samples { sample.attempts == (old @samples)[index].attempts }
+
+  for edit sample in @samples { sample.review(now, @fleet, @policy.transit) }
 }

@@ -31,6 +31,12 @@ pub type Obstacle = no_other_instrument | too_little_left | too_late | no_result
 
 pub type Outcome = released(Minute, Cleared) | recollect(Minute, Obstacle)
 
+pub spec fn Outcome.minute(self) -> Minute {
+  match self {
+    :released(at, _) | :recollect(at, _) => at
+  }
+}
+
 pub type Sample {
   pub readonly id: SampleId,
   pub readonly collected_ml: Milliliters,
@@ -186,17 +192,31 @@ pub fn Sample.release(edit self, now: Minute, cleared: Cleared) {
   if @outcome is none and now <= @deadline { @outcome = :released(now, cleared) }
 }
 
+// Rule 6. Before its deadline, a sample is given up only if no attempt is open, and this obstacle
+// stops each instrument but the one that had it last.
+pub spec fn Sample.is_stopped_by(
+  self,
+  obstacle: Obstacle,
+  now: Minute,
+  fleet: [Capability],
+  transit: Positive,
+) -> Bool {
+  if obstacle is :no_result { return now >= @deadline }
+  @attempts.all(attempt => attempt.stage is :closed) and every index, capability in fleet {
+    (@attempts.last() is some(last) and last.instrument == InstrumentId(index))
+      or (obstacle is :too_little_left | :too_late and capability.ml > @left_ml)
+      or (obstacle is :too_late and now + 2 * transit + 2 * capability.minutes > @deadline)
+  }
+}
+
 // Gives up on the sample if nothing can save it. `transit` is the time to allow for each message.
 pub fn Sample.review(edit self, now: Minute, fleet: [Capability], transit: Positive) {
   claim if now >= @deadline { @outcome is not none }
-
-  // Before its deadline, it's given up only if no attempt is open and no instrument could take it.
-  claim if old @outcome is none and @outcome is not none and now < @deadline {
-    @attempts.all(attempt => attempt.stage is :closed) and every index, capability in fleet {
-      (@attempts.size > 0 and @attempts[@attempts.size - 1].instrument == InstrumentId(index))
-        or capability.ml > @left_ml
-        or now + 2 * transit + 2 * capability.minutes > @deadline
-    }
+  claim @attempts == old @attempts
+  claim if old @outcome is none and @outcome is some(outcome) {
+    outcome is :recollect(at, obstacle)
+      and at == now
+      and @is_stopped_by(obstacle, now, fleet, transit)
   }
 
   if @outcome is not none { return }

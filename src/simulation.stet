@@ -1,10 +1,11 @@
 // Runs the nodes a minute at a time, and plays the world around them: the water, the power and the
 // network. Only this module sees the faults and the true levels.
 import random
-import ./desk { Desk, Policy }
+import ./desk { Desk, Policy, are_as_of, keeps_policy }
 import ./entries { Entry }
+import ./groups { Capability }
 import ./instruments { Instrument, Specimen }
-import ./lab { InstrumentId, Level, Minute }
+import ./lab { InstrumentId, Level, Minute, SampleId }
 import ./messages { Envelope, ToDesk, ToInstrument }
 import ./network { Network }
 import ./samples { Sample }
@@ -20,11 +21,53 @@ pub type World {
   to_instruments: Network<Envelope<ToInstrument>>,
 }
 
+// These are the scenario's samples, in its order.
+spec fn are_from(scenario: Scenario, samples: [Sample]) -> Bool {
+  samples.size == scenario.samples.size and every index, given in scenario.samples {
+    samples[index].id == SampleId(index)
+      and samples[index].collected_ml == given.ml
+      and samples[index].deadline == given.deadline
+  }
+}
+
+spec fn policy_of(scenario: Scenario) -> Policy {
+  Policy {
+    control: scenario.control,
+    transit: scenario.network.max_delay,
+    patience: scenario.patience,
+  }
+}
+
+spec fn fleet_of(scenario: Scenario) -> [Capability] {
+  scenario.instruments.map(setup => Capability {
+    minutes: setup.minutes,
+    ml: setup.ml,
+    group_size: setup.group_size,
+  })
+}
+
 pub fn run(scenario: Scenario, seed: Int) -> History {
-  claim every sample in result.samples { sample.outcome is not none }
+  claim are_from(scenario, result.samples)
+  claim every sample in result.samples {
+    sample.outcome is some(outcome) and outcome.minute() <= sample.deadline
+  }
+
+  claim every sample in result.samples {
+    keeps_policy(sample, policy_of(scenario), fleet_of(scenario))
+  }
 
   var world = World.new(scenario, seed), now: Minute = 0
   loop {
+    invariant world.desk.policy == policy_of(scenario) and world.desk.fleet == fleet_of(scenario)
+    invariant are_from(scenario, world.desk.samples)
+    invariant every sample in world.desk.samples {
+      if sample.outcome is some(outcome) {
+        outcome.minute() <= sample.deadline
+      } else {
+        now <= sample.deadline
+      }
+    }
+
     world.step(scenario, now)
     if world.desk.is_done() { break }
     now += 1
@@ -34,6 +77,10 @@ pub fn run(scenario: Scenario, seed: Int) -> History {
 }
 
 pub fn World.new(scenario: Scenario, seed: Int) -> World {
+  claim result.desk.policy == policy_of(scenario) and result.desk.fleet == fleet_of(scenario)
+  claim are_from(scenario, result.desk.samples)
+  claim every sample in result.desk.samples { sample.outcome is none }
+
   control = scenario.control
   fleet = scenario.instruments.map(setup => setup.capability())
   policy = Policy { control, transit: scenario.network.max_delay, patience: scenario.patience }
@@ -60,11 +107,16 @@ pub fn World.step(
   scenario: Scenario,
   now: Minute,
 ) -> ignorable List<Envelope<ToInstrument>> {
+  claim @desk.policy == old @desk.policy and @desk.fleet == old @desk.fleet
+  claim are_as_of(now, old @desk.samples, @desk.samples)
+
   @step_instruments(scenario, now)
   @step_desk(scenario, now)
 }
 
 fn World.step_instruments(edit self, scenario: Scenario, now: Minute) {
+  claim identical(@desk, old @desk)
+
   var inboxes = List.filled(@instruments.size, List<ToInstrument>())
   for envelope in take @to_instruments.deliver(now) {
     if is_reachable(scenario, envelope.instrument, now) {

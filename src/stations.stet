@@ -1,8 +1,8 @@
 // What the desk knows of one instrument: its log so far, and the samples that are out there.
 // The panics here check that the instrument has kept its own rules, which the claims rely on.
 import ./bookkeeping {
-  changes_just, following_keeps_matching, follows, is_answered, is_cleared, is_offered,
-  is_pulled_back, is_same_elsewhere, matches_log,
+  changes_just, following_keeps_matching, follows, is_after_reading, is_answered, is_cleared,
+  is_offered, is_pulled_back, is_same_elsewhere, matches_log,
 }
 import ./entries { Bracket, Entry }
 import ./journal { Journal, Verdict }
@@ -107,6 +107,7 @@ pub fn Station.hear(edit self, now: Minute, arrived: Entry, edit samples: [Sampl
   claim @accounts_for(samples)
   claim every index, sample in samples {
     is_same_elsewhere((old samples)[index], sample, @journal.instrument)
+      and is_after_reading((old samples)[index], sample, @journal.control, now)
   }
 
   @journal.receive(arrived)
@@ -114,6 +115,7 @@ pub fn Station.hear(edit self, now: Minute, arrived: Entry, edit samples: [Sampl
     invariant @accounts_for(samples)
     invariant every index, sample in samples {
       is_same_elsewhere((old samples)[index], sample, @journal.instrument)
+        and is_after_reading((old samples)[index], sample, @journal.control, now)
     }
   }
 }

@@ -29,6 +29,11 @@ pub type Desk {
   claim every index, sample in @samples {
     sample.id == SampleId(index) and keeps_policy(sample, @policy, @fleet)
   }
+  claim every station in @stations {
+    if station.group is some(group) and not group.is_drawn {
+      are_by_deadline(group.samples, @samples)
+    }
+  }
   claim every method { @policy == old @policy and @fleet == old @fleet }
 
   // Rule 5: no sample is dropped or replaced, and no outcome changes.
@@ -67,6 +72,75 @@ pub spec fn are_as_of(now: Minute, before: [Sample], after: [Sample]) -> Bool {
   }
 }
 
+spec fn are_by_deadline(ids: [SampleId], samples: [Sample]) -> Bool {
+  (every id in ids { 0 <= Int(id) < samples.size }) and every later in 0..ids.size {
+    every earlier in 0..later {
+      samples[Int(ids[earlier])].deadline <= samples[Int(ids[later])].deadline
+    }
+  }
+}
+
+spec fn says_ready(station: Station, inbox: [Envelope<ToDesk>]) -> Bool {
+  any envelope in inbox {
+    envelope.instrument == station.journal.instrument
+      and envelope.message == :ready(station.journal.next_number)
+  }
+}
+
+// The sample is waiting, and this instrument could finish it in time.
+spec fn Desk.could_offer(self, now: Minute, index: Int, sample: Sample) -> Bool {
+  @fleet.get(index) is some(capability)
+    and sample.may_go_to(InstrumentId(index), capability.ml)
+    and now + 2 * @policy.transit + 2 * capability.minutes <= sample.deadline
+}
+
+// Rule 4. There's time for the offer, the whole group, its closing control and the report, and no
+// more urgent sample that this instrument could have taken is left waiting.
+spec fn Desk.is_fair(self, now: Minute, index: Int, ids: [SampleId]) -> Bool {
+  every id in ids {
+    @samples.get(Int(id)) is some(sample)
+      and @fleet.get(index) is some(capability)
+      and now + 2 * @policy.transit + (ids.size + 1) * capability.minutes <= sample.deadline
+      and every other in @samples {
+        if @could_offer(now, index, other) { sample.deadline <= other.deadline }
+      }
+  }
+}
+
+// The offer is in deadline order, and each of its samples has been charged for it.
+spec fn Desk.stands_by(self, instrument: InstrumentId, offer: Offer) -> Bool {
+  are_by_deadline(offer.sample_ids(), @samples) and every ticket in offer.tickets {
+    @samples.get(Int(ticket.sample)) is some(sample)
+      and ticket.finish_by == sample.deadline - @policy.transit
+      and any attempt in sample.attempts {
+        attempt.instrument == instrument
+          and attempt.entry_number == offer.entry_number
+          and attempt.doubt is none
+      }
+  }
+}
+
+// An offer goes out every minute, until it's answered or no longer needed.
+spec fn Desk.are_all_offered(self, outbox: [Envelope<ToInstrument>]) -> Bool {
+  every index in 0..@fleet.size {
+    every sample in @samples {
+      if sample.is_due_an_offer(InstrumentId(index)) {
+        any envelope in outbox {
+          envelope.instrument == InstrumentId(index)
+            and envelope.message is :offer(offer)
+            and offer.sample_ids().has(sample.id)
+        }
+      }
+    }
+  }
+}
+
+// No sample has become available to an instrument since `before`.
+spec fn has_no_more_waiting(before: [Sample], after: [Sample]) -> Bool {
+  are_kept(before, after)
+    and every index, sample in after { not sample.is_waiting() or identical(sample, before[index]) }
+}
+
 pub spec fn Desk.has_not_begun(self) -> Bool {
   every station in @stations { station.journal.next_number == 0 and station.group is none }
 }
@@ -97,6 +171,27 @@ pub fn Desk.step(
 ) -> List<Envelope<ToInstrument>> {
   claim are_as_of(now, old @samples, @samples)
 
+  // Every offer that goes out is in order, and is fair unless it repeats one from an earlier
+  // minute.
+  claim every envelope in result {
+    index = Int(envelope.instrument)
+    if envelope.message is :offer(offer) {
+      @stands_by(envelope.instrument, offer)
+        and 0 <= index < @stations.size
+        and ((old @stations)[index].awaits(offer.entry_number)
+          or @is_fair(now, index, offer.sample_ids()))
+    }
+  }
+
+  claim @are_all_offered(result)
+
+  // An instrument that says it's ready is left idle only if no sample could go to it.
+  claim every index, station in @stations {
+    if says_ready(station, inbox) and station.group is none {
+      not @samples.any(sample => @could_offer(now, index, sample))
+    }
+  }
+
   var outbox = List<Envelope<ToInstrument>>()
   for instrument in @read_entries(now, inbox) {
     next_number = @stations[Int(instrument)].journal.next_number
@@ -104,14 +199,8 @@ pub fn Desk.step(
   }
 
   @pull_back_from_silent(now)
-  for instrument in @ready_instruments(inbox) { @make_offer(now, instrument) }
-  for index, station in @stations {
-    instrument = InstrumentId(index)
-    if station.group is some(group) and not group.is_drawn {
-      outbox.push(Envelope { instrument, message: :offer(@offer_of(group, instrument)) })
-    }
-  }
-
+  @make_offers(now, inbox)
+  outbox.append(@open_offers())
   @review_samples(now)
   outbox
 }
@@ -121,6 +210,8 @@ fn Desk.read_entries(edit self, now: Minute, inbox: [Envelope<ToDesk>]) -> Set<I
   claim every index, sample in @samples {
     is_after_reading((old @samples)[index], sample, @policy.control, now)
   }
+
+  claim every index, station in @stations { station.is_later_than((old @stations)[index]) }
 
   var senders = Set<InstrumentId>()
   for envelope in inbox {
@@ -134,6 +225,9 @@ fn Desk.read_entries(edit self, now: Minute, inbox: [Envelope<ToDesk>]) -> Set<I
       is_after_reading((old @samples)[index], sample, @policy.control, now)
     }
 
+    invariant @stations.size == old @stations.size
+      and every index, station in @stations { station.is_later_than((old @stations)[index]) }
+
     :entry(arrived) = envelope.message else continue
     senders.add(arrived.instrument)
     @stations[Int(arrived.instrument)].hear(now, arrived, edit @samples)
@@ -144,6 +238,7 @@ fn Desk.read_entries(edit self, now: Minute, inbox: [Envelope<ToDesk>]) -> Set<I
 
 // The group stays at its station, so that a report that's only late can still release it.
 fn Desk.pull_back_from_silent(edit self, now: Minute) {
+  claim identical(@stations, old @stations)
   claim every index, sample in @samples { sample.outcome == (old @samples)[index].outcome }
 
   for index, station in @stations {
@@ -156,8 +251,17 @@ fn Desk.pull_back_from_silent(edit self, now: Minute) {
 // Those that have just said they're ready, and whose logs the desk has read to the end. The fastest
 // comes first, since it will be offered the most urgent samples.
 fn Desk.ready_instruments(self, inbox: [Envelope<ToDesk>]) -> List<InstrumentId> {
+  claim every index, station in @stations {
+    result.has(InstrumentId(index)) == (says_ready(station, inbox) and station.group is none)
+  }
+
   var ready = Set<InstrumentId>()
-  for envelope in inbox {
+  for done, envelope in inbox {
+    invariant every index, station in @stations {
+      ready.has(InstrumentId(index))
+        == (says_ready(station, inbox[..done]) and station.group is none)
+    }
+
     station = @stations[Int(envelope.instrument)]
     if envelope.message == :ready(station.journal.next_number) and station.group is none {
       ready.add(envelope.instrument)
@@ -167,9 +271,52 @@ fn Desk.ready_instruments(self, inbox: [Envelope<ToDesk>]) -> List<InstrumentId>
   ready.keys().sorted_by(instrument => (@fleet[Int(instrument)].minutes, Int(instrument)))
 }
 
+fn Desk.make_offers(edit self, now: Minute, inbox: [Envelope<ToDesk>]) {
+  claim every index, sample in @samples { sample.outcome == (old @samples)[index].outcome }
+  claim every index, station in @stations {
+    identical(station, (old @stations)[index]) or @is_fair(now, index, station.held())
+  }
+
+  claim every index, station in @stations {
+    if says_ready(station, inbox) and station.group is none {
+      not @samples.any(sample => @could_offer(now, index, sample))
+    }
+  }
+
+  ready = @ready_instruments(inbox)
+  for done, instrument in ready {
+    invariant @fleet == old @fleet and @policy == old @policy and are_kept(old @samples, @samples)
+    invariant every index, sample in @samples { sample.outcome == (old @samples)[index].outcome }
+    invariant every index, station in @stations {
+      identical(station, (old @stations)[index])
+        or (station.group is not none and @is_fair(now, index, station.held()))
+    }
+
+    invariant every index, station in @stations {
+      if ready[..done].has(InstrumentId(index)) and station.group is none {
+        not @samples.any(sample => @could_offer(now, index, sample))
+      }
+    }
+
+    @make_offer(now, instrument)
+  }
+}
+
 fn Desk.make_offer(edit self, now: Minute, instrument: InstrumentId) {
   require @stations[Int(instrument)].group is none
   claim every index, sample in @samples { sample.outcome == (old @samples)[index].outcome }
+  claim has_no_more_waiting(old @samples, @samples)
+  claim every index, station in @stations {
+    if index == Int(instrument) and station.group is not none {
+      @is_fair(now, index, station.held())
+    } else {
+      identical(station, (old @stations)[index])
+    }
+  }
+
+  claim if @stations[Int(instrument)].group is none {
+    not @samples.any(sample => @could_offer(now, Int(instrument), sample))
+  }
 
   chosen = @choose(now, instrument).map(ticket => ticket.sample)
   if chosen.is_empty() { return }
@@ -196,6 +343,8 @@ fn Desk.choose(self, now: Minute, instrument: InstrumentId) -> List<Ticket> {
           and result.all(ticket => @samples[Int(ticket.sample)].deadline <= sample.deadline))
     }
   }
+
+  claim are_by_deadline(result.map(ticket => ticket.sample), @samples)
 
   capability = @fleet[Int(instrument)]
   capability.form_group(now + @policy.transit, @candidates(instrument, capability.ml))
@@ -224,14 +373,51 @@ fn Desk.ticket(self, sample: SampleId) -> Ticket {
   Ticket { sample, finish_by: @samples[Int(sample)].deadline - @policy.transit }
 }
 
+fn Desk.open_offers(self) -> List<Envelope<ToInstrument>> {
+  claim every envelope in result {
+    @stations.get(Int(envelope.instrument)) is some(station)
+      and station.group is some(group)
+      and not group.is_drawn
+      and envelope.message is :offer(offer)
+      and @is_offer_of(group, envelope.instrument, offer)
+  }
+
+  claim @are_all_offered(result)
+
+  var offers = List<Envelope<ToInstrument>>()
+  for index, station in @stations {
+    instrument = InstrumentId(index)
+    if station.group is some(group) and not group.is_drawn {
+      offers.push(Envelope { instrument, message: :offer(@offer_of(group, instrument)) })
+    }
+  }
+
+  offers
+}
+
+spec fn Desk.is_offer_of(self, group: Group, instrument: InstrumentId, offer: Offer) -> Bool {
+  @stands_by(instrument, offer)
+    and offer.entry_number == group.entry_number
+    and offer.tickets.size <= group.samples.size
+    and every ticket in offer.tickets { group.samples.has(ticket.sample) }
+}
+
 // An offer is repeated until it's answered, less any sample that no longer needs it.
 fn Desk.offer_of(self, group: Group, instrument: InstrumentId) -> Offer {
+  proved require @stations.get(Int(instrument)) is some(station)
+    and station.group == group
+    and not group.is_drawn
+  claim @is_offer_of(group, instrument, result)
+  claim every id in group.samples {
+    if @samples[Int(id)].is_due_an_offer(instrument) { result.sample_ids().has(id) }
+  }
+
   wanted = group.samples.filter(id => @samples[Int(id)].is_entrusted_to(instrument))
   Offer { entry_number: group.entry_number, tickets: wanted.map(id => @ticket(id)) }
 }
 
 fn Desk.review_samples(edit self, now: Minute) {
-  claim identical(@stations, old @stations)
+  claim identical(@stations, old @stations) and has_no_more_waiting(old @samples, @samples)
   claim are_as_of(now, old @samples, @samples)
   claim every index, sample in @samples { sample.attempts == (old @samples)[index].attempts }
 

@@ -1,11 +1,13 @@
 // What the desk and the instruments tell each other. Any message may be lost, delayed or repeated.
 import ./entries { Entry }
 import ./groups { Ticket }
-import ./lab { InstrumentId }
+import ./lab { InstrumentId, SampleId }
 
 // An offer is good only while `entry_number` is the next number in the instrument's log. So it
 // can't be taken twice, and whatever entry gets that number tells the desk what became of it.
 pub data Offer { entry_number: Size, tickets: List<Ticket> }
+
+pub spec fn Offer.sample_ids(self) -> [SampleId] { @tickets.map(ticket => ticket.sample) }
 
 pub type ToInstrument =
   | offer(Offer)

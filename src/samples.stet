@@ -89,6 +89,12 @@ pub spec fn Sample.is_offered_to(self, instrument: InstrumentId) -> Bool {
   }
 }
 
+pub spec fn Sample.is_due_an_offer(self, instrument: InstrumentId) -> Bool {
+  @outcome is none and any attempt in @attempts {
+    attempt.instrument == instrument and attempt.stage is :offered and attempt.doubt is none
+  }
+}
+
 // It has no outcome, and no attempt that's still trusted.
 pub fn Sample.is_waiting(self) -> Bool {
   @outcome is none and @attempts.all(attempt => attempt.doubt is not none)
@@ -115,6 +121,19 @@ pub fn Sample.may_go_to(self, instrument: InstrumentId, ml: Positive) -> Bool {
   // Nothing else keeps it from an instrument that hasn't had it.
   claim if ml <= @left_ml and @outcome is none {
     result or @attempts.any(attempt => attempt.doubt is none or attempt.instrument == instrument)
+  }
+
+  // It may go back to one that has, just if another has drawn from it since.
+  claim if ml <= @left_ml
+      and @outcome is none
+      and @attempts.all(attempt => attempt.doubt is not none) {
+    result == every index, attempt in @attempts {
+      if attempt.instrument == instrument and attempt.stage is not :offered {
+        any later in index + 1..@attempts.size {
+          @attempts[later].instrument != instrument and @attempts[later].stage is not :offered
+        }
+      }
+    }
   }
 
   @is_waiting() and not @was_last_on(instrument) and ml <= @left_ml

@@ -27,6 +27,19 @@ pub spec fn Station.held(self) -> [SampleId] {
   if @group is some(group) { group.samples } else { [] }
 }
 
+// The offer that named this entry is still unanswered.
+pub spec fn Station.awaits(self, entry_number: Size) -> Bool {
+  @group is some(group) and not group.is_drawn and group.entry_number == entry_number
+}
+
+// No group has begun since `before`, and one that's still unanswered is as it was.
+pub spec fn Station.is_later_than(self, before: Station) -> Bool {
+  group = @group else return true
+  before.group is some(was)
+    and group.entry_number == was.entry_number
+    and (group.is_drawn or identical(group, was))
+}
+
 // The samples' records agree with this instrument's log, and its group is their open attempts.
 pub spec fn Station.accounts_for(self, samples: [Sample]) -> Bool {
   @is_in_step() and every index, sample in samples {
@@ -104,7 +117,7 @@ pub fn Station.begin_group(
 // Acts on the entry that has arrived, and on any later ones that were waiting for it.
 pub fn Station.hear(edit self, now: Minute, arrived: Entry, edit samples: [Sample]) {
   proved require @accounts_for(samples)
-  claim @accounts_for(samples)
+  claim @accounts_for(samples) and @is_later_than(old self)
   claim every index, sample in samples {
     is_same_elsewhere((old samples)[index], sample, @journal.instrument)
       and is_after_reading((old samples)[index], sample, @journal.control, now)
@@ -112,7 +125,7 @@ pub fn Station.hear(edit self, now: Minute, arrived: Entry, edit samples: [Sampl
 
   @journal.receive(arrived)
   while @follow_next(now, edit samples) {
-    invariant @accounts_for(samples)
+    invariant @accounts_for(samples) and @is_later_than(old self)
     invariant every index, sample in samples {
       is_same_elsewhere((old samples)[index], sample, @journal.instrument)
         and is_after_reading((old samples)[index], sample, @journal.control, now)
@@ -123,7 +136,7 @@ pub fn Station.hear(edit self, now: Minute, arrived: Entry, edit samples: [Sampl
 // Returns false if the next entry hasn't arrived.
 fn Station.follow_next(edit self, now: Minute, edit samples: [Sample]) -> Bool {
   proved require @accounts_for(samples)
-  claim @accounts_for(samples)
+  claim @accounts_for(samples) and @is_later_than(old self)
   claim if not result {
     identical(self, old self) and identical(samples, old samples)
   }

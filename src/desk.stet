@@ -4,7 +4,7 @@ import ./bookkeeping { is_after_reading, is_same_sample }
 import ./groups { Capability, Ticket }
 import ./lab { Control, InstrumentId, Milliliters, Minute, Positive, SampleId }
 import ./messages { Envelope, Offer, ToDesk, ToInstrument }
-import ./samples { Sample }
+import ./samples { Attempt, Sample }
 import ./stations { Group, Station }
 
 pub data Policy {
@@ -77,6 +77,19 @@ spec fn are_by_deadline(ids: [SampleId], samples: [Sample]) -> Bool {
     every earlier in 0..later {
       samples[Int(ids[earlier])].deadline <= samples[Int(ids[later])].deadline
     }
+  }
+}
+
+// The instrument's next entry is later than the desk's patience allows.
+spec fn is_overdue(station: Station, capability: Capability, policy: Policy, now: Minute) -> Bool {
+  station.group is some(group)
+    and now - group.moved_at > capability.minutes + 2 * policy.transit + policy.patience
+}
+
+spec fn is_after_silence(before: Sample, after: Sample, overdue: fn(Int) -> Bool) -> Bool {
+  after.attempts.size == before.attempts.size and every index, was in before.attempts {
+    is_doubted = was.stage is not :closed and was.doubt is none and overdue(Int(was.instrument))
+    after.attempts[index] == if is_doubted { Attempt { ..was, doubt: :silence } } else { was }
   }
 }
 
@@ -238,10 +251,28 @@ fn Desk.read_entries(edit self, now: Minute, inbox: [Envelope<ToDesk>]) -> Set<I
 
 // The group stays at its station, so that a report that's only late can still release it.
 fn Desk.pull_back_from_silent(edit self, now: Minute) {
+  // It doubts the open attempts on overdue instruments, and leaves all others as they were.
+  claim every index, sample in @samples {
+    is_after_silence(
+      (old @samples)[index],
+      sample,
+      each => 0 <= each < @stations.size
+        and is_overdue(@stations[each], @fleet[each], @policy, now),
+    )
+  }
+
   claim identical(@stations, old @stations)
   claim every index, sample in @samples { sample.outcome == (old @samples)[index].outcome }
 
   for index, station in @stations {
+    invariant @samples.size == old @samples.size and every at, sample in @samples {
+      is_after_silence(
+        (old @samples)[at],
+        sample,
+        each => 0 <= each < index and is_overdue(@stations[each], @fleet[each], @policy, now),
+      )
+    }
+
     group = station.group else continue
     due = group.moved_at + 2 * @policy.transit + @fleet[index].minutes
     if now > due + @policy.patience { station.pull_back(:silence, edit @samples) }

@@ -1,5 +1,5 @@
 // The rules that an instrument follows. It knows nothing of the other instruments.
-import ./entries { Entry, Event }
+import ./entries { Entry, Event, is_passing_control }
 import ./groups { Capability }
 import ./lab { Control, InstrumentId, Level, Minute, SampleId }
 import ./messages { Offer, ToDesk, ToInstrument }
@@ -21,6 +21,15 @@ pub type Instrument {
   busy_until: Int?,
 }
   claim every number, entry in @log { entry.number == number and entry.instrument == @id }
+  // It's idle, and so takes work, only if its last control passed and it hasn't restarted since.
+  claim if @busy_until is none {
+    @rack.is_empty()
+      and @log.last_where(entry => entry.ends_group()) is some(last)
+      and is_passing_control(last, @control)
+  }
+  claim every method {
+    @id == old @id and @capability == old @capability and @control == old @control
+  }
   claim every method {
     @log.size >= old @log.size and @log[..old @log.size] == old @log
   }
@@ -34,9 +43,23 @@ pub fn Instrument.new(id: InstrumentId, capability: Capability, control: Control
 pub fn Instrument.restart(edit self, now: Minute) {
   claim @log.size == old @log.size + 1 and @log[old @log.size].event is :restarted
 
-  @write(now, :restarted)
   @rack.clear()
   @busy_until = now + @capability.minutes
+  @write(now, :restarted)
+}
+
+// These samples were all on offer, and a group of them that starts now is done in time for each.
+pub spec fn are_in_time(
+  ids: [SampleId],
+  offer: Offer,
+  now: Minute,
+  capability: Capability,
+) -> Bool {
+  ids.size <= capability.group_size and every id in ids {
+    any ticket in offer.tickets {
+      ticket.sample == id and now + (ids.size + 1) * capability.minutes <= ticket.finish_by
+    }
+  }
 }
 
 // Runs one minute, and returns the messages to send.
@@ -46,6 +69,21 @@ pub fn Instrument.step(
   inbox: [ToInstrument],
   measure: fn(Specimen) -> Level,
 ) -> List<ToDesk> {
+  // It draws only in answer to an offer, and reports only what's in its log.
+  claim every entry in @log[old @log.size..] {
+    if entry.event is :drew(ids) {
+      any message in inbox {
+        message is :offer(offer)
+          and offer.entry_number == entry.number
+          and are_in_time(ids, offer, now, @capability)
+      }
+    }
+  }
+
+  claim every message in result {
+    if message is :entry(entry) { @log.get(entry.number) == entry }
+  }
+
   if @busy_until is some(end) and end <= now { @finish_measuring(now, measure) }
   for message in inbox {
     match message {
@@ -79,6 +117,10 @@ fn Instrument.consider(edit self, now: Minute, offer: Offer) {
   claim (@log.size > old @log.size)
     == (old @busy_until is none and offer.entry_number == old @log.size)
 
+  claim every entry in @log[old @log.size..] {
+    entry.event is :drew(ids) and are_in_time(ids, offer, now, @capability)
+  }
+
   if @busy_until is not none or offer.entry_number != @log.size { return }
   group = @capability.form_group(now, offer.tickets).map(ticket => ticket.sample)
   for sample in group { @rack.push_back(sample) }
@@ -87,6 +129,8 @@ fn Instrument.consider(edit self, now: Minute, offer: Offer) {
 }
 
 fn Instrument.write(edit self, now: Minute, take event: Event) {
+  proved require @busy_until is not none or event is :drew(_)
+
   @log.push(Entry { instrument: @id, number: @log.size, at: now, event })
 }
 

@@ -1,6 +1,7 @@
 // The rules that the desk follows. It offers samples to instruments, reads their logs, and decides
 // what's released, rerun or collected again. It knows only what its messages tell it.
-import ./bookkeeping { is_after_reading, is_same_sample }
+import ./bookkeeping { is_after_reading, is_same_sample, matches_log }
+import ./entries { Entry }
 import ./groups { Capability, Ticket }
 import ./lab { Control, InstrumentId, Milliliters, Minute, Positive, SampleId }
 import ./messages { Envelope, Offer, ToDesk, ToInstrument }
@@ -32,6 +33,15 @@ pub type Desk {
   claim every station in @stations {
     if station.group is some(group) and not group.is_drawn {
       are_by_deadline(group.samples, @samples)
+    }
+  }
+  // Rule 1: a result rests on entries that have been read.
+  claim every sample in @samples {
+    every entry in sample.evidence() { has_read(@stations, entry) }
+  }
+  claim every method except [step, read_entries] {
+    every entry: Entry {
+      if @knows(entry) { (old self).knows(entry) }
     }
   }
   claim every method { @policy == old @policy and @fleet == old @fleet }
@@ -154,12 +164,39 @@ spec fn has_no_more_waiting(before: [Sample], after: [Sample]) -> Bool {
     and every index, sample in after { not sample.is_waiting() or identical(sample, before[index]) }
 }
 
+spec fn has_read(stations: [Station], entry: Entry) -> Bool {
+  stations.get(Int(entry.instrument)) is some(station) and entry.is_in(station.journal.history)
+}
+
+pub spec fn Desk.knows(self, entry: Entry) -> Bool {
+  @stations.get(Int(entry.instrument)) is some(station) and station.journal.knows(entry)
+}
+
+// The desk has made up no entry since `before`.
+pub spec fn Desk.has_learned_only(self, before: Desk, inbox: [Envelope<ToDesk>]) -> Bool {
+  every entry: Entry {
+    if @knows(entry) {
+      before.knows(entry) or any envelope in inbox { envelope.message == :entry(entry) }
+    }
+  }
+}
+
+// As much of an instrument's log as the desk has read.
+pub spec fn Desk.log_read(self, index: Int) -> [Entry] {
+  claim every number, entry in result {
+    @knows(entry) and entry.number == number and Int(entry.instrument) == index
+  }
+
+  if @stations.get(index) is some(station) { station.journal.history } else { [] }
+}
+
 pub spec fn Desk.has_not_begun(self) -> Bool {
   every station in @stations { station.journal.next_number == 0 and station.group is none }
 }
 
 pub fn Desk.new(policy: Policy, take fleet: List<Capability>) -> Desk {
   claim result.has_not_begun() and result.samples.is_empty()
+  claim every entry: Entry { not result.knows(entry) }
   claim result.policy == policy and result.fleet == fleet
 
   stations = List.filled_by(fleet.size, index => Station.new(InstrumentId(index), policy.control))
@@ -183,6 +220,7 @@ pub fn Desk.step(
   inbox: [Envelope<ToDesk>],
 ) -> List<Envelope<ToInstrument>> {
   claim are_as_of(now, old @samples, @samples)
+  claim @has_learned_only(old self, inbox)
 
   // Every offer that goes out is in order, and is fair unless it repeats one from an earlier
   // minute.
@@ -226,6 +264,8 @@ fn Desk.read_entries(edit self, now: Minute, inbox: [Envelope<ToDesk>]) -> Set<I
 
   claim every index, station in @stations { station.is_later_than((old @stations)[index]) }
 
+  claim @has_learned_only(old self, inbox)
+
   var senders = Set<InstrumentId>()
   for envelope in inbox {
     invariant every station in @stations { station.accounts_for(@samples) }
@@ -240,6 +280,11 @@ fn Desk.read_entries(edit self, now: Minute, inbox: [Envelope<ToDesk>]) -> Set<I
 
     invariant @stations.size == old @stations.size
       and every index, station in @stations { station.is_later_than((old @stations)[index]) }
+
+    invariant @has_learned_only(old self, inbox)
+    invariant every sample in @samples {
+      every entry in sample.evidence() { has_read(@stations, entry) }
+    }
 
     :entry(arrived) = envelope.message else continue
     senders.add(arrived.instrument)

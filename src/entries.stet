@@ -16,6 +16,8 @@ pub spec fn Entry.shows_draw(self, sample: SampleId) -> Bool {
 
 pub spec fn Entry.ends_group(self) -> Bool { @event is :control(_) | :restarted }
 
+pub spec fn Entry.is_in(self, log: [Entry]) -> Bool { log.get(@number) == self }
+
 pub spec fn is_passing_control(entry: Entry, control: Control) -> Bool {
   entry.event is :control(measured) and control.passes(measured)
 }

@@ -11,7 +11,7 @@ pub type Specimen = control | sample(SampleId)
 
 // Only the log and its two counts survive a restart.
 pub type Instrument {
-  id: InstrumentId,
+  pub readonly id: InstrumentId,
   capability: Capability,
   control: Control,
   pub readonly log: List<Entry> = [],

@@ -20,6 +20,10 @@ pub type Journal {
     entry.number == number and entry.instrument == @instrument
   }
   claim @history.size == @next_number
+  claim every number, entry in @history {
+    entry.number == number and entry.instrument == @instrument
+  }
+  claim every entry in @open_run { entry.is_in(@history) }
   claim every method { @instrument == old @instrument and @control == old @control }
   claim if not @open_run.is_empty() {
     opens_well(@open_run, @control)
@@ -27,13 +31,23 @@ pub type Journal {
       and @open_run[0].number + @open_run.size == @next_number
   }
 
+// The entry has arrived, whether or not it's been read.
+pub spec fn Journal.knows(self, entry: Entry) -> Bool {
+  entry.is_in(@history) or @unread.get(entry.number) == entry
+}
+
 pub fn Journal.new(instrument: InstrumentId, control: Control) -> Journal {
+  claim every entry: Entry { not result.knows(entry) }
+
   Journal { instrument, control }
 }
 
 pub fn Journal.receive(edit self, take entry: Entry) {
   require entry.instrument == @instrument
   claim @history == old @history
+  claim every each: Entry {
+    if @knows(each) { each == entry or (old self).knows(each) }
+  }
 
   if entry.number >= @next_number { @unread[entry.number] = entry }
 }
@@ -64,7 +78,14 @@ pub fn Journal.read_next(edit self) -> (Entry, Verdict)? {
 
   // Nothing else clears anything.
   claim if result is some((entry, :cleared(bracket))) {
-    entry.event is :control(_) and bracket.control == @control and bracket.closing() == entry
+    entry.event is :control(_)
+      and bracket.control == @control
+      and bracket.closing() == entry
+      and every each in bracket.entries { each.is_in(@history) }
+  }
+
+  claim every each: Entry {
+    if @knows(each) { (old self).knows(each) }
   }
 
   entry = try @unread.swap_remove(@next_number)

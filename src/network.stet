@@ -16,6 +16,13 @@ pub type Network<Message> {
   arrivals: Map<Int, List<Message>> = Map(),
 }
 
+// This is true of every message that's on its way.
+pub spec fn Network.carries_only(self, test: fn(Message) -> Bool) -> Bool {
+  every _, messages in @arrivals {
+    every message in messages { test(message) }
+  }
+}
+
 pub fn Network.new<Message>(conditions: Conditions, take rng: random.Rng) -> Network<Message> {
   Network<Message> { conditions, rng }
 }

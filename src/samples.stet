@@ -1,6 +1,6 @@
 // The desk's record of one sample: what's left of it, each attempt, and how it ended.
 import ./bookkeeping { is_answered, is_cleared, is_pulled_back }
-import ./entries { Cleared }
+import ./entries { Cleared, Entry }
 import ./groups { Capability }
 import ./lab { InstrumentId, Milliliters, Minute, Positive, SampleId }
 
@@ -93,6 +93,11 @@ pub spec fn Sample.is_due_an_offer(self, instrument: InstrumentId) -> Bool {
   @outcome is none and any attempt in @attempts {
     attempt.instrument == instrument and attempt.stage is :offered and attempt.doubt is none
   }
+}
+
+// The stretch of log that its result was released on, if it has one.
+pub spec fn Sample.evidence(self) -> [Entry] {
+  if @outcome is some(:released(_, cleared)) { cleared.bracket.entries } else { [] }
 }
 
 // It has no outcome, and no attempt that's still trusted.

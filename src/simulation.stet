@@ -1,11 +1,12 @@
 // Runs the nodes a minute at a time, and plays the world around them: the water, the power and the
 // network. Only this module sees the faults and the true levels.
 import random
+import ./bookkeeping { matches_log }
 import ./desk { Desk, Policy, are_as_of, keeps_policy }
 import ./entries { Entry }
 import ./groups { Capability }
 import ./instruments { Instrument, Specimen }
-import ./lab { InstrumentId, Level, Minute, SampleId }
+import ./lab { Control, InstrumentId, Level, Minute, SampleId }
 import ./messages { Envelope, ToDesk, ToInstrument }
 import ./network { Network }
 import ./samples { Sample }
@@ -19,6 +20,39 @@ pub type World {
   instruments: List<Instrument>,
   to_desk: Network<Envelope<ToDesk>>,
   to_instruments: Network<Envelope<ToInstrument>>,
+}
+  claim @instruments.size == @desk.fleet.size
+  claim every index, instrument in @instruments { instrument.id == InstrumentId(index) }
+
+  // Every entry that has reached the desk, or is on its way there, is in its instrument's own log.
+  claim @to_desk.carries_only(envelope => is_truthful(envelope.message, @instruments))
+  claim every entry: Entry {
+    if @desk.knows(entry) { is_logged(entry, @instruments) }
+  }
+
+spec fn is_logged(entry: Entry, instruments: [Instrument]) -> Bool {
+  instruments.get(Int(entry.instrument)) is some(instrument) and entry.is_in(instrument.log)
+}
+
+spec fn is_truthful(message: ToDesk, instruments: [Instrument]) -> Bool {
+  if message is :entry(entry) { is_logged(entry, instruments) } else { true }
+}
+
+// Each result rests on its instrument's own log, and the attempts are just what that log says, as
+// far as the desk has read it.
+spec fn History.agrees_with_logs(self, control: Control) -> Bool {
+  (every sample in @samples {
+    every entry in sample.evidence() {
+      @logs.get(Int(entry.instrument)) is some(log) and entry.is_in(log)
+    }
+  })
+    and every index, log in @logs {
+      any read_count in 0..=log.size {
+        every sample in @samples {
+          matches_log(sample, InstrumentId(index), control, log[..read_count])
+        }
+      }
+    }
 }
 
 // These are the scenario's samples, in its order.
@@ -47,7 +81,8 @@ spec fn fleet_of(scenario: Scenario) -> [Capability] {
 }
 
 pub fn run(scenario: Scenario, seed: Int) -> History {
-  claim are_from(scenario, result.samples)
+  claim are_from(scenario, result.samples) and result.logs.size == scenario.instruments.size
+  claim result.agrees_with_logs(scenario.control)
   claim every sample in result.samples {
     sample.outcome is some(outcome) and outcome.minute() <= sample.deadline
   }
@@ -98,6 +133,13 @@ pub fn World.new(scenario: Scenario, seed: Int) -> World {
 }
 
 pub fn World.history(take self) -> History {
+  claim result.samples == @desk.samples and result.logs.size == @instruments.size
+  claim result.agrees_with_logs(@desk.policy.control)
+
+  prove every index, instrument in @instruments {
+    @desk.log_read(index).is_prefix_of(instrument.log)
+  }
+
   History { samples: @desk.samples, logs: @instruments.map(instrument => instrument.log) }
 }
 
@@ -125,6 +167,12 @@ fn World.step_instruments(edit self, scenario: Scenario, now: Minute) {
   }
 
   for index, setup in scenario.instruments {
+    invariant @instruments.size == old @instruments.size and every at, each in @instruments {
+      each.id == InstrumentId(at) and (old @instruments)[at].log.is_prefix_of(each.log)
+    }
+
+    invariant @to_desk.carries_only(envelope => is_truthful(envelope.message, @instruments))
+
     if not setup.has_power(now) { continue }
     edit instrument = @instruments[index]
     if now > 0 and not setup.has_power(now - 1) { instrument.restart(now) }
@@ -135,6 +183,8 @@ fn World.step_instruments(edit self, scenario: Scenario, now: Minute) {
     )
     if not setup.is_reachable(now) { continue }
     for message in outbox {
+      invariant @to_desk.carries_only(envelope => is_truthful(envelope.message, @instruments))
+
       @to_desk.send(now, Envelope { instrument: InstrumentId(index), message })
     }
   }

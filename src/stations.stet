@@ -40,6 +40,14 @@ pub spec fn Station.is_later_than(self, before: Station) -> Bool {
     and (group.is_drawn or identical(group, was))
 }
 
+// Any result that's been released since `before` rests on entries that were read here.
+pub spec fn Station.vouches_for_changes(self, before: [Sample], after: [Sample]) -> Bool {
+  after.size == before.size and every index, sample in after {
+    sample.outcome == before[index].outcome
+      or every entry in sample.evidence() { entry.is_in(@journal.history) }
+  }
+}
+
 // The samples' records agree with this instrument's log, and its group is their open attempts.
 pub spec fn Station.accounts_for(self, samples: [Sample]) -> Bool {
   @is_in_step() and every index, sample in samples {
@@ -123,9 +131,22 @@ pub fn Station.hear(edit self, now: Minute, arrived: Entry, edit samples: [Sampl
       and is_after_reading((old samples)[index], sample, @journal.control, now)
   }
 
+  claim every entry: Entry {
+    if @journal.knows(entry) { entry == arrived or (old @journal).knows(entry) }
+  }
+
+  claim (old @journal.history).is_prefix_of(@journal.history)
+    and @vouches_for_changes(old samples, samples)
+
   @journal.receive(arrived)
   while @follow_next(now, edit samples) {
     invariant @accounts_for(samples) and @is_later_than(old self)
+    invariant every entry: Entry {
+      if @journal.knows(entry) { entry == arrived or (old @journal).knows(entry) }
+    }
+
+    invariant (old @journal.history).is_prefix_of(@journal.history)
+      and @vouches_for_changes(old samples, samples)
     invariant every index, sample in samples {
       is_same_elsewhere((old samples)[index], sample, @journal.instrument)
         and is_after_reading((old samples)[index], sample, @journal.control, now)
@@ -137,6 +158,11 @@ pub fn Station.hear(edit self, now: Minute, arrived: Entry, edit samples: [Sampl
 fn Station.follow_next(edit self, now: Minute, edit samples: [Sample]) -> Bool {
   proved require @accounts_for(samples)
   claim @accounts_for(samples) and @is_later_than(old self)
+  claim every entry: Entry {
+    if @journal.knows(entry) { (old @journal).knows(entry) }
+  }
+
+  claim @vouches_for_changes(old samples, samples)
   claim if not result {
     identical(self, old self) and identical(samples, old samples)
   }
@@ -263,6 +289,11 @@ fn Station.release(self, now: Minute, take bracket: Bracket, edit samples: [Samp
     }
   }
 
+  spec entries = (old bracket).entries
+  claim every index, sample in samples {
+    sample.outcome == (old samples)[index].outcome or sample.evidence() == entries
+  }
+
   readings = bracket.readings()
   measured = Set.of(readings.map(cleared => cleared.sample))
   if @group is some(group) and not group.samples.all(id => measured.has(id)) {
@@ -276,6 +307,10 @@ fn Station.release(self, now: Minute, take bracket: Bracket, edit samples: [Samp
       } else {
         identical(sample, (old samples)[index])
       }
+    }
+
+    invariant every index, sample in samples {
+      sample.outcome == (old samples)[index].outcome or sample.evidence() == entries
     }
 
     samples[Int(cleared.sample)].release(now, cleared)

@@ -12,11 +12,7 @@ pub spec fn matches_log(
   log: [Entry],
 ) -> Bool {
   (every number, entry in log {
-    if entry.shows_draw(sample.id) {
-      any attempt in sample.attempts {
-        attempt.instrument == instrument and attempt.entry_number == number
-      }
-    }
+    if entry.shows_draw(sample.id) { sample.is_charged(instrument, number) }
   })
     and every attempt in sample.attempts {
       if attempt.instrument == instrument { is_borne_out(attempt, sample.id, control, log) }

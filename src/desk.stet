@@ -39,11 +39,12 @@ pub type Desk {
   claim every sample in @samples {
     every entry in sample.evidence() { has_read(@stations, entry) }
   }
-  claim every method except [step, read_entries] {
+  claim every method except [step, read_entries, read_entry] {
     every entry: Entry {
       if @knows(entry) { (old self).knows(entry) }
     }
   }
+  claim every method { @covers_all_of(old self) }
   claim every method { @policy == old @policy and @fleet == old @fleet }
 
   // Rule 5: no sample is dropped or replaced, and no outcome changes.
@@ -181,6 +182,23 @@ pub spec fn Desk.has_learned_only(self, before: Desk, inbox: [Envelope<ToDesk>])
   }
 }
 
+// An instrument may draw from this sample in this entry, since that's been charged for, unless the
+// desk has already read the entry, which can't change.
+pub spec fn Desk.covers(self, instrument: InstrumentId, entry_number: Size, id: SampleId) -> Bool {
+  entry_number < @log_read(Int(instrument)).size
+    or (@samples.get(Int(id)) is some(sample) and sample.is_charged(instrument, entry_number))
+}
+
+pub spec fn Desk.covers_all_of(self, before: Desk) -> Bool {
+  every instrument: InstrumentId {
+    every entry_number: Size {
+      every id: SampleId {
+        if before.covers(instrument, entry_number, id) { @covers(instrument, entry_number, id) }
+      }
+    }
+  }
+}
+
 // As much of an instrument's log as the desk has read.
 pub spec fn Desk.log_read(self, index: Int) -> [Entry] {
   claim every number, entry in result {
@@ -268,12 +286,7 @@ fn Desk.read_entries(edit self, now: Minute, inbox: [Envelope<ToDesk>]) -> Set<I
 
   var senders = Set<InstrumentId>()
   for envelope in inbox {
-    invariant every station in @stations { station.accounts_for(@samples) }
-    invariant every index, station in @stations {
-      station.journal.instrument == InstrumentId(index)
-        and station.journal.control == @policy.control
-    }
-
+    invariant @policy == old @policy and @fleet == old @fleet and @samples.size == old @samples.size
     invariant every index, sample in @samples {
       is_after_reading((old @samples)[index], sample, @policy.control, now)
     }
@@ -281,17 +294,27 @@ fn Desk.read_entries(edit self, now: Minute, inbox: [Envelope<ToDesk>]) -> Set<I
     invariant @stations.size == old @stations.size
       and every index, station in @stations { station.is_later_than((old @stations)[index]) }
 
-    invariant @has_learned_only(old self, inbox)
-    invariant every sample in @samples {
-      every entry in sample.evidence() { has_read(@stations, entry) }
-    }
+    invariant @has_learned_only(old self, inbox) and @covers_all_of(old self)
 
     :entry(arrived) = envelope.message else continue
     senders.add(arrived.instrument)
-    @stations[Int(arrived.instrument)].hear(now, arrived, edit @samples)
+    @read_entry(now, arrived)
   }
 
   senders
+}
+
+fn Desk.read_entry(edit self, now: Minute, arrived: Entry) {
+  claim every index, sample in @samples {
+    is_after_reading((old @samples)[index], sample, @policy.control, now)
+  }
+
+  claim every index, station in @stations { station.is_later_than((old @stations)[index]) }
+  claim every entry: Entry {
+    if @knows(entry) { entry == arrived or (old self).knows(entry) }
+  }
+
+  @stations[Int(arrived.instrument)].hear(now, arrived, edit @samples)
 }
 
 // The group stays at its station, so that a report that's only late can still release it.
@@ -361,6 +384,7 @@ fn Desk.make_offers(edit self, now: Minute, inbox: [Envelope<ToDesk>]) {
 
   ready = @ready_instruments(inbox)
   for done, instrument in ready {
+    invariant @covers_all_of(old self)
     invariant @fleet == old @fleet and @policy == old @policy and are_kept(old @samples, @samples)
     invariant every index, sample in @samples { sample.outcome == (old @samples)[index].outcome }
     invariant every index, station in @stations {

@@ -100,6 +100,13 @@ pub spec fn Sample.evidence(self) -> [Entry] {
   if @outcome is some(:released(_, cleared)) { cleared.bracket.entries } else { [] }
 }
 
+// Its volume has been charged for the draw that this entry shows, or may yet show.
+pub spec fn Sample.is_charged(self, instrument: InstrumentId, entry_number: Size) -> Bool {
+  any attempt in @attempts {
+    attempt.instrument == instrument and attempt.entry_number == entry_number
+  }
+}
+
 // It has no outcome, and no attempt that's still trusted.
 pub fn Sample.is_waiting(self) -> Bool {
   @outcome is none and @attempts.all(attempt => attempt.doubt is not none)

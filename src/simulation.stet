@@ -30,6 +30,25 @@ pub type World {
     if @desk.knows(entry) { is_logged(entry, @instruments) }
   }
 
+  // Every draw has been charged for, and so has every offer that could still lead to one.
+  claim @to_instruments.carries_only(
+    envelope => is_covered(envelope.instrument, envelope.message, @desk)
+  )
+  claim every instrument in @instruments { are_draws_covered(instrument, @desk) }
+
+spec fn is_covered(instrument: InstrumentId, message: ToInstrument, desk: Desk) -> Bool {
+  :offer(offer) = message else return true
+  every ticket in offer.tickets { desk.covers(instrument, offer.entry_number, ticket.sample) }
+}
+
+spec fn are_draws_covered(instrument: Instrument, desk: Desk) -> Bool {
+  every entry in instrument.log {
+    if entry.event is :drew(ids) {
+      every id in ids { desk.covers(instrument.id, entry.number, id) }
+    }
+  }
+}
+
 spec fn is_logged(entry: Entry, instruments: [Instrument]) -> Bool {
   instruments.get(Int(entry.instrument)) is some(instrument) and entry.is_in(instrument.log)
 }
@@ -53,6 +72,17 @@ spec fn History.agrees_with_logs(self, control: Control) -> Bool {
         }
       }
     }
+}
+
+// No instrument drew from a sample without its being charged, even if the desk never heard of it.
+spec fn History.charges_every_draw(self) -> Bool {
+  every index, log in @logs {
+    every number, entry in log {
+      every sample in @samples {
+        if entry.shows_draw(sample.id) { sample.is_charged(InstrumentId(index), number) }
+      }
+    }
+  }
 }
 
 // These are the scenario's samples, in its order.
@@ -82,7 +112,7 @@ spec fn fleet_of(scenario: Scenario) -> [Capability] {
 
 pub fn run(scenario: Scenario, seed: Int) -> History {
   claim are_from(scenario, result.samples) and result.logs.size == scenario.instruments.size
-  claim result.agrees_with_logs(scenario.control)
+  claim result.agrees_with_logs(scenario.control) and result.charges_every_draw()
   claim every sample in result.samples {
     sample.outcome is some(outcome) and outcome.minute() <= sample.deadline
   }
@@ -134,7 +164,7 @@ pub fn World.new(scenario: Scenario, seed: Int) -> World {
 
 pub fn World.history(take self) -> History {
   claim result.samples == @desk.samples and result.logs.size == @instruments.size
-  claim result.agrees_with_logs(@desk.policy.control)
+  claim result.agrees_with_logs(@desk.policy.control) and result.charges_every_draw()
 
   prove every index, instrument in @instruments {
     @desk.log_read(index).is_prefix_of(instrument.log)
@@ -161,12 +191,17 @@ fn World.step_instruments(edit self, scenario: Scenario, now: Minute) {
 
   var inboxes = List.filled(@instruments.size, List<ToInstrument>())
   for envelope in take @to_instruments.deliver(now) {
+    invariant inboxes.size == @instruments.size and every at, inbox in inboxes {
+      every message in inbox { is_covered(InstrumentId(at), message, @desk) }
+    }
+
     if is_reachable(scenario, envelope.instrument, now) {
       inboxes[Int(envelope.instrument)].push(envelope.message)
     }
   }
 
   for index, setup in scenario.instruments {
+    invariant every each in @instruments { are_draws_covered(each, @desk) }
     invariant @instruments.size == old @instruments.size and every at, each in @instruments {
       each.id == InstrumentId(at) and (old @instruments)[at].log.is_prefix_of(each.log)
     }
@@ -195,6 +230,8 @@ fn World.step_desk(edit self, scenario: Scenario, now: Minute) -> List<Envelope<
   inbox.retain(envelope => is_reachable(scenario, envelope.instrument, now))
   outbox = @desk.step(now, inbox)
   for envelope in outbox {
+    invariant @to_instruments.carries_only(each => is_covered(each.instrument, each.message, @desk))
+
     if is_reachable(scenario, envelope.instrument, now) { @to_instruments.send(now, envelope) }
   }
 

@@ -137,10 +137,21 @@ pub fn Station.hear(edit self, now: Minute, arrived: Entry, edit samples: [Sampl
 
   claim (old @journal.history).is_prefix_of(@journal.history)
     and @vouches_for_changes(old samples, samples)
+  claim every index, sample in samples {
+    every attempt in (old samples)[index].attempts {
+      sample.attempts.has(attempt)
+        or (attempt.instrument == @journal.instrument
+          and attempt.entry_number < @journal.next_number)
+    }
+  }
 
   @journal.receive(arrived)
   while @follow_next(now, edit samples) {
     invariant @accounts_for(samples) and @is_later_than(old self)
+    invariant if @journal.next_number == old @journal.next_number {
+      identical(samples, old samples)
+    }
+
     invariant every entry: Entry {
       if @journal.knows(entry) { entry == arrived or (old @journal).knows(entry) }
     }

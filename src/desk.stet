@@ -25,6 +25,9 @@ pub type Desk {
     station.journal.instrument == InstrumentId(index) and station.journal.control == @policy.control
   }
 
+  // Each log has been read as far as the first entry that's missing.
+  claim every station in @stations { not station.journal.has_number(station.journal.next_number) }
+
   // Rules 2 and 3: the samples' attempts are just what the logs that have been read say they are.
   claim every station in @stations { station.accounts_for(@samples) }
   claim every index, sample in @samples {
@@ -92,9 +95,11 @@ spec fn are_by_deadline(ids: [SampleId], samples: [Sample]) -> Bool {
 }
 
 // The instrument's next entry is later than the desk's patience allows.
-spec fn is_overdue(station: Station, capability: Capability, policy: Policy, now: Minute) -> Bool {
-  station.group is some(group)
-    and now - group.moved_at > capability.minutes + 2 * policy.transit + policy.patience
+spec fn Desk.is_overdue(self, now: Minute, index: Int) -> Bool {
+  @stations.get(index) is some(station)
+    and @fleet.get(index) is some(capability)
+    and station.group is some(group)
+    and now - group.moved_at > capability.minutes + 2 * @policy.transit + @policy.patience
 }
 
 spec fn is_after_silence(before: Sample, after: Sample, overdue: fn(Int) -> Bool) -> Bool {
@@ -165,6 +170,26 @@ spec fn has_no_more_waiting(before: [Sample], after: [Sample]) -> Bool {
     and every index, sample in after { not sample.is_waiting() or identical(sample, before[index]) }
 }
 
+// The logs and the groups that were out are as they were, and any new group or attempt began now.
+spec fn Desk.has_only_offered(self, now: Minute, before: Desk) -> Bool {
+  @stations.size == before.stations.size
+    and @samples.size == before.samples.size
+    and (every index, station in @stations {
+      was = before.stations[index]
+      identical(station.journal, was.journal)
+        and (station.group == was.group
+          or (was.group is none and station.group is some(group) and group.moved_at == now))
+    })
+    and every index, sample in @samples {
+      sample.outcome == before.samples[index].outcome and every attempt in sample.attempts {
+        before.samples[index].attempts.has(attempt)
+          or (attempt.doubt is none
+            and before.stations.get(Int(attempt.instrument)) is some(was)
+            and was.group is none)
+      }
+    }
+}
+
 spec fn has_read(stations: [Station], entry: Entry) -> Bool {
   stations.get(Int(entry.instrument)) is some(station) and entry.is_in(station.journal.history)
 }
@@ -178,6 +203,35 @@ pub spec fn Desk.has_learned_only(self, before: Desk, inbox: [Envelope<ToDesk>])
   every entry: Entry {
     if @knows(entry) {
       before.knows(entry) or any envelope in inbox { envelope.message == :entry(entry) }
+    }
+  }
+}
+
+// Every entry that had arrived by `before`, or is in the inbox, has been read or is waiting to be.
+spec fn Desk.has_lost_nothing(self, before: Desk, inbox: [Envelope<ToDesk>]) -> Bool {
+  @stations.size == before.stations.size and every index, station in @stations {
+    (every number: Size {
+      if before.stations[index].journal.has_number(number) { station.journal.has_number(number) }
+    })
+      and every envelope in inbox {
+        if envelope.message is :entry(entry) and Int(entry.instrument) == index {
+          station.journal.has_number(entry.number)
+        }
+      }
+  }
+}
+
+// An attempt is newly doubted for silence just if it's open on an instrument that's overdue.
+spec fn Desk.doubts_the_overdue(self, now: Minute, before: Sample, after: Sample) -> Bool {
+  every attempt in after.attempts {
+    if attempt.stage is not :closed and @is_overdue(now, Int(attempt.instrument)) {
+      attempt.doubt == :silence
+    } else {
+      attempt.doubt != :silence or any was in before.attempts {
+        was.instrument == attempt.instrument
+          and was.entry_number == attempt.entry_number
+          and was.doubt == :silence
+      }
     }
   }
 }
@@ -238,7 +292,8 @@ pub fn Desk.step(
   inbox: [Envelope<ToDesk>],
 ) -> List<Envelope<ToInstrument>> {
   claim are_as_of(now, old @samples, @samples)
-  claim @has_learned_only(old self, inbox)
+  claim @has_learned_only(old self, inbox) and @has_lost_nothing(old self, inbox)
+  claim every index, sample in @samples { @doubts_the_overdue(now, (old @samples)[index], sample) }
 
   // Every offer that goes out is in order, and is fair unless it repeats one from an earlier
   // minute.
@@ -282,10 +337,11 @@ fn Desk.read_entries(edit self, now: Minute, inbox: [Envelope<ToDesk>]) -> Set<I
 
   claim every index, station in @stations { station.is_later_than((old @stations)[index]) }
 
-  claim @has_learned_only(old self, inbox)
+  claim @has_learned_only(old self, inbox) and @has_lost_nothing(old self, inbox)
 
   var senders = Set<InstrumentId>()
-  for envelope in inbox {
+  for done, envelope in inbox {
+    invariant @has_lost_nothing(old self, inbox[..done])
     invariant @policy == old @policy and @fleet == old @fleet and @samples.size == old @samples.size
     invariant every index, sample in @samples {
       is_after_reading((old @samples)[index], sample, @policy.control, now)
@@ -314,6 +370,9 @@ fn Desk.read_entry(edit self, now: Minute, arrived: Entry) {
     if @knows(entry) { entry == arrived or (old self).knows(entry) }
   }
 
+  claim @has_lost_nothing(old self, [])
+    and @stations[Int(arrived.instrument)].journal.has_number(arrived.number)
+
   @stations[Int(arrived.instrument)].hear(now, arrived, edit @samples)
 }
 
@@ -321,12 +380,7 @@ fn Desk.read_entry(edit self, now: Minute, arrived: Entry) {
 fn Desk.pull_back_from_silent(edit self, now: Minute) {
   // It doubts the open attempts on overdue instruments, and leaves all others as they were.
   claim every index, sample in @samples {
-    is_after_silence(
-      (old @samples)[index],
-      sample,
-      each => 0 <= each < @stations.size
-        and is_overdue(@stations[each], @fleet[each], @policy, now),
-    )
+    is_after_silence((old @samples)[index], sample, each => (old self).is_overdue(now, each))
   }
 
   claim identical(@stations, old @stations)
@@ -337,7 +391,7 @@ fn Desk.pull_back_from_silent(edit self, now: Minute) {
       is_after_silence(
         (old @samples)[at],
         sample,
-        each => 0 <= each < index and is_overdue(@stations[each], @fleet[each], @policy, now),
+        each => each < index and (old self).is_overdue(now, each),
       )
     }
 
@@ -371,7 +425,7 @@ fn Desk.ready_instruments(self, inbox: [Envelope<ToDesk>]) -> List<InstrumentId>
 }
 
 fn Desk.make_offers(edit self, now: Minute, inbox: [Envelope<ToDesk>]) {
-  claim every index, sample in @samples { sample.outcome == (old @samples)[index].outcome }
+  claim @has_only_offered(now, old self)
   claim every index, station in @stations {
     identical(station, (old @stations)[index]) or @is_fair(now, index, station.held())
   }
@@ -386,7 +440,7 @@ fn Desk.make_offers(edit self, now: Minute, inbox: [Envelope<ToDesk>]) {
   for done, instrument in ready {
     invariant @covers_all_of(old self)
     invariant @fleet == old @fleet and @policy == old @policy and are_kept(old @samples, @samples)
-    invariant every index, sample in @samples { sample.outcome == (old @samples)[index].outcome }
+    invariant @has_only_offered(now, old self)
     invariant every index, station in @stations {
       identical(station, (old @stations)[index])
         or (station.group is not none and @is_fair(now, index, station.held()))
@@ -404,7 +458,7 @@ fn Desk.make_offers(edit self, now: Minute, inbox: [Envelope<ToDesk>]) {
 
 fn Desk.make_offer(edit self, now: Minute, instrument: InstrumentId) {
   require @stations[Int(instrument)].group is none
-  claim every index, sample in @samples { sample.outcome == (old @samples)[index].outcome }
+  claim @has_only_offered(now, old self)
   claim has_no_more_waiting(old @samples, @samples)
   claim every index, station in @stations {
     if index == Int(instrument) and station.group is not none {

@@ -36,6 +36,10 @@ pub spec fn Journal.knows(self, entry: Entry) -> Bool {
   entry.is_in(@history) or @unread.get(entry.number) == entry
 }
 
+pub spec fn Journal.has_number(self, number: Size) -> Bool {
+  number < @next_number or @unread.has(number)
+}
+
 pub fn Journal.new(instrument: InstrumentId, control: Control) -> Journal {
   claim every entry: Entry { not result.knows(entry) }
 

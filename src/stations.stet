@@ -145,9 +145,22 @@ pub fn Station.hear(edit self, now: Minute, arrived: Entry, edit samples: [Sampl
     }
   }
 
+  // It loses no entry, and reads as far as the first that's missing.
+  claim every number: Size {
+    if number == arrived.number or (old @journal).has_number(number) { @journal.has_number(number) }
+  }
+
+  claim not @journal.has_number(@journal.next_number)
+
   @journal.receive(arrived)
   while @follow_next(now, edit samples) {
     invariant @accounts_for(samples) and @is_later_than(old self)
+    invariant every number: Size {
+      if number == arrived.number or (old @journal).has_number(number) {
+        @journal.has_number(number)
+      }
+    }
+
     invariant if @journal.next_number == old @journal.next_number {
       identical(samples, old samples)
     }
@@ -174,6 +187,11 @@ fn Station.follow_next(edit self, now: Minute, edit samples: [Sample]) -> Bool {
   }
 
   claim @vouches_for_changes(old samples, samples)
+  claim result == (old @journal).has_number(old @journal.next_number)
+  claim every number: Size {
+    @journal.has_number(number) == (old @journal).has_number(number)
+  }
+
   claim if not result {
     identical(self, old self) and identical(samples, old samples)
   }

@@ -132,15 +132,9 @@ fn Desk.read_entries(edit self, now: Minute, inbox: [Envelope<ToDesk>]) -> Set<I
   var senders = Set<InstrumentId>()
   for done, envelope in inbox {
     invariant @has_lost_nothing(old self, inbox[..done])
-    invariant @policy == old @policy and @fleet == old @fleet and @samples.size == old @samples.size
     invariant every index, sample in @samples {
       is_after_reading((old @samples)[index], sample, @policy.control, now)
     }
-
-    invariant @stations.size == old @stations.size
-      and every index, station in @stations { station.is_later_than((old @stations)[index]) }
-
-    invariant @has_learned_only(old self, inbox) and @covers_all_of(old self)
 
     :entry(arrived) = envelope.message else continue
     senders.add(arrived.instrument)

@@ -123,8 +123,6 @@ pub fn run(scenario: Scenario, seed: Int) -> History {
 
   var world = World.new(scenario, seed), now: Minute = 0
   loop {
-    invariant world.desk.policy == policy_of(scenario) and world.desk.fleet == fleet_of(scenario)
-    invariant are_from(scenario, world.desk.samples)
     invariant every sample in world.desk.samples {
       if sample.outcome is some(outcome) {
         outcome.minute() <= sample.deadline

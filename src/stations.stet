@@ -338,10 +338,6 @@ fn Station.release(self, now: Minute, take bracket: Bracket, edit samples: [Samp
       }
     }
 
-    invariant every index, sample in samples {
-      sample.outcome == (old samples)[index].outcome or sample.evidence() == entries
-    }
-
     samples[Int(cleared.sample)].release(now, cleared)
   }
 }

@@ -145,10 +145,11 @@ test "a late failed control doesn't pull back the rerun" {
 }
 
 // Whether the desk stops the program at these entries, which follow an offer of sample 0.
-fn is_stopped_by(events: [Event]) -> Bool {
-  sim.allow_panics(3)
+fn is_stopped_by(events: [Event], before_offer: [Event] = []) -> Bool {
+  sim.allow_panics(4)
   tasks.isolated(() => {
     var desk = desk_with([99, 0])
+    desk.hear(0, 0, before_offer)
     desk.ask(1, 0)
     desk.hear(10, 0, events)
     false
@@ -162,4 +163,5 @@ test "a log that breaks the instrument's own rules stops the desk" {
   expect is_stopped_by([:drew([SampleId(0), SampleId(1)])])
   expect is_stopped_by(measured([0], good) + [:drew([SampleId(0)])])
   expect is_stopped_by([:drew([SampleId(0)]), good])
+  expect is_stopped_by(measured([0], good), before_offer: [bad])
 }

@@ -65,6 +65,16 @@ test "a short outage only delays the result, and a long one sends the sample els
   expect ending(scenario) == "no_result at 100, 0 ml"
 }
 
+test "an outage loses a message that's sent or would arrive during it" {
+  var scenario = one_sample()
+  scenario.instruments[0].outages = [Period { from: 4, until: 5 }]  // The offer would arrive.
+  expect ending(scenario) == "4.000 from 0 at 11, 10 ml"
+  scenario.instruments[0].outages = [Period { from: 8, until: 9 }]  // The closing control is sent.
+  expect ending(scenario) == "4.000 from 0 at 10, 10 ml"
+  scenario.instruments[0].outages = [Period { from: 9, until: 10 }]  // It would arrive.
+  expect ending(scenario) == "4.000 from 0 at 11, 10 ml"
+}
+
 test "a network that loses everything costs no volume" {
   scenario = Scenario { ..one_sample(), network: Conditions { loss_percent: 100 } }
   expect ending(scenario) == "too_late at 95, 20 ml"

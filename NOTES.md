@@ -15,10 +15,11 @@
 6. Nobody is sent to collect a sample again before its deadline while an attempt is open, or another instrument could take it in time.
 
 ## Other rules
-- All nodes share one clock. The desk never fails, and instruments don't lie in their logs.
+- All nodes share one clock. The desk never fails, and instruments don't lie in their logs. If a log ever drew what wasn't offered, or skipped a reading, the program would stop.
 - An instrument draws from every sample of a group as the group begins, so a restart costs all of them an attempt, measured or not. Controls cost time, but no sample's volume.
 - After a failed control or a restart, an instrument repeats the control until one passes.
 - "In time" allows `max_delay` for the offer and again for the report, and nothing for lost messages. A group is filled as far as its most urgent sample allows, so on a lossy network a tight sample can miss its deadline.
+- Order and time are judged when an offer is first made. It's then repeated until it's answered, even if a more urgent rerun has turned up or time has run short, and the instrument draws only what it can still finish.
 - Of the instruments that are ready in the same minute, the fastest is offered the most urgent samples, with ties in the order of the input.
 - An instrument's next entry is due one measurement and two `max_delay`s after its last one, or after the offer. `patience` counts from then.
 - Work that's pulled back for silence can still be released by a late report. The first result to be cleared stands, and a rerun that was already drawn still costs its volume.

@@ -29,19 +29,32 @@ An instrument may also have lists of faults. Each lasts `from` a minute `until` 
 
 ## How the nodes work
 - **An instrument** (src/instruments.stet) writes each control, draw, reading and restart in a numbered log, and repeats entries until the desk acknowledges them. It asks for work only after a passing control. From an offer, it forms a group of the samples that it can still finish (src/groups.stet).
-- **The desk** (src/desk.stet) reads each log strictly in order (src/journal.stet). A passing control releases the group before it. A failed control, a restart or a long silence pulls that group back, to be offered elsewhere by deadline.
+- **The desk** (src/desk.stet) reads each log strictly in order (src/journal.stet), and follows it for the samples that are out at that instrument (src/stations.stet). A passing control releases the group before it. A failed control, a restart or a long silence pulls that group back, to be offered elsewhere by deadline.
 - **An offer** names the log entry that has to answer it (src/messages.stet), so a repeated or stale one draws nothing. The desk subtracts the volume when it offers a sample, and gives it back only if that entry shows no draw.
 
 src/simulation.stet runs them, and is the only part that sees the faults and the true levels.
 
 ## What's proved
-- A released result is that sample's reading from a stretch of log that opens and closes with a passing control, is all from one instrument, and has no missing number, restart or failed control. It's released by the deadline.
-- In the desk's records, a sample's volume is what was collected less each attempt's milliliters, and is never negative. An instrument answers an offer at most once.
-- Pulling back an instrument's group puts all of its samples in doubt, and touches no other sample.
-- The samples chosen for an offer have enough volume, aren't going straight back to the instrument that drew from them, and have time for the whole group, its control and both messages. One that the instrument could take is left out only for others that are at least as urgent.
-- After each of the desk's minutes, every sample that's due has an outcome, and no operation on a sample's record changes its outcome. A sample is given up before its deadline only if no attempt is open and no other instrument has the time and the volume that it needs.
+The numbers are those of the rules in NOTES.md. The proofs hold for every scenario and seed, in runs that finish. They stop at the desk's records and the instruments' logs, before anything is printed.
+
+1. **Results.** A released result is that sample's reading from a stretch of one instrument's own log. The stretch opens and closes with a measurement that passes the scenario's control, and has no missing number, restart or failed control. When the desk reads a passing control, it releases each sample of that group that has no outcome and isn't past its deadline.
+2. **Volumes.** What's left of a sample is the scenario's volume less that instrument's milliliters for each attempt, and is never negative. Every draw in an instrument's log is charged once, even if the desk never hears of it. Volume comes back only when the desk reads the answer to an offer, and that shows no draw from the sample.
+3. **Pulling back.** The desk reads each log as far as the first entry that hasn't arrived. In what it has read, a draw is pulled back if the first control or restart after it is a failed control or a restart. The only other attempts that are pulled back are those that were open on an overdue instrument, and all of those are.
+4. **Offers.** Every offer that the desk sends is in deadline order. A new one has time for the whole group, its control and both messages, and leaves no more urgent sample waiting that this instrument could take. An instrument that says it's ready is left idle only if no sample could go to it. A sample is rerun only once its earlier attempts are pulled back, and returns to an instrument only after another has drawn from it. An instrument draws only what it's offered and can still finish, and only if its last control passed, with no restart since.
+5. **Outcomes.** Each of the scenario's samples is released or given up by its deadline, and no later minute changes that.
+6. **Giving up.** A sample is given up before its deadline only if no attempt is open, and every instrument but the one that had it last lacks the time or the volume.
+
+The main claims are on `run` in src/simulation.stet, and on `Desk` and `Desk.step` in src/desk.stet. Their words are defined in src/bookkeeping.stet and src/desk_terms.stet.
+
+## What's checked at run time
+The desk stops the program if a log draws a sample that wasn't offered, closes a group that no passing control opened, or doesn't have one reading for each sample drawn. The proofs of rules 1 to 3 rely on those checks. Ranges, and the desk's other assumptions about its own records, are checked as it runs too. That none of these checks fails, and that every run ends, is only tested.
 
 ## What's only tested
-How the parts fit together is only tested: that the logs and the desk's volumes match what happened in the lab, that the group which is pulled back is the work since the last good control, and that samples do get released when there's time and volume. src/audit.tests checks those on generated labs with every kind of fault. The network, the reading of scenarios and the printed report are tested too.
+- That the logs say what happened in the lab: a power cut is logged as a restart, a reading is the true level plus any drift, and measurements take as long as they should.
+- That entries and offers get through and are acknowledged, so that samples do get released when there's time and volume.
+- The minute that an instrument's silence is counted from, how full a group is, how ties are broken, and which reason is given when several stop a sample.
+- The network's losses and delays, the reading of scenarios, and the three printed lists.
 
-Ranges, and the desk's assumptions about its own records, are checked at run time. 10,000 samples on ten instruments take about 0.2 seconds, and 100,000 take about 15.
+src/audit.tests runs generated labs with every kind of fault. It checks the six rules against the scenario and the instruments' own logs, minute by minute and at the end, and reads back every printed row.
+
+10,000 samples on ten instruments take about 0.2 seconds, and 100,000 take about 15.

@@ -313,6 +313,15 @@ fn audit_giving_up(lab: Scenario, now: Minute, history: History, sample: Sample,
   expect (why is :too_late) == has_volume and (why is :no_other_instrument) == not has_other
 }
 
+// A sample without one is given up at once, so that there's as long as possible to collect another.
+fn has_a_chance(lab: Scenario, now: Minute, sample: Sample) -> Bool {
+  for index in 0..lab.instruments.size {
+    if could_take(lab, now, index, sample) { return true }
+  }
+
+  sample.attempts.any(attempt => attempt.stage is not :closed)
+}
+
 // Rule 5. An outcome is dated the minute that it was reached in, and never changes.
 fn audit_minute(lab: Scenario, now: Minute, before: [Sample], history: History) {
   for index, sample in history.samples {
@@ -323,7 +332,10 @@ fn audit_minute(lab: Scenario, now: Minute, before: [Sample], history: History) 
     }
 
     match sample.outcome {
-      none => expect now < lab.samples[index].deadline
+      none => {
+        expect now < lab.samples[index].deadline
+        expect has_a_chance(lab, now, sample)
+      }
       some(:released(at, _)) => expect at == now
       some(:recollect(at, why)) => {
         expect at == now

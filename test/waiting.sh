@@ -18,3 +18,42 @@ awk 'BEGIN {
 timeout 30 "$PROGRAM" silent.json > out
 grep -qx 'Released: 19990' out
 test "$(grep -c 'no result by the deadline (report overdue on i0)$' out)" = 10
+
+# Every pairing of the ways in which two instruments can keep 10,000 samples waiting, on a sound
+# network and on a poor one. Only the last ten samples are large enough for the `thirsty` one.
+instrument() {
+  minutes=2 ml=10 faults=
+  case $2 in
+    sound) ;;
+    slow) minutes=40000 ;;
+    thirsty) ml=50 ;;
+    dead) faults=', "power_cuts": [{"from": 0}]' ;;
+    deaf) faults=', "outages": [{"from": 4}]' ;;
+    silent) faults=', "outages": [{"from": 30}]' ;;
+    drifting) faults=', "drifts": [{"from": 10, "bias": 5}]' ;;
+  esac
+  echo "{\"name\": \"$1\", \"minutes\": $minutes, \"ml\": $ml, \"group_size\": 10$faults}"
+}
+
+awk 'BEGIN {
+  for (s = 0; s < 10000; s++)
+    printf "%s{\"name\": \"s%d\", \"ml\": %d, \"deadline\": %d, \"level\": 1}\n", s ? "," : "", s, s < 9990 ? 10 : 100, 1000000 - s % 7
+}' > samples
+
+poor='"loss_percent": 50, "duplicate_percent": 10, "max_delay": 5'
+for network in '' "$poor"; do
+  partners=sound
+  for first in slow thirsty dead deaf silent drifting; do
+    partners="$first $partners"
+    for second in $partners; do
+      echo "$first and $second, on the network {$network}"
+      {
+        echo "{\"control\": {\"known\": 10, \"tolerance\": 1}, \"network\": {$network},"
+        echo "\"instruments\": [$(instrument A "$first"), $(instrument B "$second")],"
+        echo "\"samples\": [$(cat samples)]}"
+      } > waiting.json
+      timeout 15 "$PROGRAM" waiting.json > out
+      test "$(awk -F ': ' '/^(Released|Collect again):/ { n += $2 } END { print n }' out)" = 10000
+    done
+  done
+done

@@ -52,9 +52,9 @@ The desk stops the program if a log draws a sample that wasn't offered, closes a
 ## What's only tested
 - That the logs say what happened in the lab: a power cut is logged as a restart, a reading is the true level plus any drift, and measurements take as long as they should.
 - That entries and offers get through and are acknowledged, so that samples do get released when there's time and volume.
-- The minute that an instrument's silence is counted from, how full a group is, how ties are broken, and which reason is given when several stop a sample.
+- The minute that an instrument's silence is counted from, how full a group is, how ties are broken, that a hopeless sample is given up at once, and which reason is given when several stop a sample.
 - The network's losses and delays, the reading of scenarios, and the three printed lists.
 
 src/audit.tests runs generated labs with every kind of fault. It checks the six rules against the scenario and the instruments' own logs, minute by minute and at the end, and reads back every printed row.
 
-10,000 samples on ten instruments take about 0.2 seconds, and 100,000 take about 15.
+10,000 samples on ten instruments take about 0.2 seconds, and 100,000 take about 15. Waiting a million minutes for a deadline adds about a second, however many samples there are (test/waiting.sh).

@@ -16,11 +16,19 @@ pub data Policy {
   patience: Minute,  // How overdue an instrument's next entry may be before its work is pulled back
 }
 
+// What the desk found when it last went through the samples. That stays true until one of them
+// changes, so a minute of waiting doesn't have to go through them again.
+data Lull {
+  next_review: Int? = 0,  // None can be given up before this. It's none once all have outcomes.
+  idle_since: Map<InstrumentId, Minute> = Map(),  // When there was none to offer the instrument
+}
+
 pub type Desk {
   pub readonly policy: Policy,
   pub readonly fleet: List<Capability>,
   stations: List<Station>,
   pub readonly samples: List<Sample> = [],
+  lull: Lull = Lull {},
 }
   claim @stations.size == @fleet.size
   claim every index, station in @stations {
@@ -57,6 +65,10 @@ pub type Desk {
     sample.id == SampleId(index) and keeps_policy(sample, @policy, @fleet)
   }
 
+  // A lull misses no deadline, and no work for an idle instrument.
+  claim @lull.ends_in_time(@samples)
+  claim every instrument, since in @lull.idle_since { @has_no_work_for(since, Int(instrument)) }
+
 pub fn Desk.new(policy: Policy, take fleet: List<Capability>) -> Desk {
   claim result.has_not_begun() and result.samples.is_empty()
   claim every entry: Entry { not result.knows(entry) }
@@ -72,9 +84,10 @@ pub fn Desk.add_sample(edit self, ml: Milliliters, deadline: Minute) {
   claim @samples == old @samples + [Sample.new(SampleId(old @samples.size), ml, deadline)]
 
   @samples.push(Sample.new(SampleId(@samples.size), ml, deadline))
+  @lull = Lull {}
 }
 
-pub fn Desk.is_done(self) -> Bool { @samples.all(sample => sample.outcome is not none) }
+pub fn Desk.is_done(self) -> Bool { @lull.next_review is none }
 
 // Runs one minute, and returns the messages to send.
 pub fn Desk.step(
@@ -157,7 +170,10 @@ fn Desk.read_entry(edit self, now: Minute, arrived: Entry) {
   claim @has_lost_nothing(old self, [])
     and @stations[Int(arrived.instrument)].journal.has_number(arrived.number)
 
+  ends_lull = @stations[Int(arrived.instrument)].may_change_samples(arrived)
   @stations[Int(arrived.instrument)].hear(now, arrived, edit @samples)
+  prove every station in @stations { station.accounts_for(@samples) }
+  if ends_lull { @lull = Lull {} }
 }
 
 // The group stays at its station, so that a report that's only late can still release it.
@@ -181,7 +197,10 @@ fn Desk.pull_back_from_silent(edit self, now: Minute) {
 
     group = station.group else continue
     due = group.moved_at + 2 * @policy.transit + @fleet[index].minutes
-    if now > due + @policy.patience { station.pull_back(:silence, edit @samples) }
+    if now > due + @policy.patience and station.is_trusted_with_any(@samples) {
+      station.pull_back(:silence, edit @samples)
+      @lull = Lull {}
+    }
   }
 }
 
@@ -256,8 +275,13 @@ fn Desk.make_offer(edit self, now: Minute, instrument: InstrumentId) {
     not @samples.any(sample => @could_offer(now, Int(instrument), sample))
   }
 
+  if @lull.idle_since.get(instrument) is some(since) and since <= now { return }
   chosen = @choose(now, instrument).map(ticket => ticket.sample)
-  if chosen.is_empty() { return }
+  if chosen.is_empty() {
+    @lull.idle_since[instrument] = now
+    return
+  }
+
   @stations[Int(instrument)].begin_group(now, chosen, @fleet[Int(instrument)].ml, edit @samples)
 }
 
@@ -352,5 +376,13 @@ fn Desk.review_samples(edit self, now: Minute) {
   claim are_as_of(now, old @samples, @samples)
   claim every index, sample in @samples { sample.attempts == (old @samples)[index].attempts }
 
-  for edit sample in @samples { sample.review(now, @fleet, @policy.transit) }
+  if now < (@lull.next_review else return) { return }
+  var earliest: Int? = none
+  for edit sample in @samples {
+    if sample.review(now, @fleet, @policy.transit) is some(next) {
+      earliest = min(next, earliest else next)
+    }
+  }
+
+  @lull.next_review = earliest
 }

@@ -139,6 +139,16 @@ spec fn Desk.could_offer(self, now: Minute, index: Int, sample: Sample) -> Bool 
     and now + 2 * @policy.transit + 2 * capability.minutes <= sample.deadline
 }
 
+spec fn Desk.has_no_work_for(self, now: Minute, index: Int) -> Bool {
+  every sample in @samples { not @could_offer(now, index, sample) }
+}
+
+spec fn Lull.ends_in_time(self, samples: [Sample]) -> Bool {
+  every sample in samples {
+    if sample.outcome is none { @next_review is some(next) and next <= sample.deadline }
+  }
+}
+
 // Rule 4. There's time for the offer, the whole group, its closing control and the report, and no
 // more urgent sample that this instrument could have taken is left waiting.
 spec fn Desk.is_fair(self, now: Minute, index: Int, ids: [SampleId]) -> Bool {

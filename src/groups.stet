@@ -8,10 +8,8 @@ pub data Capability { minutes: Positive, ml: Positive, group_size: Positive }
 // A sample on offer. The control that closes its group has to be done by `finish_by`.
 pub data Ticket { sample: SampleId, finish_by: Int }
 
-// Whether there's time for one sample and the closing control.
-pub fn Capability.can_finish(self, start: Int, finish_by: Int) -> Bool {
-  start + 2 * @minutes <= finish_by
-}
+// The last minute that leaves time for one sample and the closing control.
+pub fn Capability.last_start(self, finish_by: Int) -> Int { finish_by - 2 * @minutes }
 
 // Takes the most urgent tickets that can still be met, and as many as leave all of them in time.
 pub fn Capability.form_group(self, start: Int, tickets: [Ticket]) -> List<Ticket> {
@@ -28,7 +26,7 @@ pub fn Capability.form_group(self, start: Int, tickets: [Ticket]) -> List<Ticket
     }
   }
 
-  var group = tickets.filter(ticket => @can_finish(start, ticket.finish_by))
+  var group = tickets.filter(ticket => start <= @last_start(ticket.finish_by))
   group.sort_by(ticket => ticket.finish_by)
   most_urgent = group.first() else return []
   room = (most_urgent.finish_by - start) / @minutes - 1

@@ -179,8 +179,12 @@ fn Sample.open_attempt(self, instrument: InstrumentId) -> Size {
     else panic("a sample in an instrument's group has an open attempt there")
 }
 
+pub fn Sample.is_trusted_on(self, instrument: InstrumentId) -> Bool {
+  @attempts[@open_attempt(instrument)].doubt is none
+}
+
 pub fn Sample.is_entrusted_to(self, instrument: InstrumentId) -> Bool {
-  @outcome is none and @attempts[@open_attempt(instrument)].doubt is none
+  @outcome is none and @is_trusted_on(instrument)
 }
 
 pub fn Sample.confirm_draw(edit self, instrument: InstrumentId) {
@@ -241,7 +245,13 @@ pub spec fn Sample.is_stopped_by(
 }
 
 // Gives up on the sample if nothing can save it. `transit` is the time to allow for each message.
-pub fn Sample.review(edit self, now: Minute, fleet: [Capability], transit: Positive) {
+// If it still has no outcome, returns a minute before which time alone can't change that.
+pub fn Sample.review(
+  edit self,
+  now: Minute,
+  fleet: [Capability],
+  transit: Positive,
+) -> ignorable Int? {
   claim if now >= @deadline { @outcome is not none }
   claim @attempts == old @attempts
   claim if old @outcome is none and @outcome is some(outcome) {
@@ -250,27 +260,38 @@ pub fn Sample.review(edit self, now: Minute, fleet: [Capability], transit: Posit
       and @is_stopped_by(obstacle, now, fleet, transit)
   }
 
-  if @outcome is not none { return }
-  if @attempts.all(attempt => attempt.stage is :closed)
-      and @obstacle(now, fleet, transit) is some(obstacle) {
-    @outcome = :recollect(now, obstacle)
-  } else if now >= @deadline {
-    @outcome = :recollect(now, :no_result)
+  claim (result is none) == (@outcome is not none)
+  claim if result is some(next) { now < next <= @deadline }
+
+  if @outcome is not none { return none }
+  match @prospect(now, fleet, transit) {
+    :safe_until(next) => next
+    :stopped(obstacle) => {
+      @outcome = :recollect(now, obstacle)
+      none
+    }
   }
 }
 
-// Returns what stops the instrument that comes closest to taking the sample, or none if one could.
-fn Sample.obstacle(self, now: Minute, fleet: [Capability], transit: Positive) -> Obstacle? {
+type Prospect = safe_until(Int) | stopped(Obstacle)
+
+// If no instrument could take the sample, the obstacle is that of the one that comes closest.
+fn Sample.prospect(self, now: Minute, fleet: [Capability], transit: Positive) -> Prospect {
+  if @attempts.any(attempt => attempt.stage is not :closed) {
+    return if now < @deadline { :safe_until(@deadline) } else { :stopped(:no_result) }
+  }
+
   var closest = Obstacle.no_other_instrument
   for index, capability in fleet {
     if @was_last_on(InstrumentId(index)) { continue }
     if capability.ml <= @left_ml {
-      if capability.can_finish(now + transit, @deadline - transit) { return none }
+      last_offer = capability.last_start(@deadline - transit) - transit
+      if now <= last_offer { return :safe_until(last_offer + 1) }
       closest = :too_late
     } else if closest is :no_other_instrument {
       closest = :too_little_left
     }
   }
 
-  closest
+  :stopped(closest)
 }

@@ -122,10 +122,22 @@ pub fn Station.begin_group(
   @group = Group { entry_number: @journal.next_number, samples: chosen, moved_at: now }
 }
 
+// An entry can change samples only if it's the next one, and some are out at this instrument.
+pub fn Station.may_change_samples(self, arrived: Entry) -> Bool {
+  @group is not none and arrived.number == @journal.next_number
+}
+
+// Whether any attempt that's open here is still free of doubt.
+pub fn Station.is_trusted_with_any(self, samples: [Sample]) -> Bool {
+  group = @group else return false
+  group.samples.any(id => samples[Int(id)].is_trusted_on(@journal.instrument))
+}
+
 // Acts on the entry that has arrived, and on any later ones that were waiting for it.
 pub fn Station.hear(edit self, now: Minute, arrived: Entry, edit samples: [Sample]) {
-  proved require @accounts_for(samples)
+  proved require @accounts_for(samples) and not @journal.has_number(@journal.next_number)
   claim @accounts_for(samples) and @is_later_than(old self)
+  claim (old self).may_change_samples(arrived) or identical(samples, old samples)
   claim every index, sample in samples {
     is_same_elsewhere((old samples)[index], sample, @journal.instrument)
       and is_after_reading((old samples)[index], sample, @journal.control, now)
@@ -161,6 +173,12 @@ pub fn Station.hear(edit self, now: Minute, arrived: Entry, edit samples: [Sampl
       }
     }
 
+    invariant if old @group is none { identical(samples, old samples) }
+    invariant if arrived.number != old @journal.next_number {
+      @journal.next_number == old @journal.next_number
+        and not @journal.has_number(@journal.next_number)
+    }
+
     invariant if @journal.next_number == old @journal.next_number {
       identical(samples, old samples)
     }
@@ -192,6 +210,7 @@ fn Station.follow_next(edit self, now: Minute, edit samples: [Sample]) -> Bool {
     @journal.has_number(number) == (old @journal).has_number(number)
   }
 
+  claim if old @group is none { identical(samples, old samples) }
   claim if not result {
     identical(self, old self) and identical(samples, old samples)
   }

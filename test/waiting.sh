@@ -21,18 +21,20 @@ test "$(grep -c 'no result by the deadline (report overdue on i0)$' out)" = 10
 
 # Every pairing of the ways in which two instruments can keep 10,000 samples waiting, on a sound
 # network and on a poor one. Only the last ten samples are large enough for the `thirsty` one.
+# The `deaf` one never hears its offer, and nor does the `greedy` one, which is offered them all.
 instrument() {
-  minutes=2 ml=10 faults=
+  minutes=2 ml=10 group_size=10 faults=
   case $2 in
     sound) ;;
     slow) minutes=40000 ;;
     thirsty) ml=50 ;;
     dead) faults=', "power_cuts": [{"from": 0}]' ;;
     deaf) faults=', "outages": [{"from": 4}]' ;;
+    greedy) group_size=1000000 faults=', "outages": [{"from": 4}]' ;;
     silent) faults=', "outages": [{"from": 30}]' ;;
     drifting) faults=', "drifts": [{"from": 10, "bias": 5}]' ;;
   esac
-  echo "{\"name\": \"$1\", \"minutes\": $minutes, \"ml\": $ml, \"group_size\": 10$faults}"
+  echo "{\"name\": \"$1\", \"minutes\": $minutes, \"ml\": $ml, \"group_size\": $group_size$faults}"
 }
 
 awk 'BEGIN {
@@ -43,7 +45,7 @@ awk 'BEGIN {
 poor='"loss_percent": 50, "duplicate_percent": 10, "max_delay": 5'
 for network in '' "$poor"; do
   partners=sound
-  for first in slow thirsty dead deaf silent drifting; do
+  for first in slow thirsty dead deaf greedy silent drifting; do
     partners="$first $partners"
     for second in $partners; do
       echo "$first and $second, on the network {$network}"

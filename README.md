@@ -57,4 +57,4 @@ The desk stops the program if a log draws a sample that wasn't offered, closes a
 
 src/audit.tests runs generated labs with every kind of fault. It checks the six rules against the scenario and the instruments' own logs, minute by minute and at the end, and reads back every printed row.
 
-10,000 samples on ten instruments take about 0.2 seconds, and 100,000 take about 15. Waiting a million minutes for a deadline adds about a second, however many samples there are (test/waiting.sh).
+10,000 samples on ten instruments take about 0.2 seconds, and 100,000 take about 15. Waiting a million minutes for a deadline adds about a second, even with 20,000 samples (test/waiting.sh). It takes longer with thousands of faults, or if a huge `patience` keeps a very large offer repeating.

@@ -126,6 +126,7 @@ pub fn Desk.step(
   }
 
   @pull_back_from_silent(now)
+  prove every index, sample in @samples { @doubts_the_overdue(now, (old @samples)[index], sample) }
   @make_offers(now, inbox)
   outbox.append(@open_offers())
   @review_samples(now)
@@ -176,17 +177,20 @@ fn Desk.read_entry(edit self, now: Minute, arrived: Entry) {
   if ends_lull { @lull = Lull {} }
 }
 
-// The group stays at its station, so that a report that's only late can still release it.
 fn Desk.pull_back_from_silent(edit self, now: Minute) {
   // It doubts the open attempts on overdue instruments, and leaves all others as they were.
   claim every index, sample in @samples {
     is_after_silence((old @samples)[index], sample, each => (old self).is_overdue(now, each))
   }
 
-  claim identical(@stations, old @stations)
+  claim every index, station in @stations { station.differs_only_in_doubt((old @stations)[index]) }
   claim every index, sample in @samples { sample.outcome == (old @samples)[index].outcome }
 
-  for index, station in @stations {
+  for index in 0..@stations.size {
+    invariant @stations.size == old @stations.size and every at, station in @stations {
+      station.differs_only_in_doubt((old @stations)[at]) and station.accounts_for(@samples)
+    }
+
     invariant @samples.size == old @samples.size and every at, sample in @samples {
       is_after_silence(
         (old @samples)[at],
@@ -195,10 +199,10 @@ fn Desk.pull_back_from_silent(edit self, now: Minute) {
       )
     }
 
-    group = station.group else continue
+    group = @stations[index].group else continue
     due = group.moved_at + 2 * @policy.transit + @fleet[index].minutes
-    if now > due + @policy.patience and station.is_trusted_with_any(@samples) {
-      station.pull_back(:silence, edit @samples)
+    if now > due + @policy.patience and not group.is_doubted {
+      @stations[index].doubt_group(edit @samples)
       @lull = Lull {}
     }
   }
@@ -367,7 +371,11 @@ fn Desk.offer_of(self, group: Group, instrument: InstrumentId) -> Offer {
     if @samples[Int(id)].is_due_an_offer(instrument) { result.sample_ids().has(id) }
   }
 
-  wanted = group.samples.filter(id => @samples[Int(id)].is_entrusted_to(instrument))
+  if group.is_doubted {
+    return Offer { entry_number: group.entry_number, tickets: [] }
+  }
+
+  wanted = group.samples.filter(id => @samples[Int(id)].outcome is none)
   Offer { entry_number: group.entry_number, tickets: wanted.map(id => @ticket(id)) }
 }
 

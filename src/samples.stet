@@ -179,14 +179,6 @@ fn Sample.open_attempt(self, instrument: InstrumentId) -> Size {
     else panic("a sample in an instrument's group has an open attempt there")
 }
 
-pub fn Sample.is_trusted_on(self, instrument: InstrumentId) -> Bool {
-  @attempts[@open_attempt(instrument)].doubt is none
-}
-
-pub fn Sample.is_entrusted_to(self, instrument: InstrumentId) -> Bool {
-  @outcome is none and @is_trusted_on(instrument)
-}
-
 pub fn Sample.confirm_draw(edit self, instrument: InstrumentId) {
   claim is_answered(old self, self, instrument, was_drawn: true)
 

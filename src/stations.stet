@@ -15,6 +15,7 @@ pub data Group {
   samples: List<SampleId>,
   moved_at: Minute,  // When it was offered, or the instrument's log last advanced
   is_drawn: Bool = false,
+  is_doubted: Bool = false,  // It's been pulled back for silence.
 }
 
 pub type Station { pub readonly journal: Journal, pub readonly group: Group? = none }
@@ -38,6 +39,15 @@ pub spec fn Station.is_later_than(self, before: Station) -> Bool {
   before.group is some(was)
     and group.entry_number == was.entry_number
     and (group.is_drawn or identical(group, was))
+}
+
+pub spec fn Station.differs_only_in_doubt(self, before: Station) -> Bool {
+  identical(@journal, before.journal)
+    and if @group is some(group) {
+      before.group is some(was) and identical(group, Group { ..was, is_doubted: group.is_doubted })
+    } else {
+      before.group is none
+    }
 }
 
 // Any result that's been released since `before` rests on entries that were read here.
@@ -71,7 +81,9 @@ spec fn Station.lists(self, sample: Sample) -> Bool {
   @held().has(sample.id) == sample.is_open_on(@journal.instrument)
     and every attempt in sample.attempts {
       if attempt.is_open_on(@journal.instrument) and @group is some(group) {
-        attempt.entry_number == group.entry_number and (attempt.stage is :drawn) == group.is_drawn
+        attempt.entry_number == group.entry_number
+          and (attempt.stage is :drawn) == group.is_drawn
+          and (attempt.doubt is not none) == group.is_doubted
       }
     }
 }
@@ -125,12 +137,6 @@ pub fn Station.begin_group(
 // An entry can change samples only if it's the next one, and some are out at this instrument.
 pub fn Station.may_change_samples(self, arrived: Entry) -> Bool {
   @group is not none and arrived.number == @journal.next_number
-}
-
-// Whether any attempt that's open here is still free of doubt.
-pub fn Station.is_trusted_with_any(self, samples: [Sample]) -> Bool {
-  group = @group else return false
-  group.samples.any(id => samples[Int(id)].is_trusted_on(@journal.instrument))
 }
 
 // Acts on the entry that has arrived, and on any later ones that were waiting for it.
@@ -263,7 +269,10 @@ fn Station.follow_offer(edit self, entry: Entry, edit samples: [Sample]) {
   claim every id: SampleId { @held().has(id) == entry.shows_draw(id) }
   claim every id in @held() { (old self).held().has(id) }
   claim if @group is some(group) {
-    old @group is some(was) and group.is_drawn and group.entry_number == was.entry_number
+    old @group is some(was)
+      and group.is_drawn
+      and group.entry_number == was.entry_number
+      and group.is_doubted == was.is_doubted
   }
 
   claim changes_just(
@@ -361,7 +370,22 @@ fn Station.release(self, now: Minute, take bracket: Bracket, edit samples: [Samp
   }
 }
 
-pub fn Station.pull_back(self, doubt: Doubt, edit samples: [Sample]) {
+// The group stays here, so that a report that's only late can still release it.
+pub fn Station.doubt_group(edit self, edit samples: [Sample]) {
+  proved require @group is not none and @accounts_for(samples)
+  claim @accounts_for(samples) and @differs_only_in_doubt(old self)
+  claim changes_just(
+    @held(),
+    old samples,
+    samples,
+    (was, sample) => is_pulled_back(was, sample, @journal.instrument, :silence),
+  )
+
+  @pull_back(:silence, edit samples)
+  if edit @group is some(group) { group.is_doubted = true }
+}
+
+fn Station.pull_back(self, doubt: Doubt, edit samples: [Sample]) {
   // It puts the open attempt of each sample in this instrument's group in doubt, and touches no
   // other.
   claim changes_just(

@@ -32,3 +32,9 @@ test "a mistake is refused, with its place" {
   expect refusal(`{"control": {"known": 1, "tolerance": 0}, "instruments": [], "samples": []}`)
     == "there must be at least one instrument"
 }
+
+test "two names that would print alike are refused" {
+  expect refusal(valid.replace("well", "tap ")) == `the name "tap " is used twice`
+  expect refusal(valid.replace("tap", "caf\u{e9}").replace("well", "cafe\u{301}"))
+    .ends_with("is used twice")
+}

@@ -38,3 +38,32 @@ test "two names that would print alike are refused" {
   expect refusal(valid.replace("tap", "caf\u{e9}").replace("well", "cafe\u{301}"))
     .ends_with("is used twice")
 }
+
+// Each list has ways to type what a reader of the report sees as one name.
+const spellings: List<List<Text>> = [
+  ["tap", "tap ", "\u{a0}tap", "t\u{200b}ap", "tap \u{200e}"],
+  ["Tap"],
+  ["cafe"],
+  ["caf\u{e9}", "cafe\u{301}", "cafe\u{200e}\u{301}"],
+  ["well 1", "well\u{a0}1"],
+  ["well1"],
+  ["well\t1", "well\n1", "well\u{202e}1"],  // The report replaces each of these with one sign.
+]
+
+test "two samples or two instruments are refused just if their names look the same" {
+  first = each(0..spellings.size)
+  second = each(0..spellings.size)
+  for one in spellings[first] {
+    for other in spellings[second] {
+      var samples = parse(valid), instruments = parse(valid)
+      samples.samples[0].name = one
+      samples.samples[1].name = other
+      instruments.instruments[0].name = one
+      instruments.instruments.push(InstrumentSetup { ..instruments.instruments[0], name: other })
+      for lab in [samples, instruments] {
+        verdict = refusal(json.encode(lab))
+        expect if first == second { verdict.ends_with("twice") } else { verdict == "accepted" }
+      }
+    }
+  }
+}

@@ -26,4 +26,4 @@
 - "ml left" counts an offer that was never answered as drawn, and such an offer is listed if it was a rerun. One that was handed back undrawn costs nothing and isn't listed.
 - The run ends as soon as every sample has an outcome.
 - Results and samples to collect again are listed in the order of the input, and reruns by minute and then by deadline.
-- A scenario needs at least one instrument. It's refused if it has an unknown field or a blank name, or if two samples or two instruments share a name.
+- A scenario needs at least one instrument. It's refused if it has an unknown field or a blank name, or if two samples or two instruments share a name. Names are compared as the report prints them, ignoring extra or unusual spaces, invisible marks and how an accent was typed. Case counts, and so does a letter's alphabet.

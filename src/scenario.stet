@@ -1,5 +1,6 @@
 // The command's input: a lab, its samples, and the faults that the simulation will inflict on it.
 import json { Json }
+import unicode
 import ./groups { Capability }
 import ./lab { Concentration, Control, Level, Milliliters, Minute, Positive }
 import ./network { Conditions }
@@ -65,9 +66,18 @@ pub fn parse(source: [u8]) -> Scenario {
 fn check_unique(names: [Name]) {
   var seen = Set<Text>()
   for name in names {
-    if seen.has(name) { fail Invalid.repeated_name(name) }
-    seen.add(name)
+    if not seen.add(appearance(name)) { fail Invalid.repeated_name(name) }
   }
+}
+
+// What a reader sees of a name in the report's tables.
+fn appearance(name: Name) -> Text {
+  var visible = ""
+  for char in unicode.format_table([[name]], []).chars {
+    if not unicode.is_default_ignorable(char) { visible.push_char(char) }
+  }
+
+  unicode.nfc(unicode.words(visible).join(" "))
 }
 
 pub fn InstrumentSetup.capability(self) -> Capability {

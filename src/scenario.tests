@@ -45,7 +45,7 @@ const spellings: List<List<Text>> = [
   ["Tap"],
   ["cafe"],
   ["caf\u{e9}", "cafe\u{301}", "cafe\u{200e}\u{301}"],
-  ["well 1", "well\u{a0}1"],
+  ["well 1", "well  1", "well\u{a0}1"],
   ["well1"],
   ["well\t1", "well\n1", "well\u{202e}1"],  // The report replaces each of these with one sign.
 ]

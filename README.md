@@ -40,7 +40,7 @@ The numbers are those of the rules in NOTES.md. The proofs hold for every scenar
 1. **Results.** A released result is that sample's reading from a stretch of one instrument's own log. The stretch opens and closes with a measurement that passes the scenario's control, and has no missing number, restart or failed control. When the desk reads a passing control, it releases each sample of that group that has no outcome and isn't past its deadline.
 2. **Volumes.** What's left of a sample is the scenario's volume less that instrument's milliliters for each attempt, and is never negative. Every draw in an instrument's log is charged once, even if the desk never hears of it. Volume comes back only when the desk reads the answer to an offer, and that shows no draw from the sample.
 3. **Pulling back.** The desk reads each log as far as the first entry that hasn't arrived. In what it has read, a draw is pulled back if the first control or restart after it is a failed control or a restart. The only other attempts that are pulled back are those that were open on an overdue instrument, and all of those are.
-4. **Offers.** Every offer that the desk sends is in deadline order. A new one has time for the whole group, its control and both messages, and leaves no more urgent sample waiting that this instrument could take. An instrument that says it's ready is left idle only if no sample could go to it. A sample is rerun only once its earlier attempts are pulled back, and returns to an instrument only after another has drawn from it. An instrument draws only what it's offered and can still finish, and only if its last control passed, with no restart since.
+4. **Offers.** Every offer that the desk sends is in deadline order. A new one has time for the whole group, its control and both messages, and leaves no more urgent sample waiting that this instrument could take. A repeat of an unanswered offer isn't judged again. An instrument that says it's ready is left idle only if the desk is still missing some of its log, it already has an offer, or no sample could go to it. A sample is rerun only once its earlier attempts are pulled back, and returns to an instrument only after another has drawn from it. An instrument draws only what it's offered and can still finish, and only if its last control passed, with no restart since.
 5. **Outcomes.** Each of the scenario's samples is released or given up by its deadline, and no later minute changes that.
 6. **Giving up.** A sample is given up before its deadline only if no attempt is open, and every instrument but the one that had it last lacks the time or the volume.
 

@@ -1,15 +1,7 @@
 # Notes
 
 ## Open questions about the spec
-- **May a rerun go back to the instrument that just had it?** The spec says "elsewhere", so no, even once that instrument passes a control again. It may go back after another instrument has had it. A lab with one instrument therefore reruns nothing. Nor does one whose only other instrument is down for good, and there the sample waits until almost its deadline to be given up.
-- **What must happen by the deadline?** Here, the release: the closing control has to reach the desk in or before the deadline's minute.
-- **Do reruns go ahead of first attempts?** The spec only orders the reruns. Here both wait in one queue, by deadline, with ties in the order of the input.
-- **How old may an opening control be?** The spec sets no age, so the control that closes one group opens the next, however long the instrument stands idle between them. A drift that begins after the first and ends just before the second goes unnoticed, even if they're 1,000 minutes apart.
-- **Should a group leave time to spare?** Here it's filled as far as its most urgent sample allows. So one failed control or lost message can cost that sample its deadline, though a shorter group would have saved it. With 20 samples that just fit and 10% loss, all 20 were to be collected again in 16 of 200 runs.
-- **May an overloaded lab give up a few urgent samples to save many?** Here, no: the most urgent one that can be met always goes next, even alone. With 100 samples due 3 minutes apart on a 2-minute instrument, every group has one sample, and 50 are lost.
 - **Should a failed control be named if the report was already overdue?** Here the report gives only the first doubt. A sample that's given up when a late failed control arrives reads "too little left (report overdue on A)", and the failed control is printed nowhere.
-- **Should an instrument that's reporting again be trusted again?** Here, no. Work that was pulled back for silence is still rerun when another instrument comes free, which costs volume even if the first result is then released.
-- **Should an unanswered offer make way for a more urgent rerun?** Here, no. An instrument that comes back from an outage takes the old offer first, and the rerun can miss its deadline.
 - **Should the run wait for unanswered offers?** Here it ends with the last outcome. So it can list a rerun, and charge its volume, though nothing was ever drawn, and one more sample in the scenario can change that.
 
 ## Rules that must always hold
@@ -24,12 +16,16 @@
 - All nodes share one clock. The desk never fails, and instruments don't lie in their logs. If a log ever drew what wasn't offered, or skipped a reading, the program would stop.
 - An instrument draws from every sample of a group as the group begins, so a restart costs all of them an attempt, measured or not. Controls cost time, but no sample's volume.
 - After a failed control or a restart, an instrument repeats the control until one passes.
-- "In time" allows `max_delay` for the offer and again for the report, and nothing for lost messages. A group is filled as far as its most urgent sample allows, so on a lossy network a tight sample can miss its deadline.
-- Order and time are judged when an offer is first made. It's then repeated until it's answered, even if a more urgent rerun has turned up or time has run short, and the instrument draws only what it can still finish.
+- The control that closes one group opens the next, however long the instrument stands idle between them.
+- A rerun never goes straight back to the instrument that just had it, even once that instrument passes a control again. It may go back after another has had it. So a lab with one instrument reruns nothing.
+- The deadline is for the release at the desk: the closing control has to reach it in or before that minute.
+- Reruns and first attempts share one queue by deadline, with ties in the order of the input. That holds under overload too, so the most urgent sample that can be met goes next, even alone.
+- "In time" allows `max_delay` for the offer and again for the report, and nothing for lost messages. A group is filled as far as its most urgent sample allows, with no time to spare, so one failed control or lost message can cost that sample its deadline.
+- Order and time are judged when an offer is first made. It's then repeated until it's answered, and doesn't make way for a more urgent rerun. If time has run short, the instrument draws only what it can still finish.
 - Of the instruments that are ready in the same minute, the fastest is offered the most urgent samples, with ties in the order of the input.
 - An instrument's next entry is due one measurement and two `max_delay`s after its last one, or after the offer. `patience` counts from then.
 - An instrument repeats only its 16 oldest unacknowledged entries each minute, and gets no work until the desk has its whole log. Catching up on 1,400 entries takes about three hours.
-- Work that's pulled back for silence can still be released by a late report. The first result to be cleared stands, and a rerun that was already drawn still costs its volume.
+- Work that's pulled back for silence stays pulled back when its instrument reports again, but a late report can still release it. The first result to be cleared stands, and a rerun that was already drawn still costs its volume.
 - "ml left" counts an offer that was never answered as drawn, and such an offer is listed if it was a rerun. One that was handed back undrawn costs nothing and isn't listed.
 - The run ends as soon as every sample has an outcome.
 - Results and samples to collect again are listed in the order of the input, and reruns by minute and then by deadline.

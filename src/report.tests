@@ -1,0 +1,111 @@
+// What the real main prints of work that the desk heard of late, or never.
+import server/scenarios { CommandResult, run_command }
+import ./main
+
+fn expect_report(instruments: [Text], samples: [Text], report: Str) {
+  input = `{"control": {"known": 10, "tolerance": 1}, `
+    + `"instruments": [`
+    + instruments.join(", ")
+    + `], "samples": [`
+    + samples.join(", ")
+    + `]}`
+  scenarios.run(main.main, autostart: false, () => {
+    expect run_command("-", input: input) == CommandResult { stdout: "{report}\n" }
+  })
+}
+
+test "a late failed control that gives a sample up is named" with scenarios {
+  expect_report(
+    instruments: [
+      `{"name": "A", "minutes": 2, "ml": 10, "group_size": 3, `
+        + `"drifts": [{"from": 7, "bias": 3}], "outages": [{"from": 6, "until": 30}]}`,
+      `{"name": "B", "minutes": 3, "ml": 10, "group_size": 3}`,
+    ],
+    samples: [`{"name": "tap", "ml": 15, "deadline": 60, "level": 2.5}`],
+    """
+      Released: 0
+
+      Reruns: 0
+
+      Collect again: 1
+      sample  minute  deadline  ml left  why
+      tap     31      60        5        too little left (report overdue, then failed control on A)
+      """,
+  )
+}
+
+test "a late restart or failed control is named in its rerun" with scenarios {
+  expect_report(
+    instruments: [
+      `{"name": "A", "minutes": 2, "ml": 10, "group_size": 1, `
+        + `"power_cuts": [{"from": 7, "until": 9}], "outages": [{"from": 6, "until": 25}]}`,
+      `{"name": "B", "minutes": 3, "ml": 10, "group_size": 1, `
+        + `"drifts": [{"from": 8, "bias": -2}], "outages": [{"from": 7, "until": 26}]}`,
+      `{"name": "C", "minutes": 4, "ml": 10, "group_size": 3}`,
+    ],
+    samples: [
+      `{"name": "tap", "ml": 50, "deadline": 90, "level": 2.5}`,
+      `{"name": "well", "ml": 50, "deadline": 90, "level": 6}`,
+    ],
+    """
+      Released: 2
+      sample  result  instrument  controls at  minute  deadline  ml left
+      tap     2.500   C           4 and 29     30      90        30
+      well    6.000   A           11 and 31    32      90        30
+
+      Reruns: 2
+      sample  minute  deadline  from  to  why
+      tap     20      90        A     C   report overdue, then restart
+      well    26      90        B     A   report overdue, then failed control
+
+      Collect again: 0
+      """,
+  )
+}
+
+test "a failed control that's read after the sample was given up is named" with scenarios {
+  expect_report(
+    instruments: [
+      `{"name": "A", "minutes": 2, "ml": 10, "group_size": 1, `
+        + `"drifts": [{"from": 7, "bias": 3}], "outages": [{"from": 6, "until": 30}]}`,
+      `{"name": "B", "minutes": 20, "ml": 1, "group_size": 3}`,
+    ],
+    samples: [
+      `{"name": "tap", "ml": 10, "deadline": 25, "level": 2.5}`,
+      `{"name": "well", "ml": 5, "deadline": 90, "level": 6}`,
+    ],
+    """
+      Released: 1
+      sample  result  instrument  controls at  minute  deadline  ml left
+      well    6.000   B           20 and 62    63      90        4
+
+      Reruns: 0
+
+      Collect again: 1
+      sample  minute  deadline  ml left  why
+      tap     25      25        0        no result by the deadline (report overdue, then failed control on A)
+      """,
+  )
+}
+
+test "a failed control that the desk never reads isn't named" with scenarios {
+  expect_report(
+    instruments: [
+      `{"name": "A", "minutes": 2, "ml": 10, "group_size": 3, `
+        + `"drifts": [{"from": 7, "bias": 3}], "outages": [{"from": 6, "until": 50}]}`,
+      `{"name": "B", "minutes": 3, "ml": 10, "group_size": 3}`,
+    ],
+    samples: [`{"name": "tap", "ml": 50, "deadline": 60, "level": 2.5}`],
+    """
+      Released: 1
+      sample  result  instrument  controls at  minute  deadline  ml left
+      tap     2.500   B           3 and 27     28      60        30
+
+      Reruns: 1
+      sample  minute  deadline  from  to  why
+      tap     20      60        A     B   report overdue
+
+      Collect again: 0
+      """,
+  )
+}

@@ -6,7 +6,7 @@ import ./lab { Control, InstrumentId, Level, Minute, SampleId }
 import ./messages { Offer }
 import ./network { Conditions }
 import ./report
-import ./samples { Doubt, Obstacle, Sample }
+import ./samples { Attempt, Doubt, Obstacle, Sample }
 import ./scenario { Drift, InstrumentSetup, Period, SampleSetup, Scenario }
 import ./simulation { History, World }
 
@@ -345,10 +345,54 @@ fn audit_minute(lab: Scenario, now: Minute, before: [Sample], history: History) 
   }
 }
 
+// The cells of the rows that one of the three printed lists has for a sample.
+fn rows_for(output: Str, title: Str, name: Str) -> List<List<Text>> {
+  section = output.split_text("\n\n").first_where(each => each.starts_with(title))
+    else panic("a list is missing")
+  printed_rows(section, title)
+    .map(row => row.split('|').map(cell => "{cell}"))
+    .filter(cells => cells[0] == name)
+}
+
+// Any reason that's true of an attempt, going by as much of each log as the desk has read.
+fn true_reasons(read_logs: [List<Entry>], sample: SampleId, attempt: Attempt) -> List<Text> {
+  draw = draws(read_logs[Int(attempt.instrument)], sample)
+      .first_where(each => each.entries.any(entry => entry.number == attempt.entry_number))
+    else return ["report overdue"]
+  match draw.fate {
+    :failed => ["failed control", "report overdue, then failed control"]
+    :restarted => ["restart", "report overdue, then restart"]
+    :passed | :unfinished => ["report overdue"]
+  }
+}
+
+// Rule 7. A printed reason names the failed control or restart that ended its attempt, if the desk
+// has read it, and no other.
+fn audit_reasons(lab: Scenario, history: History, read_logs: [List<Entry>]) {
+  output = report.outcomes(lab, history.samples)
+  for sample in history.samples {
+    name = lab.samples[Int(sample.id)].name
+    for turn, row in rows_for(output, "Reruns", name) {
+      expect true_reasons(read_logs, sample.id, sample.attempts[turn]).has(row[5])
+    }
+
+    [row] = rows_for(output, "Collect again", name) else continue
+    last = sample.attempts.last() else continue
+    meter = lab.instruments[Int(last.instrument)].name
+    reasons = true_reasons(read_logs, sample.id, last)
+    if row[4].contains("(") {
+      expect reasons.any(reason => row[4].ends_with(" ({reason} on {meter})"))
+    } else {
+      expect reasons == ["report overdue"]
+    }
+  }
+}
+
 // Watches a run a minute at a time, since its end doesn't show who was waiting, or what was sent.
 fn audit_as_it_runs(lab: Scenario, seed: Int) {
   var world = World.new(lab, seed), history = world.history()
   var first_offers = Map<(Int, Size), Offer>(), acknowledged = Set<(Int, Size)>()
+  var read_logs = List.filled(lab.instruments.size, List<Entry>())
   for now in 0..=1_000_000 {
     sent = world.step(lab, now)
     before = replace(edit history, world.history())
@@ -358,6 +402,7 @@ fn audit_as_it_runs(lab: Scenario, seed: Int) {
       match envelope.message {
         :acknowledge(next_number) => if acknowledged.add((index, next_number)) {
           audit_acknowledgment(history, index, next_number)
+          read_logs[index] = history.logs[index][..next_number]
         }
         :offer(offer) => if first_offers.get((index, offer.entry_number)) is some(first) {
           expect offer.tickets == first.tickets.filter(ticket => offer.tickets.has(ticket))
@@ -373,6 +418,7 @@ fn audit_as_it_runs(lab: Scenario, seed: Int) {
   }
 
   expect history == simulation.run(lab, seed)
+  audit_reasons(lab, history, read_logs)
 }
 
 test "any lab passes the audit in every minute" (lab_seed: Int, network_seed: Int) {

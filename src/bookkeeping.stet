@@ -20,7 +20,7 @@ pub spec fn matches_log(
 }
 
 // An attempt is either unanswered or drawn. A draw is closed by the first control or restart after
-// it, and is in doubt just if that's a failed control or a restart, or it was already overdue.
+// it. Its doubt names that entry just if it's a failed control or a restart, overdue or not.
 pub spec fn is_borne_out(
   attempt: Attempt,
   sample: SampleId,
@@ -34,11 +34,20 @@ pub spec fn is_borne_out(
   } else if ending(log, answer) is some(end) {
     log[answer].shows_draw(sample)
       and attempt.stage is :closed
-      and (was_overdue or attempt.doubt == doubt_cast_by(end, control))
+      and named_ending(attempt) == doubt_cast_by(end, control)
   } else {
     log[answer].shows_draw(sample)
       and attempt.stage is :drawn
       and (was_overdue or attempt.doubt is none)
+  }
+}
+
+// The failed control or restart that an attempt's doubt names, if any.
+spec fn named_ending(attempt: Attempt) -> Doubt? {
+  match attempt.doubt {
+    some(:failed_control) => :failed_control
+    some(:restart) => :restart
+    some(:silence) | none => none
   }
 }
 

@@ -1,7 +1,6 @@
 # Notes
 
 ## Open questions about the spec
-- **Should a failed control be named if the report was already overdue?** Here the report gives only the first doubt. A sample that's given up when a late failed control arrives reads "too little left (report overdue on A)", and the failed control is printed nowhere.
 - **Should the run wait for unanswered offers?** Here it ends with the last outcome. So it can list a rerun, and charge its volume, though nothing was ever drawn, and one more sample in the scenario can change that.
 
 ## Rules that must always hold
@@ -11,6 +10,7 @@
 4. Reruns are offered in deadline order, to another instrument, and only to one that can finish in time.
 5. By its deadline, every sample is either released or listed to be collected again, and that answer never changes.
 6. Nobody is sent to collect a sample again before its deadline while an attempt is open, or another instrument could take it in time.
+7. Wherever the report says why an attempt was pulled back, it names the failed control or restart that ended that attempt, if the desk has read it, and never one that didn't.
 
 ## Other rules
 - All nodes share one clock. The desk never fails, and instruments don't lie in their logs. If a log ever drew what wasn't offered, or skipped a reading, the program would stop.

@@ -137,17 +137,25 @@ fn audit_attempts(lab: Scenario, history: History, sample: Sample) {
       }
 
       match attempt.doubt {
-        some(:failed_control) => expect draw.fate is :failed
-        some(:restart) => expect draw.fate is :restarted
-        some(:silence) =>
-          expect lab.network.loss_percent > 0 or setup.outages.size + setup.power_cuts.size > 0
-        none => expect draw.fate is :passed or attempt.stage is not :closed
+        some(:failed_control | :silence_then_failed_control) => expect draw.fate is :failed
+        some(:restart | :silence_then_restart) => expect draw.fate is :restarted
+        some(:silence) | none => expect draw.fate is :passed or attempt.stage is not :closed
+      }
+
+      if attempt.doubt is some(:silence | :silence_then_failed_control | :silence_then_restart) {
+        expect lab.network.loss_percent > 0 or setup.outages.size + setup.power_cuts.size > 0
       }
     }
   }
 }
 
-const doubt_words = ["failed control", "restart", "report overdue"]
+const doubt_words = [
+  "failed control",
+  "restart",
+  "report overdue",
+  "report overdue, then failed control",
+  "report overdue, then restart",
+]
 
 const obstacle_words = [
   "no other instrument to rerun it",
@@ -284,8 +292,8 @@ fn audit_acknowledgment(history: History, index: Int, next_number: Size) {
       doubt = attempts[turn].doubt
       match draw.fate {
         :passed => expect sample.outcome is not none and (doubt is none or doubt == :silence)
-        :failed => expect doubt == :failed_control or doubt == :silence
-        :restarted => expect doubt == :restart or doubt == :silence
+        :failed => expect doubt is some(:failed_control | :silence_then_failed_control)
+        :restarted => expect doubt is some(:restart | :silence_then_restart)
         :unfinished => expect doubt is none or doubt == :silence
       }
     }
@@ -441,7 +449,7 @@ test "the generated labs reach every kind of doubt and every ending" {
     }
   }
 
-  expect seen.size == 8
+  expect seen.size == 10
 }
 
 test "with volume and time to spare, and two instruments that recover, every sample is released" (

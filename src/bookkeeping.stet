@@ -2,7 +2,7 @@
 // rules 2 and 3 of NOTES.md, in the words that claims use. None of this runs.
 import ./entries { Entry, is_passing_control }
 import ./lab { Control, InstrumentId, Minute, SampleId }
-import ./samples { Attempt, Doubt, Sample }
+import ./samples { Attempt, Doubt, Sample, combined_doubt }
 
 // Every draw in the log is charged as an attempt, and the log bears out every attempt.
 pub spec fn matches_log(
@@ -28,25 +28,22 @@ pub spec fn is_borne_out(
   log: [Entry],
 ) -> Bool {
   answer = attempt.entry_number
-  was_overdue = attempt.doubt == :silence
   if answer >= log.size {
-    answer == log.size and attempt.stage is :offered and (was_overdue or attempt.doubt is none)
+    answer == log.size and attempt.stage is :offered and named_ending(attempt) is none
   } else if ending(log, answer) is some(end) {
     log[answer].shows_draw(sample)
       and attempt.stage is :closed
       and named_ending(attempt) == doubt_cast_by(end, control)
   } else {
-    log[answer].shows_draw(sample)
-      and attempt.stage is :drawn
-      and (was_overdue or attempt.doubt is none)
+    log[answer].shows_draw(sample) and attempt.stage is :drawn and named_ending(attempt) is none
   }
 }
 
 // The failed control or restart that an attempt's doubt names, if any.
 spec fn named_ending(attempt: Attempt) -> Doubt? {
   match attempt.doubt {
-    some(:failed_control) => :failed_control
-    some(:restart) => :restart
+    some(:failed_control | :silence_then_failed_control) => :failed_control
+    some(:restart | :silence_then_restart) => :restart
     some(:silence) | none => none
   }
 }
@@ -126,7 +123,7 @@ pub spec fn is_pulled_back(
     and after.attempts == before.attempts.with_item_at(open, Attempt {
       ..was,
       stage: if doubt is :silence { was.stage } else { :closed },
-      doubt: was.doubt else doubt,
+      doubt: combined_doubt(was.doubt, doubt),
     })
 }
 
@@ -207,7 +204,7 @@ pub spec fn is_after_reading(before: Sample, after: Sample, control: Control, no
     and every attempt in after.attempts {
       any was in before.attempts {
         attempt == Attempt { ..was, stage: attempt.stage, doubt: attempt.doubt }
-          and (attempt.doubt == :silence) == (was.doubt == :silence)
+          and attempt.was_overdue() == was.was_overdue()
       }
     }
 }

@@ -109,10 +109,10 @@ spec fn Desk.doubts_the_overdue(self, now: Minute, before: Sample, after: Sample
     if attempt.stage is not :closed and @is_overdue(now, Int(attempt.instrument)) {
       attempt.doubt == :silence
     } else {
-      attempt.doubt != :silence or any was in before.attempts {
+      not attempt.was_overdue() or any was in before.attempts {
         was.instrument == attempt.instrument
           and was.entry_number == attempt.entry_number
-          and was.doubt == :silence
+          and was.was_overdue()
       }
     }
   }

@@ -5,9 +5,11 @@ import ./samples { Attempt, Doubt, Obstacle, Sample }
 import ./scenario { Scenario }
 
 table describe_doubt(doubt: Doubt) -> Str {
-  :failed_control => "failed control"
-  :restart        => "restart"
-  :silence        => "report overdue"
+  :failed_control              => "failed control"
+  :restart                     => "restart"
+  :silence                     => "report overdue"
+  :silence_then_failed_control => "report overdue, then failed control"
+  :silence_then_restart        => "report overdue, then restart"
 }
 
 table describe_obstacle(obstacle: Obstacle) -> Str {

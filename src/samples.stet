@@ -5,7 +5,19 @@ import ./groups { Capability }
 import ./lab { InstrumentId, Milliliters, Minute, Positive, SampleId }
 
 // Why an attempt was pulled back.
-pub type Doubt = failed_control | restart | silence
+pub type Doubt =
+  | failed_control
+  | restart
+  | silence
+  | silence_then_failed_control
+  | silence_then_restart
+
+// An attempt that's pulled back for silence stays open, so its log may yet cast a second doubt.
+pub table combined_doubt(earlier: Doubt?, latest: Doubt) -> Doubt {
+  some(:silence) | :failed_control => :silence_then_failed_control
+  some(:silence) | :restart        => :silence_then_restart
+  _              | _               => latest
+}
 
 // How far the instrument's log has been seen to take an attempt. One that's pulled back for silence
 // isn't closed, since its report may only be late.
@@ -24,6 +36,10 @@ pub fn Attempt.is_open_on(self, instrument: InstrumentId) -> Bool {
   claim result == (@instrument == instrument and @stage is :offered | :drawn)
 
   @instrument == instrument and @stage is not :closed
+}
+
+pub spec fn Attempt.was_overdue(self) -> Bool {
+  @doubt is some(:silence | :silence_then_failed_control | :silence_then_restart)
 }
 
 // Why a sample has to be collected again.
@@ -198,7 +214,7 @@ pub fn Sample.pull_back(edit self, instrument: InstrumentId, doubt: Doubt) {
 
   edit attempt = @attempts[@open_attempt(instrument)]
   if doubt is not :silence { attempt.stage = :closed }
-  if attempt.doubt is none { attempt.doubt = doubt }
+  attempt.doubt = combined_doubt(attempt.doubt, doubt)
 }
 
 // The first result to be cleared is the one released, even if its attempt was given up as silent.

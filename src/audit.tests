@@ -157,6 +157,8 @@ const doubt_words = [
   "report overdue, then restart",
 ]
 
+const unanswered_mark = " (offer unanswered)"
+
 const obstacle_words = [
   "no other instrument to rerun it",
   "too little left",
@@ -381,7 +383,8 @@ fn audit_reasons(lab: Scenario, history: History, read_logs: [List<Entry>]) {
   for sample in history.samples {
     name = lab.samples[Int(sample.id)].name
     for turn, row in rows_for(output, "Reruns", name) {
-      expect true_reasons(read_logs, sample.id, sample.attempts[turn]).has(row[5])
+      reason = row[5].trim_suffix(unanswered_mark)
+      expect true_reasons(read_logs, sample.id, sample.attempts[turn]).has(reason)
     }
 
     [row] = rows_for(output, "Collect again", name) else continue
@@ -393,6 +396,41 @@ fn audit_reasons(lab: Scenario, history: History, read_logs: [List<Entry>]) {
     } else {
       expect reasons == ["report overdue"]
     }
+  }
+}
+
+// Rule 8. What's printed as left is what's in the bottle, but for the offers whose answers the desk
+// hasn't read. Just those reruns are marked, and the others were really drawn.
+fn audit_bottles(lab: Scenario, history: History, read_logs: [List<Entry>]) {
+  output = report.outcomes(lab, history.samples)
+  for sample in history.samples {
+    given = lab.samples[Int(sample.id)]
+    var in_bottle: Int = given.ml
+    for index, setup in lab.instruments {
+      in_bottle -= setup.ml * draws(history.logs[index], sample.id).size
+    }
+
+    var least = in_bottle, most = in_bottle
+    reruns = rows_for(output, "Reruns", given.name)
+    for turn, attempt in sample.attempts {
+      index = Int(attempt.instrument)
+      is_unanswered = attempt.entry_number >= read_logs[index].size
+      was_drawn = history.logs[index].get(attempt.entry_number) is some(entry)
+        and entry.event is :drew(ids)
+        and ids.has(sample.id)
+      expect was_drawn or is_unanswered
+      if turn > 0 {
+        expect reruns[turn - 1][5].ends_with(unanswered_mark) == is_unanswered
+      }
+
+      if not is_unanswered { continue }
+      ml = lab.instruments[index].ml
+      if was_drawn { most += ml } else { least -= ml }
+    }
+
+    printed = rows_for(output, "Released", given.name).map(row => row[6])
+      + rows_for(output, "Collect again", given.name).map(row => row[3])
+    expect printed == [if least == most { "{in_bottle}" } else { "{least} to {most}" }]
   }
 }
 
@@ -427,6 +465,7 @@ fn audit_as_it_runs(lab: Scenario, seed: Int) {
 
   expect history == simulation.run(lab, seed)
   audit_reasons(lab, history, read_logs)
+  audit_bottles(lab, history, read_logs)
 }
 
 test "any lab passes the audit in every minute" (lab_seed: Int, network_seed: Int) {

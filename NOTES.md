@@ -1,8 +1,5 @@
 # Notes
 
-## Open questions about the spec
-- **Should the run wait for unanswered offers?** Here it ends with the last outcome. So it can list a rerun, and charge its volume, though nothing was ever drawn, and one more sample in the scenario can change that.
-
 ## Rules that must always hold
 1. No result is released unless it was measured between two passing controls on the same instrument, with no missing entry and no restart between them.
 2. Every attempt takes its whole milliliters from the sample, once, and no sample gives more than it has.
@@ -11,6 +8,7 @@
 5. By its deadline, every sample is either released or listed to be collected again, and that answer never changes.
 6. Nobody is sent to collect a sample again before its deadline while an attempt is open, or another instrument could take it in time.
 7. Wherever the report says why an attempt was pulled back, it names the failed control or restart that ended that attempt, if the desk has read it, and never one that didn't.
+8. What's really in a bottle when the run ends is the number printed, or lies within the range printed. A rerun that's listed without "(offer unanswered)" was really drawn.
 
 ## Other rules
 - All nodes share one clock. The desk never fails, and instruments don't lie in their logs. If a log ever drew what wasn't offered, or skipped a reading, the program would stop.
@@ -26,7 +24,6 @@
 - An instrument's next entry is due one measurement and two `max_delay`s after its last one, or after the offer. `patience` counts from then.
 - An instrument repeats only its 16 oldest unacknowledged entries each minute, and gets no work until the desk has its whole log. Catching up on 1,400 entries takes about three hours.
 - Work that's pulled back for silence stays pulled back when its instrument reports again, but a late report can still release it. The first result to be cleared stands, and a rerun that was already drawn still costs its volume.
-- "ml left" counts an offer that was never answered as drawn, and such an offer is listed if it was a rerun. One that was handed back undrawn costs nothing and isn't listed.
-- The run ends as soon as every sample has an outcome.
+- The desk charges an offer until it's answered, so it judges whether there's enough for a rerun by the lower end of the range. An offer that was handed back undrawn costs nothing and isn't listed.
 - Results and samples to collect again are listed in the order of the input, and reruns by minute and then by deadline.
 - A scenario needs at least one instrument. It's refused if it has an unknown field or a blank name, or if two samples or two instruments share a name. Names are compared as the report prints them, ignoring extra or unusual spaces, invisible marks and how an accent was typed. Case counts, and so does a letter's alphabet.

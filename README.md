@@ -13,6 +13,8 @@ A rerun's `why` says why the attempt before it was pulled back, and a sample to 
 
 The run ends as soon as every sample has an outcome, and the report goes by all that the desk has read by then. A failed control that it hasn't read isn't shown, so `report overdue` alone doesn't mean that the instrument is sound.
 
+An offer is unanswered if the desk hasn't read its answer when the run ends, and the desk can't know whether it was drawn. If a sample has any such offers, first attempts included, its `ml left` is a range such as `30 to 40`: what's left if all of them were drawn, and then if none was. A rerun whose own offer is unanswered has `(offer unanswered)` at the end of its `why`, and may never have happened.
+
 ## A scenario
 A scenario is a JSON object, as in [examples/morning.json](examples/morning.json). Times are whole minutes from 0, volumes are whole milliliters, and concentrations have up to three decimal places. No number may be over 1,000,000.
 
@@ -48,6 +50,8 @@ The numbers are those of the rules in NOTES.md. The proofs hold for every scenar
 4. **Offers.** Every offer that the desk sends is in deadline order. A new one has time for the whole group, its control and both messages, and leaves no more urgent sample waiting that this instrument could take. A repeat of an unanswered offer isn't judged again. An instrument that says it's ready is left idle only if the desk is still missing some of its log, it already has an offer, or no sample could go to it. A sample is rerun only once its earlier attempts are pulled back, and returns to an instrument only after another has drawn from it. An instrument draws only what it's offered and can still finish, and only if its last control passed, with no restart since.
 5. **Outcomes.** Each of the scenario's samples is released or given up by its deadline, and no later minute changes that.
 6. **Giving up.** A sample is given up before its deadline only if no attempt is open, and every instrument but the one that had it last lacks the time or the volume.
+7. **Reasons.** The reason on record for an attempt names a failed control or a restart just if that's the first control or restart after its draw, in as much of the log as the desk has read. That holds whether or not it was overdue first, and whatever became of the sample.
+8. **What's in the bottle.** An attempt whose offer was answered was really drawn, by the instrument's own log. What's left after the draws that the logs show is between the two ends of the sample's range, which differ by just the milliliters of its unanswered offers.
 
 The main claims are on `run` in src/simulation.stet, and on `Desk` and `Desk.step` in src/desk.stet. Their words are defined in src/bookkeeping.stet and src/desk_terms.stet.
 
@@ -58,8 +62,8 @@ The desk stops the program if a log draws a sample that wasn't offered, closes a
 - That the logs say what happened in the lab: a power cut is logged as a restart, a reading is the true level plus any drift, and measurements take as long as they should.
 - That entries and offers get through and are acknowledged, so that samples do get released when there's time and volume.
 - The minute that an instrument's silence is counted from, how full a group is, how ties are broken, that a hopeless sample is given up at once, and which reason is given when several stop a sample.
-- The network's losses and delays, the reading of scenarios, and the three printed lists.
+- The network's losses and delays, the reading of scenarios, and the three printed lists, with their reasons, ranges and marks.
 
-src/audit.tests runs generated labs with every kind of fault. It checks the six rules against the scenario and the instruments' own logs, minute by minute and at the end, and reads back every printed row.
+src/audit.tests runs generated labs with every kind of fault. It checks the eight rules against the scenario and the instruments' own logs, minute by minute and at the end, and reads back every printed row.
 
 10,000 samples on ten instruments take about 0.2 seconds, and 100,000 take about 15. Waiting a million minutes for a deadline adds about a second, even with 20,000 samples (test/waiting.sh). It takes longer with thousands of faults, or if a huge `patience` keeps a very large offer repeating.

@@ -5,8 +5,8 @@ clinic     0.800   Alder       3 and 19     21      40        40
 daycare    1.150   Alder       3 and 19     21      45        40
 library    14.600  Birch       47 and 67    69      70        20
 well 2     5.900   Birch       47 and 67    69      80        10
-reservoir  0.300   Birch       33 and 47    49      90        35
-tower      0.450   Birch       33 and 47    49      100       35
+reservoir  0.300   Birch       33 and 47    49      90        35 to 50
+tower      0.450   Birch       33 and 47    49      100       35 to 50
 park       2.700   Birch       47 and 67    69      120       10
 depot      8.100   Birch       22 and 33    34      120       20
 

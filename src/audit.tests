@@ -187,7 +187,9 @@ fn expected_reruns(lab: Scenario, samples: [Sample]) -> List<Text> {
       at = attempts[turn].offered_at
       from = lab.instruments[Int(attempts[turn - 1].instrument)].name
       to = lab.instruments[Int(attempts[turn].instrument)].name
-      why = doubt_words[Int(attempts[turn - 1].doubt else panic("a trusted attempt was rerun"))]
+      doubt = attempts[turn - 1].doubt else panic("a trusted attempt was rerun")
+      mark = if attempts[turn].stage is :offered { unanswered_mark } else { "" }
+      why = doubt_words[Int(doubt)] + mark
       rows.push((at, given.deadline, index, "{given.name}|{at}|{given.deadline}|{from}|{to}|{why}"))
     }
   }
@@ -200,7 +202,12 @@ fn audit_report(lab: Scenario, history: History) {
   var released = List<Text>(), recollect = List<Text>()
   for index, given in lab.samples {
     sample = history.samples[index]
-    ending = "{given.deadline}|{sample.left_ml}"
+    var ending = "{given.deadline}|{sample.left_ml}"
+    if sample.attempts.any(attempt => attempt.stage is :offered) {
+      answered = sample.attempts.filter(attempt => attempt.stage is not :offered)
+      ending += " to {given.ml - answered.sum(attempt => attempt.ml)}"
+    }
+
     match sample.outcome else panic("a sample has no outcome") {
       :released(at, cleared) => {
         entries = cleared.bracket.entries

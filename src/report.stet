@@ -19,6 +19,11 @@ table describe_obstacle(obstacle: Obstacle) -> Str {
   :no_result           => "no result by the deadline"
 }
 
+fn describe_left(sample: Sample) -> Text {
+  most = sample.most_left_ml()
+  if most == sample.left_ml { "{most}" } else { "{sample.left_ml} to {most}" }
+}
+
 pub fn outcomes(scenario: Scenario, samples: [Sample]) -> Text {
   var released = List<List<Text>>(), recollect = List<List<Text>>()
   for sample in samples {
@@ -31,13 +36,13 @@ pub fn outcomes(scenario: Scenario, samples: [Sample]) -> Text {
         "{cleared.bracket.opening().at} and {cleared.bracket.closing().at}",
         "{at}",
         "{sample.deadline}",
-        "{sample.left_ml}",
+        describe_left(sample),
       ])
       :recollect(at, obstacle) => recollect.push([
         name,
         "{at}",
         "{sample.deadline}",
-        "{sample.left_ml}",
+        describe_left(sample),
         explain(scenario, sample, obstacle),
       ])
     }
@@ -79,13 +84,14 @@ fn reruns(scenario: Scenario, samples: [Sample]) -> List<List<Text>> {
 }
 
 fn Rerun.row(self, scenario: Scenario) -> List<Text> {
+  why = describe_doubt(@before.doubt else panic("only an attempt that was pulled back is rerun"))
   [
     scenario.samples[Int(@sample.id)].name,
     "{@attempt.offered_at}",
     "{@sample.deadline}",
     instrument_name(scenario, @before.instrument),
     instrument_name(scenario, @attempt.instrument),
-    describe_doubt(@before.doubt else panic("only an attempt that was pulled back is rerun")),
+    if @attempt.stage is :offered { "{why} (offer unanswered)" } else { why },
   ]
 }
 

@@ -123,6 +123,15 @@ pub spec fn Sample.is_charged(self, instrument: InstrumentId, entry_number: Size
   }
 }
 
+// What's left if none of its unanswered offers was drawn. `left_ml` counts them all as drawn.
+pub fn Sample.most_left_ml(self) -> Int {
+  claim result
+    == @collected_ml
+      - @attempts.sum(attempt => if attempt.stage is :offered { 0 } else { attempt.ml })
+
+  @left_ml + @attempts.sum(attempt => if attempt.stage is :offered { attempt.ml } else { 0 })
+}
+
 // It has no outcome, and no attempt that's still trusted.
 pub fn Sample.is_waiting(self) -> Bool {
   @outcome is none and @attempts.all(attempt => attempt.doubt is not none)

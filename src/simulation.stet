@@ -9,7 +9,7 @@ import ./instruments { Instrument, Specimen }
 import ./lab { Control, InstrumentId, Level, Minute, SampleId }
 import ./messages { Envelope, ToDesk, ToInstrument }
 import ./network { Network }
-import ./samples { Sample }
+import ./samples { Attempt, Sample }
 import ./scenario { Scenario }
 
 // The desk's records at the end, and each instrument's own log, which the desk may not have heard.
@@ -85,6 +85,19 @@ spec fn History.charges_every_draw(self) -> Bool {
   }
 }
 
+// The instrument's own log shows the draw, whether or not the desk has heard of it.
+spec fn History.was_drawn(self, sample: SampleId, attempt: Attempt) -> Bool {
+  @logs.get(Int(attempt.instrument)) is some(log)
+    and log.get(attempt.entry_number) is some(entry)
+    and entry.shows_draw(sample)
+}
+
+// What's really left of a sample. Every draw is charged, so its attempts include them all.
+spec fn History.ml_in_bottle(self, sample: Sample) -> Int {
+  sample.collected_ml
+    - sample.attempts.sum(attempt => if @was_drawn(sample.id, attempt) { attempt.ml } else { 0 })
+}
+
 // These are the scenario's samples, in its order.
 spec fn are_from(scenario: Scenario, samples: [Sample]) -> Bool {
   samples.size == scenario.samples.size and every index, given in scenario.samples {
@@ -119,6 +132,17 @@ pub fn run(scenario: Scenario, seed: Int) -> History {
 
   claim every sample in result.samples {
     keeps_policy(sample, policy_of(scenario), fleet_of(scenario))
+  }
+
+  // Rule 8: only an unanswered offer may not have been drawn, and the range allows for that.
+  claim every sample in result.samples {
+    every attempt in sample.attempts {
+      attempt.stage is :offered or result.was_drawn(sample.id, attempt)
+    }
+  }
+
+  claim every sample in result.samples {
+    sample.left_ml <= result.ml_in_bottle(sample) <= sample.most_left_ml()
   }
 
   var world = World.new(scenario, seed), now: Minute = 0

@@ -9,7 +9,7 @@ A simulation of a drinking water lab. Instruments measure samples in groups, wit
 The first run prints [examples/morning.txt](examples/morning.txt). The seed chooses which messages are lost, repeated and delayed, and the same seed gives the same run. Give `-` as the file to read standard input. The exit code is 0 for a finished run, even if samples must be collected again, 1 for a mistake in the scenario, 2 for a wrong command line or a file that can't be read, and 3 if the output was lost.
 
 ## Reading the report
-A rerun's `why` says why the attempt before it was pulled back, and a sample to collect again has the same for its last attempt, in parentheses. The reason is `failed control`, `restart` or `report overdue`. If the desk later reads that an overdue attempt ended in one of the first two, it's `report overdue, then failed control` or `report overdue, then restart`.
+A rerun's `why` says why the attempt before it was pulled back, and a sample to collect again has the same in parentheses if its last attempt was pulled back. The reason is `failed control`, `restart` or `report overdue`. If the desk later reads that an overdue attempt ended in one of the first two, it's `report overdue, then failed control` or `report overdue, then restart`.
 
 The run ends as soon as every sample has an outcome, and the report goes by all that the desk has read by then. A failed control that it hasn't read isn't shown, so `report overdue` alone doesn't mean that the instrument is sound.
 

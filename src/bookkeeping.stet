@@ -1,5 +1,5 @@
 // What it means for the desk's record of a sample to agree with an instrument's log. These are
-// rules 2 and 3 of NOTES.md, in the words that claims use. None of this runs.
+// rules 2, 3 and 7 of NOTES.md, in the words that claims use. None of this runs.
 import ./entries { Entry, is_passing_control }
 import ./lab { Control, InstrumentId, Minute, SampleId }
 import ./samples { Attempt, Doubt, Sample, combined_doubt }

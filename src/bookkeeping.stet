@@ -81,6 +81,7 @@ spec fn open_index(sample: Sample, instrument: InstrumentId) -> Size? {
 pub spec fn is_same_sample(before: Sample, after: Sample) -> Bool {
   after.id == before.id
     and after.collected_ml == before.collected_ml
+    and after.arrives == before.arrives
     and after.deadline == before.deadline
 }
 

@@ -5,6 +5,7 @@ part desk_terms
 import ./bookkeeping { is_after_reading, is_same_sample }
 import ./entries { Entry }
 import ./groups { Capability, Ticket }
+import ./intake { Intake }
 import ./lab { Control, InstrumentId, Milliliters, Minute, Positive, SampleId }
 import ./messages { Envelope, Offer, ToDesk, ToInstrument }
 import ./samples { Attempt, Sample }
@@ -16,10 +17,10 @@ pub data Policy {
   patience: Minute,  // How overdue an instrument's next entry may be before its work is pulled back
 }
 
-// What the desk found when it last went through the samples. That stays true until one of them
-// changes, so a minute of waiting doesn't have to go through them again.
+// What the desk found when it last went through the current samples. That stays true until one of
+// them changes or another comes due, so a minute of waiting doesn't have to go through them again.
 data Lull {
-  next_review: Int? = 0,  // None can be given up before this. It's none once all have outcomes.
+  next_review: Int? = 0,  // None can be given up before this. It's none if all have outcomes.
   idle_since: Map<InstrumentId, Minute> = Map(),  // When there was none to offer the instrument
 }
 
@@ -28,6 +29,7 @@ pub type Desk {
   pub readonly fleet: List<Capability>,
   stations: List<Station>,
   pub readonly samples: List<Sample> = [],
+  intake: Intake = Intake.new(),
   lull: Lull = Lull {},
 }
   claim @stations.size == @fleet.size
@@ -65,8 +67,10 @@ pub type Desk {
     sample.id == SampleId(index) and keeps_policy(sample, @policy, @fleet)
   }
 
-  // A lull misses no deadline, and no work for an idle instrument.
-  claim @lull.ends_in_time(@samples)
+  // Neither the intake nor a lull misses a deadline, or any work for an idle instrument.
+  claim @intake.tracks(@samples)
+  claim every method except [step, take_in] { @minute() == (old self).minute() }
+  claim @lull.ends_in_time(@samples, @minute())
   claim every instrument, since in @lull.idle_since { @has_no_work_for(since, Int(instrument)) }
 
 pub fn Desk.new(policy: Policy, take fleet: List<Capability>) -> Desk {
@@ -78,16 +82,18 @@ pub fn Desk.new(policy: Policy, take fleet: List<Capability>) -> Desk {
   Desk { policy, fleet, stations }
 }
 
-pub fn Desk.add_sample(edit self, ml: Milliliters, deadline: Minute) {
+pub fn Desk.add_sample(edit self, ml: Milliliters, deadline: Minute, arrives: Minute = 0) {
   proved require @has_not_begun()
   claim @has_not_begun()
-  claim @samples == old @samples + [Sample.new(SampleId(old @samples.size), ml, deadline)]
+  claim @samples == old @samples + [Sample.new(SampleId(old @samples.size), ml, deadline, arrives)]
 
-  @samples.push(Sample.new(SampleId(@samples.size), ml, deadline))
+  sample = Sample.new(SampleId(@samples.size), ml, deadline, arrives)
+  @intake.add(sample.id, sample.due())
+  @samples.push(sample)
   @lull = Lull {}
 }
 
-pub fn Desk.is_done(self) -> Bool { @lull.next_review is none }
+pub fn Desk.is_done(self) -> Bool { @lull.next_review is none and @intake.is_complete() }
 
 // Runs one minute, and returns the messages to send.
 pub fn Desk.step(
@@ -119,6 +125,7 @@ pub fn Desk.step(
     }
   }
 
+  @take_in(now)
   var outbox = List<Envelope<ToInstrument>>()
   for instrument in @read_entries(now, inbox) {
     next_number = @stations[Int(instrument)].journal.next_number
@@ -131,6 +138,13 @@ pub fn Desk.step(
   outbox.append(@open_offers())
   @review_samples(now)
   outbox
+}
+
+fn Desk.take_in(edit self, now: Minute) {
+  claim @minute() == now
+  claim identical(@stations, old @stations) and identical(@samples, old @samples)
+
+  if @intake.advance(now) { @lull = Lull {} }
 }
 
 // Returns the instruments that sent entries.
@@ -232,6 +246,7 @@ fn Desk.ready_instruments(self, inbox: [Envelope<ToDesk>]) -> List<InstrumentId>
 }
 
 fn Desk.make_offers(edit self, now: Minute, inbox: [Envelope<ToDesk>]) {
+  proved require @minute() == now
   claim @has_only_offered(now, old self)
   claim every index, station in @stations {
     identical(station, (old @stations)[index]) or @is_fair(now, index, station.held())
@@ -245,7 +260,7 @@ fn Desk.make_offers(edit self, now: Minute, inbox: [Envelope<ToDesk>]) {
 
   ready = @ready_instruments(inbox)
   for done, instrument in ready {
-    invariant @covers_all_of(old self)
+    invariant @covers_all_of(old self) and @minute() == now
     invariant @fleet == old @fleet and @policy == old @policy and are_kept(old @samples, @samples)
     invariant @has_only_offered(now, old self)
     invariant every index, station in @stations {
@@ -265,6 +280,7 @@ fn Desk.make_offers(edit self, now: Minute, inbox: [Envelope<ToDesk>]) {
 
 fn Desk.make_offer(edit self, now: Minute, instrument: InstrumentId) {
   require @stations[Int(instrument)].group is none
+  proved require @minute() == now
   claim @has_only_offered(now, old self)
   claim has_no_more_waiting(old @samples, @samples)
   claim every index, station in @stations {
@@ -290,12 +306,14 @@ fn Desk.make_offer(edit self, now: Minute, instrument: InstrumentId) {
 }
 
 fn Desk.choose(self, now: Minute, instrument: InstrumentId) -> List<Ticket> {
+  proved require @minute() == now
   spec minutes = @fleet[Int(instrument)].minutes
   spec ml = @fleet[Int(instrument)].ml
 
   // There's time for the offer, the whole group, its closing control and the report.
   claim every ticket in result {
     @samples[Int(ticket.sample)].may_go_to(instrument, ml)
+      and @samples[Int(ticket.sample)].arrives <= now
       and now + 2 * @policy.transit + (result.size + 1) * minutes
         <= @samples[Int(ticket.sample)].deadline
   }
@@ -303,6 +321,7 @@ fn Desk.choose(self, now: Minute, instrument: InstrumentId) -> List<Ticket> {
   // A sample that this instrument could finish is left out only for others at least as urgent.
   claim every index, sample in @samples {
     if sample.may_go_to(instrument, ml)
+        and sample.arrives <= now
         and now + 2 * @policy.transit + 2 * minutes <= sample.deadline {
       result.any(ticket => ticket.sample == SampleId(index))
         or (result.size > 0
@@ -320,16 +339,19 @@ fn Desk.candidates(self, instrument: InstrumentId, ml: Positive) -> List<Ticket>
   claim every ticket in result {
     0 <= Int(ticket.sample) < @samples.size
       and @samples[Int(ticket.sample)].may_go_to(instrument, ml)
+      and @samples[Int(ticket.sample)].due() <= @minute()
       and ticket == @ticket(ticket.sample)
   }
 
   claim every index, sample in @samples {
-    if sample.may_go_to(instrument, ml) { result.has(@ticket(SampleId(index))) }
+    if sample.may_go_to(instrument, ml) and sample.due() <= @minute() {
+      result.has(@ticket(SampleId(index)))
+    }
   }
 
   var tickets = List<Ticket>()
-  for index, sample in @samples {
-    if sample.may_go_to(instrument, ml) { tickets.push(@ticket(SampleId(index))) }
+  for id in @intake.current {
+    if @samples[Int(id)].may_go_to(instrument, ml) { tickets.push(@ticket(id)) }
   }
 
   tickets
@@ -380,17 +402,19 @@ fn Desk.offer_of(self, group: Group, instrument: InstrumentId) -> Offer {
 }
 
 fn Desk.review_samples(edit self, now: Minute) {
+  proved require @minute() == now
   claim identical(@stations, old @stations) and has_no_more_waiting(old @samples, @samples)
   claim are_as_of(now, old @samples, @samples)
   claim every index, sample in @samples { sample.attempts == (old @samples)[index].attempts }
 
   if now < (@lull.next_review else return) { return }
   var earliest: Int? = none
-  for edit sample in @samples {
-    if sample.review(now, @fleet, @policy.transit) is some(next) {
+  for id in @intake.current {
+    if @samples[Int(id)].review(now, @fleet, @policy.transit) is some(next) {
       earliest = min(next, earliest else next)
     }
   }
 
+  @intake.drop_finished(@samples)
   @lull.next_review = earliest
 }

@@ -74,6 +74,16 @@ test "reruns go elsewhere, in deadline order with the other samples" {
   expect desk.samples.map(sample => sample.left_ml) == [20, 10, 10, 20]
 }
 
+test "an idle instrument is offered a sample in the minute it arrives, with ties in input order" {
+  var desk = desk_with([])
+  desk.add_sample(30, 99, arrives: 7)
+  desk.add_sample(30, 99, arrives: 6)
+  desk.add_sample(30, 50, arrives: 8)
+  expect desk.ask(5, 0) == [] and desk.ask(5, 1) == []
+  expect desk.ask(7, 0) == [0, 1] and desk.ask(7, 1) == []
+  expect desk.ask(8, 1) == [2]
+}
+
 test "a repeated offer is charged once, and what isn't drawn is handed back" {
   var desk = desk_with([99, 99])
   expect desk.ask(1, 0) == [0, 1] and desk.ask(2, 0) == [0, 1]

@@ -1,12 +1,14 @@
 // The words that the desk's claims use. None of this runs.
 part of desk
 
-// Each attempt took that instrument's milliliters, and was offered in time for it to finish. A
-// result is vouched for by the lab's own control, and a sample is given up only with good reason.
+// Each attempt took that instrument's milliliters, and was offered after the sample had arrived and
+// in time to finish. A result is vouched for by the lab's own control, and a sample is given up
+// only with good reason.
 pub spec fn keeps_policy(sample: Sample, policy: Policy, fleet: [Capability]) -> Bool {
   (every attempt in sample.attempts {
     fleet.get(Int(attempt.instrument)) is some(capability)
       and attempt.ml == capability.ml
+      and sample.arrives <= attempt.offered_at
       and attempt.offered_at + 2 * policy.transit + 2 * capability.minutes <= sample.deadline
   })
     and match sample.outcome {
@@ -37,6 +39,9 @@ pub spec fn are_as_of(now: Minute, before: [Sample], after: [Sample]) -> Bool {
 pub spec fn Desk.has_not_begun(self) -> Bool {
   every station in @stations { station.journal.next_number == 0 and station.group is none }
 }
+
+// The last minute that the desk has run.
+pub spec fn Desk.minute(self) -> Minute { @intake.minute }
 
 // As much of an instrument's log as the desk has read.
 pub spec fn Desk.log_read(self, index: Int) -> [Entry] {
@@ -132,10 +137,11 @@ spec fn says_ready(station: Station, inbox: [Envelope<ToDesk>]) -> Bool {
   }
 }
 
-// The sample is waiting, and this instrument could finish it in time.
+// The sample is here and waiting, and this instrument could finish it in time.
 spec fn Desk.could_offer(self, now: Minute, index: Int, sample: Sample) -> Bool {
   @fleet.get(index) is some(capability)
     and sample.may_go_to(InstrumentId(index), capability.ml)
+    and sample.arrives <= @minute()
     and now + 2 * @policy.transit + 2 * capability.minutes <= sample.deadline
 }
 
@@ -143,9 +149,11 @@ spec fn Desk.has_no_work_for(self, now: Minute, index: Int) -> Bool {
   every sample in @samples { not @could_offer(now, index, sample) }
 }
 
-spec fn Lull.ends_in_time(self, samples: [Sample]) -> Bool {
+spec fn Lull.ends_in_time(self, samples: [Sample], now: Minute) -> Bool {
   every sample in samples {
-    if sample.outcome is none { @next_review is some(next) and next <= sample.deadline }
+    if sample.outcome is none and sample.due() <= now {
+      @next_review is some(next) and next <= sample.deadline
+    }
   }
 }
 

@@ -17,6 +17,7 @@ table describe_obstacle(obstacle: Obstacle) -> Str {
   :too_little_left     => "too little left"
   :too_late            => "no instrument can finish in time"
   :no_result           => "no result by the deadline"
+  :not_here            => "not here by the deadline"
 }
 
 fn describe_left(sample: Sample) -> Text {

@@ -1,4 +1,4 @@
-// What the real main prints of work that the desk heard of late, or never.
+// What the real main prints for whole labs.
 import server/scenarios { CommandResult, run_command }
 import ./main
 
@@ -197,6 +197,38 @@ test "a range spans all the unanswered offers of a sample to collect again" with
       Collect again: 1
       sample  minute  deadline  ml left   why
       tap     60      60        25 to 50  no result by the deadline (report overdue on B)
+      """,
+  )
+}
+
+test "samples join the queue as they arrive, and one that's too late isn't waited for"
+    with scenarios {
+  expect_report(
+    instruments: [`{"name": "A", "minutes": 2, "ml": 10, "group_size": 1}`],
+    samples: [
+      `{"name": "tap", "ml": 50, "deadline": 90, "level": 2.5}`,
+      `{"name": "park", "ml": 50, "arrives": 6, "deadline": 90, "level": 1}`,
+      `{"name": "well", "ml": 50, "deadline": 90, "level": 6}`,
+      `{"name": "school", "ml": 50, "arrives": 5, "deadline": 30, "level": 3.2}`,
+      `{"name": "vial", "ml": 5, "arrives": 12, "deadline": 90, "level": 1}`,
+      `{"name": "tower", "ml": 50, "arrives": 20, "deadline": 20, "level": 1}`,
+      `{"name": "farm", "ml": 50, "arrives": 500, "deadline": 35, "level": 1}`,
+    ],
+    """
+      Released: 4
+      sample  result  instrument  controls at  minute  deadline  ml left
+      tap     2.500   A           2 and 8      9       90        40
+      park    1.000   A           14 and 20    21      90        40
+      well    6.000   A           20 and 26    27      90        40
+      school  3.200   A           8 and 14     15      30        40
+
+      Reruns: 0
+
+      Collect again: 3
+      sample  minute  deadline  ml left  why
+      vial    12      90        5        too little left
+      tower   20      20        50       no instrument can finish in time
+      farm    35      35        50       not here by the deadline
       """,
   )
 }

@@ -43,7 +43,7 @@ pub spec fn Attempt.was_overdue(self) -> Bool {
 }
 
 // Why a sample has to be collected again.
-pub type Obstacle = no_other_instrument | too_little_left | too_late | no_result
+pub type Obstacle = no_other_instrument | too_little_left | too_late | no_result | not_here
 
 pub type Outcome = released(Minute, Cleared) | recollect(Minute, Obstacle)
 
@@ -56,6 +56,7 @@ pub spec fn Outcome.minute(self) -> Minute {
 pub type Sample {
   pub readonly id: SampleId,
   pub readonly collected_ml: Milliliters,
+  pub readonly arrives: Minute,
   pub readonly deadline: Minute,
   pub readonly left_ml: Int,
   pub readonly attempts: List<Attempt> = [],
@@ -67,7 +68,10 @@ pub type Sample {
   claim every method except [hand_back] { @left_ml <= old @left_ml }
   claim every method { old @outcome is none or identical(@outcome, old @outcome) }
   claim every method {
-    @id == old @id and @collected_ml == old @collected_ml and @deadline == old @deadline
+    @id == old @id
+      and @collected_ml == old @collected_ml
+      and @arrives == old @arrives
+      and @deadline == old @deadline
   }
 
 // Each attempt was pulled back before the next began. An instrument gets a sample again only in a
@@ -90,9 +94,12 @@ spec fn are_reruns(attempts: [Attempt]) -> Bool {
   }
 }
 
-pub fn Sample.new(id: SampleId, ml: Milliliters, deadline: Minute) -> Sample {
-  Sample { id, collected_ml: ml, deadline, left_ml: ml }
+pub fn Sample.new(id: SampleId, ml: Milliliters, deadline: Minute, arrives: Minute = 0) -> Sample {
+  Sample { id, collected_ml: ml, arrives, deadline, left_ml: ml }
 }
+
+// The first minute in which it can be offered or given up.
+pub fn Sample.due(self) -> Minute { min(@arrives, @deadline) }
 
 pub spec fn Sample.is_open_on(self, instrument: InstrumentId) -> Bool {
   any attempt in @attempts { attempt.is_open_on(instrument) }
@@ -244,8 +251,8 @@ pub fn Sample.release(edit self, now: Minute, cleared: Cleared) {
   if @outcome is none and now <= @deadline { @outcome = :released(now, cleared) }
 }
 
-// Rule 6. Before its deadline, a sample is given up only if no attempt is open, and this obstacle
-// stops each instrument but the one that had it last.
+// Rules 6 and 10. Before its deadline, a sample is given up only if it's here, no attempt is open,
+// and this obstacle stops each instrument but the one that had it last.
 pub spec fn Sample.is_stopped_by(
   self,
   obstacle: Obstacle,
@@ -253,6 +260,8 @@ pub spec fn Sample.is_stopped_by(
   fleet: [Capability],
   transit: Positive,
 ) -> Bool {
+  if obstacle is :not_here { return @deadline <= now < @arrives }
+  if now < @arrives { return false }
   if obstacle is :no_result { return now >= @deadline }
   @attempts.all(attempt => attempt.stage is :closed) and every index, capability in fleet {
     (@attempts.last() is some(last) and last.instrument == InstrumentId(index))
@@ -294,6 +303,10 @@ type Prospect = safe_until(Int) | stopped(Obstacle)
 
 // If no instrument could take the sample, the obstacle is that of the one that comes closest.
 fn Sample.prospect(self, now: Minute, fleet: [Capability], transit: Positive) -> Prospect {
+  if now < @arrives {
+    return if now < @deadline { :safe_until(@due()) } else { :stopped(:not_here) }
+  }
+
   if @attempts.any(attempt => attempt.stage is not :closed) {
     return if now < @deadline { :safe_until(@deadline) } else { :stopped(:no_result) }
   }

@@ -62,6 +62,17 @@ test "a sample is given up as soon as no rerun is possible, with the reason" {
   expect large.outcome is some(:recollect(20, :no_other_instrument))
 }
 
+test "a sample isn't given up before it arrives, unless its deadline comes first" {
+  small = Sample.new(SampleId(0), 9, deadline: 60, arrives: 30)
+  expect small.outcome_at(29) is none
+  expect small.outcome_at(30) is some(:recollect(30, :too_little_left))
+  last_minute = Sample.new(SampleId(0), 10, deadline: 60, arrives: 60)
+  expect last_minute.outcome_at(60) is some(:recollect(60, :too_late))
+  late = Sample.new(SampleId(0), 9, deadline: 60, arrives: 61)
+  expect late.outcome_at(59) is none
+  expect late.outcome_at(60) is some(:recollect(60, :not_here))
+}
+
 test "a silent instrument has until the deadline to report" {
   var sample = tried_once(10)
   sample.pull_back(first, :silence)

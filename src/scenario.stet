@@ -32,7 +32,13 @@ pub data InstrumentSetup {
 }
 
 // `level` is what's really in the water, which only a measurement reveals.
-pub data SampleSetup { name: Name, ml: Milliliters, deadline: Minute, level: Concentration }
+pub data SampleSetup {
+  name: Name,
+  ml: Milliliters,
+  arrives: Minute = 0,
+  deadline: Minute,
+  level: Concentration,
+}
 
 pub data Scenario {
   control: Control,

@@ -103,6 +103,7 @@ spec fn are_from(scenario: Scenario, samples: [Sample]) -> Bool {
   samples.size == scenario.samples.size and every index, given in scenario.samples {
     samples[index].id == SampleId(index)
       and samples[index].collected_ml == given.ml
+      and samples[index].arrives == given.arrives
       and samples[index].deadline == given.deadline
   }
 }
@@ -172,7 +173,7 @@ pub fn World.new(scenario: Scenario, seed: Int) -> World {
   fleet = scenario.instruments.map(setup => setup.capability())
   policy = Policy { control, transit: scenario.network.max_delay, patience: scenario.patience }
   var desk = Desk.new(policy, fleet)
-  for sample in scenario.samples { desk.add_sample(sample.ml, sample.deadline) }
+  for sample in scenario.samples { desk.add_sample(sample.ml, sample.deadline, sample.arrives) }
   World {
     desk,
     instruments: List.filled_by(

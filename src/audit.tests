@@ -51,6 +51,16 @@ fn some_lab(seed: Int) -> Scenario {
   }
 }
 
+// The same lab, with most of its samples arriving later, and some too late.
+fn some_day(seed: Int) -> Scenario {
+  var lab = some_lab(seed), rng = random.stream(seed, 1)
+  for edit sample in lab.samples {
+    if rng.below(4) > 0 { sample.arrives = rng.below(sample.deadline + 10) }
+  }
+
+  lab
+}
+
 type Fate = passed | failed | restarted | unfinished
 
 // One draw from a sample, with the log from the entry before it to the one that ended its group.
@@ -132,6 +142,9 @@ fn audit_attempts(lab: Scenario, history: History, sample: Sample) {
     for turn, draw in draws(history.logs[index], sample.id) {
       attempt = attempts[turn]
       expect history.logs[index][attempt.entry_number].event is :drew(ids) and ids.has(sample.id)
+      expect lab.samples[Int(sample.id)].arrives
+        <= attempt.offered_at
+        < history.logs[index][attempt.entry_number].at
       if draw.fate is :passed | :failed {
         expect draw.entries[draw.entries.size - 1].at + lab.network.max_delay <= sample.deadline
       }
@@ -164,6 +177,7 @@ const obstacle_words = [
   "too little left",
   "no instrument can finish in time",
   "no result by the deadline",
+  "not here by the deadline",
 ]
 
 // The rows of a printed list, each with its cells joined by bars.
@@ -262,7 +276,8 @@ fn heard_by(lab: Scenario, now: Minute, index: Int, group_size: Int) -> Int {
 }
 
 fn could_take(lab: Scenario, now: Minute, index: Int, sample: Sample) -> Bool {
-  last_holder(sample) != index
+  lab.samples[Int(sample.id)].arrives <= now
+    and last_holder(sample) != index
     and lab.instruments[index].ml <= sample.left_ml
     and heard_by(lab, now, index, 1) <= lab.samples[Int(sample.id)].deadline
 }
@@ -275,7 +290,7 @@ fn audit_new_offer(lab: Scenario, now: Minute, samples: [Sample], index: Int, of
   for ticket in offer.tickets {
     sample = samples[Int(ticket.sample)]
     expect ticket.finish_by + lab.network.max_delay == lab.samples[Int(sample.id)].deadline
-    expect last_holder(sample) != index
+    expect lab.samples[Int(sample.id)].arrives <= now and last_holder(sample) != index
     expect sample.attempts.last() is some(last)
       and Int(last.instrument) == index
       and last.offered_at == now
@@ -309,10 +324,17 @@ fn audit_acknowledgment(history: History, index: Int, next_number: Size) {
   }
 }
 
-// Rule 6, and the reason that's given, in the minute in which a sample is given up.
+// Rules 6 and 10, and the reason that's given, in the minute in which a sample is given up.
 fn audit_giving_up(lab: Scenario, now: Minute, history: History, sample: Sample, why: Obstacle) {
+  given = lab.samples[Int(sample.id)]
+  expect (why is :not_here) == (now < given.arrives)
+  if why is :not_here {
+    expect now == given.deadline and sample.left_ml == given.ml
+    return
+  }
+
   if why is :no_result {
-    expect now == lab.samples[Int(sample.id)].deadline
+    expect now == given.deadline
     expect sample.attempts.any(attempt => attempt.stage is not :closed)
     return
   }
@@ -351,7 +373,7 @@ fn audit_minute(lab: Scenario, now: Minute, before: [Sample], history: History) 
     match sample.outcome {
       none => {
         expect now < lab.samples[index].deadline
-        expect has_a_chance(lab, now, sample)
+        expect now < lab.samples[index].arrives or has_a_chance(lab, now, sample)
       }
       some(:released(at, _)) => expect at == now
       some(:recollect(at, why)) => {
@@ -483,11 +505,17 @@ test "any lab passes the audit" (lab_seed: Int, network_seed: Int) {
   audit(some_lab(lab_seed), network_seed)
 }
 
-test "the generated labs reach every kind of doubt and every ending" {
+test "any day passes both audits" (lab_seed: Int, network_seed: Int) {
+  audit_as_it_runs(some_day(lab_seed), network_seed)
+  audit(some_day(lab_seed), network_seed)
+}
+
+// Audits 300 labs, and returns the kinds of doubt and the endings that they reach.
+fn kinds_reached(generate: fn(Int) -> Scenario) -> Set<Text> {
   var seen = Set<Text>()
   for seed in 0..300 {
-    audit_as_it_runs(some_lab(seed), seed)
-    for sample in audit(some_lab(seed), seed).samples {
+    audit_as_it_runs(generate(seed), seed)
+    for sample in audit(generate(seed), seed).samples {
       seen.add(if sample.outcome is some(:recollect(_, why)) { why.name } else { "released" })
       for attempt in sample.attempts {
         if attempt.doubt is some(doubt) { seen.add(doubt.name) }
@@ -495,13 +523,21 @@ test "the generated labs reach every kind of doubt and every ending" {
     }
   }
 
-  expect seen.size == 10
+  seen
+}
+
+test "the generated labs reach every kind of doubt, and every ending of a sample that's here" {
+  expect kinds_reached(some_lab).size == 10
+}
+
+test "the generated days reach every kind of doubt and every ending" {
+  expect kinds_reached(some_day).size == 11
 }
 
 test "with volume and time to spare, and two instruments that recover, every sample is released" (
   seed: Int,
 ) {
-  var lab = some_lab(seed)
+  var lab = if each(false, true) { some_day(seed) } else { some_lab(seed) }
   lab.instruments += List.filled(2, InstrumentSetup {
     name: "spare",
     minutes: 5,
@@ -518,7 +554,7 @@ test "with volume and time to spare, and two instruments that recover, every sam
 }
 
 test "when nothing fails or is lost, nothing is rerun, however messages are delayed" (seed: Int) {
-  var lab = some_lab(seed)
+  var lab = if each(false, true) { some_day(seed) } else { some_lab(seed) }
   lab.network.loss_percent = 0
   for edit setup in lab.instruments {
     setup = InstrumentSetup { ..setup, drifts: [], power_cuts: [], outages: [] }

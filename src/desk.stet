@@ -118,11 +118,9 @@ pub fn Desk.step(
 
   claim @are_all_offered(result)
 
-  // An instrument that says it's ready is left idle only if no sample could go to it.
+  // An instrument that says it's ready is left idle only if no sample could go to it, or fit.
   claim every index, station in @stations {
-    if says_ready(station, inbox) and station.group is none {
-      not @samples.any(sample => @could_offer(now, index, sample))
-    }
+    if says_ready(station, inbox) and station.group is none { @may_idle(now, index) }
   }
 
   @take_in(now)
@@ -253,9 +251,7 @@ fn Desk.make_offers(edit self, now: Minute, inbox: [Envelope<ToDesk>]) {
   }
 
   claim every index, station in @stations {
-    if says_ready(station, inbox) and station.group is none {
-      not @samples.any(sample => @could_offer(now, index, sample))
-    }
+    if says_ready(station, inbox) and station.group is none { @may_idle(now, index) }
   }
 
   ready = @ready_instruments(inbox)
@@ -269,9 +265,7 @@ fn Desk.make_offers(edit self, now: Minute, inbox: [Envelope<ToDesk>]) {
     }
 
     invariant every index, station in @stations {
-      if ready[..done].has(InstrumentId(index)) and station.group is none {
-        not @samples.any(sample => @could_offer(now, index, sample))
-      }
+      if ready[..done].has(InstrumentId(index)) and station.group is none { @may_idle(now, index) }
     }
 
     @make_offer(now, instrument)
@@ -291,11 +285,13 @@ fn Desk.make_offer(edit self, now: Minute, instrument: InstrumentId) {
     }
   }
 
-  claim if @stations[Int(instrument)].group is none {
-    not @samples.any(sample => @could_offer(now, Int(instrument), sample))
-  }
+  claim if @stations[Int(instrument)].group is none { @may_idle(now, Int(instrument)) }
 
   if @lull.idle_since.get(instrument) is some(since) and since <= now { return }
+
+  // Having no room isn't a lull, since a fresh control ends it without changing any sample.
+  close_by = @stations[Int(instrument)].journal.close_by()
+  if not @fleet[Int(instrument)].has_room(now + @policy.transit, close_by) { return }
   chosen = @choose(now, instrument).map(ticket => ticket.sample)
   if chosen.is_empty() {
     @lull.idle_since[instrument] = now
@@ -306,7 +302,7 @@ fn Desk.make_offer(edit self, now: Minute, instrument: InstrumentId) {
 }
 
 fn Desk.choose(self, now: Minute, instrument: InstrumentId) -> List<Ticket> {
-  proved require @minute() == now
+  proved require @minute() == now and @fits_gap(now, Int(instrument), 1)
   spec minutes = @fleet[Int(instrument)].minutes
   spec ml = @fleet[Int(instrument)].ml
 
@@ -330,9 +326,11 @@ fn Desk.choose(self, now: Minute, instrument: InstrumentId) -> List<Ticket> {
   }
 
   claim are_by_deadline(result.map(ticket => ticket.sample), @samples)
+  claim @fits_gap(now, Int(instrument), result.size)
 
   capability = @fleet[Int(instrument)]
-  capability.form_group(now + @policy.transit, @candidates(instrument, capability.ml))
+  close_by = @stations[Int(instrument)].journal.close_by()
+  capability.form_group(now + @policy.transit, @candidates(instrument, capability.ml), close_by)
 }
 
 fn Desk.candidates(self, instrument: InstrumentId, ml: Positive) -> List<Ticket> {

@@ -6,8 +6,13 @@ const good = Event.control(10)
 const bad = Event.control(12)
 
 // Two instruments that take 2 minutes and 10 ml, in groups of two. Each has passed a control.
-fn desk_with(deadlines: [Minute]) -> Desk {
-  policy = Policy { control: Control { known: 10, tolerance: 1 }, transit: 1, patience: 10 }
+fn desk_with(deadlines: [Minute], max_gap: Minute? = none) -> Desk {
+  policy = Policy {
+    control: Control { known: 10, tolerance: 1, max_gap },
+    transit: 1,
+    patience: 10,
+  }
+
   var desk = Desk.new(policy, List.filled(2, Capability { minutes: 2, ml: 10, group_size: 2 }))
   for deadline in deadlines { desk.add_sample(30, deadline) }
   for instrument in 0..2 { desk.hear(0, instrument, [good]) }
@@ -82,6 +87,22 @@ test "an idle instrument is offered a sample in the minute it arrives, with ties
   expect desk.ask(5, 0) == [] and desk.ask(5, 1) == []
   expect desk.ask(7, 0) == [0, 1] and desk.ask(7, 1) == []
   expect desk.ask(8, 1) == [2]
+}
+
+test "an offer is cut to what fits in the gap, and waits for a fresh control if nothing does" {
+  var desk = desk_with([99, 50, 70, 99], max_gap: 12)
+  expect desk.ask(7, 0) == [1]
+  expect desk.ask(8, 1) == []
+  desk.hear(11, 1, [good])
+  expect desk.ask(12, 1) == [2, 0]
+}
+
+test "a fresh control hands an offer back at no cost, even if it fails" {
+  var desk = desk_with([99], max_gap: 12)
+  expect desk.ask(7, 0) == [0]
+  desk.hear(11, 0, [each(good, bad)])
+  expect desk.states() == "W"
+  expect desk.samples[0].left_ml == 30 and desk.samples[0].attempts == []
 }
 
 test "a repeated offer is charged once, and what isn't drawn is handed back" {

@@ -149,6 +149,21 @@ spec fn Desk.has_no_work_for(self, now: Minute, index: Int) -> Bool {
   every sample in @samples { not @could_offer(now, index, sample) }
 }
 
+// Rule 9. A group of this size that's offered now would be closed within `max_gap`.
+spec fn Desk.fits_gap(self, now: Minute, index: Int, size: Int) -> Bool {
+  @stations.get(index) is some(station)
+    and @fleet.get(index) is some(capability)
+    and if station.journal.close_by() is some(limit) {
+      now + @policy.transit + (size + 1) * capability.minutes <= limit
+    } else {
+      true
+    }
+}
+
+spec fn Desk.may_idle(self, now: Minute, index: Int) -> Bool {
+  @has_no_work_for(now, index) or not @fits_gap(now, index, 1)
+}
+
 spec fn Lull.ends_in_time(self, samples: [Sample], now: Minute) -> Bool {
   every sample in samples {
     if sample.outcome is none and sample.due() <= now {
@@ -157,11 +172,12 @@ spec fn Lull.ends_in_time(self, samples: [Sample], now: Minute) -> Bool {
   }
 }
 
-// Rule 4. There's time for the offer, the whole group, its closing control and the report, and no
-// more urgent sample that this instrument could have taken is left waiting.
+// Rules 4 and 9. There's time for the offer, the whole group, its closing control and the report,
+// and no more urgent sample that this instrument could have taken is left waiting.
 spec fn Desk.is_fair(self, now: Minute, index: Int, ids: [SampleId]) -> Bool {
   every id in ids {
     @samples.get(Int(id)) is some(sample)
+      and @fits_gap(now, index, ids.size)
       and @fleet.get(index) is some(capability)
       and now + 2 * @policy.transit + (ids.size + 1) * capability.minutes <= sample.deadline
       and every other in @samples {

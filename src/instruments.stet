@@ -19,6 +19,8 @@ pub type Instrument {
   acknowledged: Size = 0,
   rack: Deque<SampleId> = Deque(),  // What's been drawn and is still to be measured
   busy_until: Int?,
+  // While it's idle, when the next control has to be done, if there's a limit
+  close_by: Int? = none,
 }
   claim every number, entry in @log { entry.number == number and entry.instrument == @id }
   // It's idle, and so takes work, only if its last control passed and it hasn't restarted since.
@@ -26,6 +28,7 @@ pub type Instrument {
     @rack.is_empty()
       and @log.last_where(entry => entry.ends_group()) is some(last)
       and is_passing_control(last, @control)
+      and @close_by == @control.close_by(last.at)
   }
   claim every method {
     @id == old @id and @capability == old @capability and @control == old @control
@@ -85,6 +88,7 @@ pub fn Instrument.step(
   }
 
   if @busy_until is some(end) and end <= now { @finish_measuring(now, measure) }
+  @keep_control_fresh(now)
   for message in inbox {
     match message {
       :offer(offer) => @consider(now, offer)
@@ -105,7 +109,17 @@ fn Instrument.finish_measuring(edit self, now: Minute, measure: fn(Specimen) -> 
   // A control that fails is repeated until one passes.
   level = measure(:control)
   @write(now, :control(level))
-  if @control.passes(level) { @busy_until = none }
+  if @control.passes(level) {
+    @busy_until = none
+    @close_by = @control.close_by(now)
+  }
+}
+
+// The rack is empty, so what it measures next is a control. That answers any offer that's out.
+fn Instrument.keep_control_fresh(edit self, now: Minute) {
+  if @busy_until is none and not @capability.has_room(now, @close_by) {
+    @busy_until = now + @capability.minutes
+  }
 }
 
 fn Instrument.consider(edit self, now: Minute, offer: Offer) {
@@ -122,7 +136,7 @@ fn Instrument.consider(edit self, now: Minute, offer: Offer) {
   }
 
   if @busy_until is not none or offer.entry_number != @log.size { return }
-  group = @capability.form_group(now, offer.tickets).map(ticket => ticket.sample)
+  group = @capability.form_group(now, offer.tickets, @close_by).map(ticket => ticket.sample)
   for sample in group { @rack.push_back(sample) }
   if not group.is_empty() { @busy_until = now + @capability.minutes }
   @write(now, :drew(group))

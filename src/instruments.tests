@@ -4,9 +4,10 @@ const a = SampleId(0)
 const b = SampleId(1)
 
 // Each measurement takes two minutes, so this one's opening control passed at minute 2.
-fn ready_instrument() -> Instrument {
+fn ready_instrument(max_gap: Minute? = none) -> Instrument {
   capability = Capability { minutes: 2, ml: 5, group_size: 4 }
-  var instrument = Instrument.new(InstrumentId(0), capability, Control { known: 10, tolerance: 1 })
+  control = Control { known: 10, tolerance: 1, max_gap }
+  var instrument = Instrument.new(InstrumentId(0), capability, control)
   instrument.run(0, 2)
   instrument
 }
@@ -83,4 +84,27 @@ test "an entry is repeated until it's acknowledged" {
   opening = instrument.log[0]
   expect instrument.hear(3, []) == [:entry(opening), :ready(1)]
   expect instrument.hear(4, [:acknowledge(1), :acknowledge(0)]) == [:ready(1)]
+}
+
+test "an idle instrument takes an offer until one sample no longer fits, and then is busy" {
+  var in_time = ready_instrument(max_gap: 12)
+  in_time.run(3, 9)
+  var too_late = copy in_time
+  in_time.hear(10, [offer(1)])
+  in_time.run(11, 14)
+  expect in_time.events_from(1) == [(10, :drew([a])), (12, :reading(a, 10)), (14, :control(10))]
+
+  expect too_late.hear(10, []).has(:ready(1))
+  expect not too_late.hear(11, [offer(1)]).any(message => message is :ready(_))
+  too_late.run(12, 13)
+  too_late.hear(14, [offer(1)])
+  expect too_late.events_from(1) == [(13, :control(10))]
+}
+
+test "a fresh control that fails is repeated, and the gap counts from the one that passes" {
+  var instrument = ready_instrument(max_gap: 12)
+  instrument.run(3, 15, level: 12)
+  instrument.run(16, 28)
+  expect instrument.events_from(1)
+    == [(13, :control(12)), (15, :control(12)), (17, :control(10)), (28, :control(10))]
 }

@@ -46,6 +46,9 @@ pub fn Journal.new(instrument: InstrumentId, control: Control) -> Journal {
   Journal { instrument, control }
 }
 
+// When a group that began after the last entry read would have to be closed, if there's a limit.
+pub fn Journal.close_by(self) -> Int? { @control.close_by((try @open_run.first()).at) }
+
 pub fn Journal.receive(edit self, take entry: Entry) {
   require entry.instrument == @instrument
   claim @history == old @history

@@ -17,12 +17,23 @@ pub type SampleId = distinct Int
 pub type InstrumentId = distinct Int
 
 // The solution of known concentration that an instrument measures before and after each group.
-pub data Control { known: Concentration, tolerance: Concentration }
+pub data Control {
+  known: Concentration,
+  tolerance: Concentration,
+  max_gap: Minute? = none,  // The most minutes between the two controls around a result
+}
 
 pub fn Control.passes(self, measured: Level) -> Bool {
   claim result == (-@tolerance <= measured - @known <= @tolerance)
 
   @known - @tolerance <= measured <= @known + @tolerance
+}
+
+// The minute by which the next control has to be done, if there's a limit.
+pub fn Control.close_by(self, passed_at: Minute) -> Int? { passed_at + try @max_gap }
+
+pub spec fn Control.allows_gap(self, opened_at: Int, closed_at: Int) -> Bool {
+  if @max_gap is some(max_gap) { closed_at - opened_at <= max_gap } else { true }
 }
 
 test "a control passes up to its tolerance, on either side" {

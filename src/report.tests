@@ -2,9 +2,11 @@
 import server/scenarios { CommandResult, run_command }
 import ./main
 
-fn expect_report(instruments: [Text], samples: [Text], report: Str) {
-  input = `{"control": {"known": 10, "tolerance": 1}, `
-    + `"instruments": [`
+fn expect_report(instruments: [Text], samples: [Text], report: Str, max_gap: Int? = none) {
+  limit = if max_gap is some(minutes) { `, "max_gap": ` + "{minutes}" } else { "" }
+  input = `{"control": {"known": 10, "tolerance": 1`
+    + limit
+    + `}, "instruments": [`
     + instruments.join(", ")
     + `], "samples": [`
     + samples.join(", ")
@@ -230,5 +232,62 @@ test "samples join the queue as they arrive, and one that's too late isn't waite
       tower   20      20        50       no instrument can finish in time
       farm    35      35        50       not here by the deadline
       """,
+  )
+}
+
+test "a group is cut to fit between its controls" with scenarios {
+  expect_report(
+    instruments: [`{"name": "A", "minutes": 2, "ml": 10, "group_size": 10}`],
+    samples: [
+      `{"name": "tap", "ml": 50, "deadline": 90, "level": 1}`,
+      `{"name": "well", "ml": 50, "deadline": 90, "level": 2}`,
+      `{"name": "park", "ml": 50, "deadline": 90, "level": 3}`,
+      `{"name": "school", "ml": 50, "deadline": 90, "level": 4}`,
+      `{"name": "tower", "ml": 50, "deadline": 90, "level": 5}`,
+      `{"name": "depot", "ml": 50, "deadline": 90, "level": 6}`,
+    ],
+    """
+      Released: 6
+      sample  result  instrument  controls at  minute  deadline  ml left
+      tap     1.000   A           2 and 14     15      90        40
+      well    2.000   A           2 and 14     15      90        40
+      park    3.000   A           2 and 14     15      90        40
+      school  4.000   A           2 and 14     15      90        40
+      tower   5.000   A           14 and 22    23      90        40
+      depot   6.000   A           14 and 22    23      90        40
+
+      Reruns: 0
+
+      Collect again: 0
+      """,
+    max_gap: 12,
+  )
+}
+
+test "an offer that comes late draws only what still fits" with scenarios {
+  expect_report(
+    instruments: [
+      `{"name": "A", "minutes": 2, "ml": 10, "group_size": 5, `
+        + `"outages": [{"from": 4, "until": 12}]}`,
+    ],
+    samples: [
+      `{"name": "tap", "ml": 50, "deadline": 90, "level": 2.5}`,
+      `{"name": "well", "ml": 50, "deadline": 90, "level": 6}`,
+      `{"name": "park", "ml": 50, "deadline": 90, "level": 1}`,
+      `{"name": "school", "ml": 50, "deadline": 90, "level": 3.2}`,
+    ],
+    """
+      Released: 4
+      sample  result  instrument  controls at  minute  deadline  ml left
+      tap     2.500   A           2 and 17     18      90        40
+      well    6.000   A           17 and 27    28      90        40
+      park    1.000   A           17 and 27    28      90        40
+      school  3.200   A           17 and 27    28      90        40
+
+      Reruns: 0
+
+      Collect again: 0
+      """,
+    max_gap: 16,
   )
 }

@@ -44,6 +44,19 @@ test "a bad scenario exits with 1, and a bad command line or a missing file with
   })
 }
 
+test "a gap that's too short for an instrument exits with 1" with scenarios {
+  input = `{"control": {"known": 10, "tolerance": 1, "max_gap": 9}, "network": {"max_delay": 2}, `
+    + `"instruments": [{"name": "Alder", "minutes": 2, "ml": 10, "group_size": 3}, `
+    + `{"name": "Birch", "minutes": 3, "ml": 10, "group_size": 3}], `
+    + `"samples": [{"name": "tap", "ml": 50, "deadline": 90, "level": 2.5}]}`
+  with_tool(() => {
+    expect run_command("-", input: input) == CommandResult {
+      exit_code: 1,
+      stderr: "reruns: `max_gap` must be at least 10 for the instrument Birch\n",
+    }
+  })
+}
+
 test "a damaged scenario is refused or runs to its end" (position: u16, new_byte: u8?) {
   var source = copy morning
   index = Int(position) % source.size

@@ -50,13 +50,14 @@ pub data Scenario {
 
 pub Scenario is Json
 
-pub type Invalid = no_instruments | repeated_name(Text)
+pub type Invalid = no_instruments | repeated_name(Text) | short_gap(name: Text, needed: Int)
 
 Invalid is Shown {
   fn text(self) -> LogLine {
     match self {
       :no_instruments => "there must be at least one instrument"
       :repeated_name(name) => "the name {name} is used twice"
+      :short_gap(name, needed) => "`max_gap` must be at least {needed} for the instrument {name}"
     }
   }
 }
@@ -66,7 +67,18 @@ pub fn parse(source: [u8]) -> Scenario {
   if scenario.instruments.is_empty() { fail Invalid.no_instruments }
   check_unique(scenario.instruments.map(instrument => instrument.name))
   check_unique(scenario.samples.map(sample => sample.name))
+  check_gap(scenario)
   scenario
+}
+
+// After a control, the desk has to hear of it, and its offer has to get back, with time left for
+// one sample and the closing control.
+fn check_gap(scenario: Scenario) {
+  max_gap = scenario.control.max_gap else return
+  for setup in scenario.instruments {
+    needed = 2 * setup.minutes + 2 * scenario.network.max_delay
+    if max_gap < needed { fail Invalid.short_gap(setup.name, needed) }
+  }
 }
 
 fn check_unique(names: [Name]) {

@@ -23,6 +23,8 @@ test "a mistake is refused, with its place" {
   expect refusal(valid.replace(`"ml": 20`, `"ml": 20.5`)).contains("samples[0].ml")
   expect refusal(valid.replace(`"ml": 5`, `"ml": 0`)).contains("instruments[0].ml")
   expect refusal(valid.replace("90", "1000001")).contains("samples[1].deadline")
+  expect refusal(valid.replace("60", `60, "arrives": -1`)).contains("samples[0].arrives")
+  expect refusal(valid.replace("0.5", `0.5, "max_gap": 1000001`)).contains("control.max_gap")
   expect refusal(valid.replace("0.5", "-0.5")).contains("control.tolerance")
   expect refusal(valid.replace("3.2", "3.2001")).contains("samples[0].level")
   expect refusal(valid.replace("outages", "outage")).contains("outage")
@@ -31,6 +33,26 @@ test "a mistake is refused, with its place" {
   expect refusal(valid.replace("tap", "well")) == "the name well is used twice"
   expect refusal(`{"control": {"known": 1, "tolerance": 0}, "instruments": [], "samples": []}`)
     == "there must be at least one instrument"
+}
+
+test "a gap that's too short is refused, with the first instrument that it's too short for" {
+  var lab = parse(valid)
+  lab.network.max_delay = 2
+  lab.instruments.push(InstrumentSetup { ..lab.instruments[0], name: "B", minutes: 3 })
+  lab.instruments.push(InstrumentSetup { ..lab.instruments[0], name: "C", minutes: 4 })
+  gaps: List<Minute> = [0, 7, 8, 11, 12]
+  verdicts = gaps.map(max_gap => {
+    lab.control.max_gap = max_gap
+    refusal(json.encode(lab))
+  })
+
+  expect verdicts == [
+    "`max_gap` must be at least 8 for the instrument A",
+    "`max_gap` must be at least 8 for the instrument A",
+    "`max_gap` must be at least 10 for the instrument B",
+    "`max_gap` must be at least 12 for the instrument C",
+    "accepted",
+  ]
 }
 
 test "two names that would print alike are refused" {

@@ -51,11 +51,17 @@ fn some_lab(seed: Int) -> Scenario {
   }
 }
 
-// The same lab, with most of its samples arriving later, and some too late.
+// The same lab, with most of its samples arriving later, and some too late. Most have a limit
+// between controls, which is often the least that's allowed.
 fn some_day(seed: Int) -> Scenario {
   var lab = some_lab(seed), rng = random.stream(seed, 1)
   for edit sample in lab.samples {
     if rng.below(4) > 0 { sample.arrives = rng.below(sample.deadline + 10) }
+  }
+
+  slowest = lab.instruments.map(setup => setup.minutes).max() else panic("no instruments")
+  if rng.below(4) > 0 {
+    lab.control.max_gap = 2 * slowest + 2 * lab.network.max_delay + rng.below(3) * rng.below(10)
   }
 
   lab
@@ -105,6 +111,7 @@ fn audit_outcome(lab: Scenario, history: History, sample: Sample) {
       opened = cleared.bracket.opening().at
       closed = cleared.bracket.closing().at
       expect closed < at <= given.deadline
+      if lab.control.max_gap is some(max_gap) { expect closed - opened <= max_gap }
       expect draws(history.logs[index], sample.id)
         .any(draw => draw.fate is :passed and draw.entries == cleared.bracket.entries)
       expect not setup.power_cuts.any(cut => opened <= cut.from <= closed)
@@ -159,6 +166,34 @@ fn audit_attempts(lab: Scenario, history: History, sample: Sample) {
         expect lab.network.loss_percent > 0 or setup.outages.size + setup.power_cuts.size > 0
       }
     }
+  }
+}
+
+// A group that's drawn in this minute, after this much of the log, would close within any limit.
+fn fits(lab: Scenario, index: Int, log: [Entry], drawn_at: Int, group_size: Int) -> Bool {
+  opening = log.last_where(ends_group) else panic("a group before any control")
+  expect is_good(opening)
+  max_gap = lab.control.max_gap else return true
+  drawn_at + (group_size + 1) * lab.instruments[index].minutes - opening.at <= max_gap
+}
+
+// Rule 9. Every group fits, and an idle instrument starts a control just when none would.
+fn audit_gaps(lab: Scenario, index: Int, log: [Entry]) {
+  var is_idle = false
+  for number, entry in log {
+    before = log[..number]
+    if entry.event is :drew(group) {
+      expect fits(lab, index, before, entry.at, max(group.size, 1))
+      is_idle = group.is_empty()
+      continue
+    }
+
+    if is_idle and entry.event is :control(_) {
+      started = entry.at - lab.instruments[index].minutes
+      expect fits(lab, index, before, started - 1, 1) and not fits(lab, index, before, started, 1)
+    }
+
+    is_idle = is_good(entry)
   }
 }
 
@@ -257,6 +292,7 @@ fn audit(lab: Scenario, seed: Int) -> ignorable History {
     audit_attempts(lab, history, sample)
   }
 
+  for index, log in history.logs { audit_gaps(lab, index, log) }
   audit_report(lab, history)
 
   history
@@ -282,11 +318,14 @@ fn could_take(lab: Scenario, now: Minute, index: Int, sample: Sample) -> Bool {
     and heard_by(lab, now, index, 1) <= lab.samples[Int(sample.id)].deadline
 }
 
-// Rule 4, for an offer that's going out for the first time.
-fn audit_new_offer(lab: Scenario, now: Minute, samples: [Sample], index: Int, offer: Offer) {
+// Rules 4, 9 and 10, for an offer that's going out for the first time.
+fn audit_new_offer(lab: Scenario, now: Minute, history: History, index: Int, offer: Offer) {
+  samples = history.samples
+  log = history.logs[index][..offer.entry_number]
   deadlines = offer.tickets.map(ticket => lab.samples[Int(ticket.sample)].deadline)
   expect 1 <= deadlines.size <= lab.instruments[index].group_size and deadlines.is_sorted()
   expect heard_by(lab, now, index, deadlines.size) <= deadlines[0]
+  expect fits(lab, index, log, now + lab.network.max_delay, deadlines.size)
   for ticket in offer.tickets {
     sample = samples[Int(ticket.sample)]
     expect ticket.finish_by + lab.network.max_delay == lab.samples[Int(sample.id)].deadline
@@ -305,6 +344,7 @@ fn audit_new_offer(lab: Scenario, now: Minute, samples: [Sample], index: Int, of
       < (lab.samples[Int(sample.id)].deadline, Int(sample.id))
     expect deadlines.size == lab.instruments[index].group_size
       or heard_by(lab, now, index, deadlines.size + 1) > deadlines[0]
+      or not fits(lab, index, log, now + lab.network.max_delay, deadlines.size + 1)
   }
 }
 
@@ -483,7 +523,7 @@ fn audit_as_it_runs(lab: Scenario, seed: Int) {
           expect offer.tickets == first.tickets.filter(ticket => offer.tickets.has(ticket))
           expect offer.tickets.all(ticket => before.samples[Int(ticket.sample)].outcome is none)
         } else {
-          audit_new_offer(lab, now, history.samples, index, offer)
+          audit_new_offer(lab, now, history, index, offer)
           first_offers[(index, offer.entry_number)] = offer
         }
       }
@@ -546,6 +586,8 @@ test "with volume and time to spare, and two instruments that recover, every sam
     drifts: [Drift { from: 10, until: 60, bias: 2 }],
   })
 
+  // The spares take up to four minutes longer than the slowest of the others.
+  if lab.control.max_gap is some(max_gap) { lab.control.max_gap = max_gap + 2 * 4 }
   for edit sample in lab.samples {
     sample = SampleSetup { ..sample, ml: 10_000, deadline: 10_000 }
   }

@@ -176,10 +176,10 @@ test "a late failed control doesn't pull back the rerun" {
 }
 
 // Whether the desk stops the program at these entries, which follow an offer of sample 0.
-fn is_stopped_by(events: [Event], before_offer: [Event] = []) -> Bool {
+fn is_stopped_by(events: [Event], before_offer: [Event] = [], max_gap: Minute? = none) -> Bool {
   sim.allow_panics(4)
   tasks.isolated(() => {
-    var desk = desk_with([99, 0])
+    var desk = desk_with([99, 0], max_gap)
     desk.hear(0, 0, before_offer)
     desk.ask(1, 0)
     desk.hear(10, 0, events)
@@ -195,4 +195,6 @@ test "a log that breaks the instrument's own rules stops the desk" {
   expect is_stopped_by(measured([0], good) + [:drew([SampleId(0)])])
   expect is_stopped_by([:drew([SampleId(0)]), good])
   expect is_stopped_by(measured([0], good), before_offer: [bad])
+  expect not is_stopped_by(measured([0], good), max_gap: 10)
+  expect is_stopped_by(measured([0], good), max_gap: 9)
 }

@@ -36,14 +36,19 @@ pub spec fn opens_well(entries: [Entry], control: Control) -> Bool {
   entries.size > 0 and is_passing_control(entries[0], control) and is_unbroken(entries, control)
 }
 
-// The entries from one passing control to the next.
+// The entries from one passing control to the next, which is within any `max_gap`.
 pub type Bracket { pub readonly control: Control, pub readonly entries: List<Entry> }
   claim @entries.size >= 2 and opens_well(@entries, @control)
   claim is_passing_control(@entries[@entries.size - 1], @control)
+  claim @control.allows_gap(@entries[0].at, @entries[@entries.size - 1].at)
 
 pub fn Bracket.new(control: Control, take entries: List<Entry>) -> Bracket {
   proved require entries.size >= 2 and opens_well(entries, control)
   proved require is_passing_control(entries[entries.size - 1], control)
+
+  if control.close_by(entries[0].at) is some(limit) and entries[entries.size - 1].at > limit {
+    panic("an instrument keeps its controls within `max_gap`")
+  }
 
   Bracket { control, entries }
 }

@@ -95,6 +95,13 @@ pub fn Desk.add_sample(edit self, ml: Milliliters, deadline: Minute, arrives: Mi
 
 pub fn Desk.is_done(self) -> Bool { @lull.next_review is none and @intake.is_complete() }
 
+// How many entries of an instrument's log the desk has read.
+pub fn Desk.read_count(self, index: Int) -> Size {
+  claim result == @log_read(index).size
+
+  @stations[index].journal.next_number
+}
+
 // Runs one minute, and returns the messages to send.
 pub fn Desk.step(
   edit self,

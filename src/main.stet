@@ -9,6 +9,7 @@ import ./simulation
 data Options {
   scenario: cli.FileOrDash,  // a JSON file, or - for standard input
   seed: Int = 1,             // chooses which messages the network loses, repeats and delays
+  failed_controls: Bool,     // also list each series of failed controls
 }
 
 Options is cli.Cli { scenario as "SCENARIO" }
@@ -21,7 +22,8 @@ fn main() -> u8 {
 
   lab = scenario.parse(source) catch e { return io.report(1, "reruns: {e}") }
   history = simulation.run(lab, options.seed)
-  output = report.outcomes(lab, history.samples)
+  var output = report.outcomes(lab, history.samples)
+  if options.failed_controls { output += "\n" + report.failed_controls(lab, history) }
   io.with_stdout(print => print(output)) catch e {
     return io.report(3, "reruns: the output is incomplete: {e}")
   }

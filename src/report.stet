@@ -1,8 +1,10 @@
 // Turns the end of a run into the text that the command prints.
 import unicode
-import ./lab { InstrumentId }
+import ./failures { Series, series_in }
+import ./lab { InstrumentId, Minute }
 import ./samples { Attempt, Doubt, Obstacle, Sample }
 import ./scenario { Scenario }
+import ./simulation { History }
 
 table describe_doubt(doubt: Doubt) -> Str {
   :failed_control              => "failed control"
@@ -101,6 +103,36 @@ fn explain(scenario: Scenario, sample: Sample, obstacle: Obstacle) -> Text {
   last = sample.attempts.last() else return reason
   doubt = last.doubt else return reason
   "{reason} ({describe_doubt(doubt)} on {instrument_name(scenario, last.instrument)})"
+}
+
+pub fn failed_controls(scenario: Scenario, history: History) -> Text {
+  var found = List<Series>()
+  for index in 0..scenario.instruments.size {
+    found.append(series_in(history.log_read(index), scenario.control))
+  }
+
+  found.sort_by(series => series.failed_at)
+  section(
+    "Failed controls",
+    ["instrument", "last passed", "failed at", "result", "times", "passed again", "pulled back"],
+    found.map(series => series_row(scenario, series)),
+  )
+}
+
+fn series_row(scenario: Scenario, series: Series) -> List<Text> {
+  [
+    instrument_name(scenario, series.instrument),
+    describe_minute(series.last_passed, "none"),
+    "{series.failed_at}",
+    series.level.text(),
+    "{series.times}",
+    describe_minute(series.passed_again, "not yet"),
+    "{series.pulled_back}",
+  ]
+}
+
+fn describe_minute(minute: Minute?, if_none: Str) -> Text {
+  if minute is some(at) { "{at}" } else { if_none }
 }
 
 fn instrument_name(scenario: Scenario, instrument: InstrumentId) -> Text {

@@ -2,7 +2,13 @@
 import server/scenarios { CommandResult, run_command }
 import ./main
 
-fn expect_report(instruments: [Text], samples: [Text], report: Str, max_gap: Int? = none) {
+fn expect_report(
+  instruments: [Text],
+  samples: [Text],
+  report: Str,
+  max_gap: Int? = none,
+  options: Str = "",
+) {
   limit = if max_gap is some(minutes) { `, "max_gap": ` + "{minutes}" } else { "" }
   input = `{"control": {"known": 10, "tolerance": 1`
     + limit
@@ -12,7 +18,7 @@ fn expect_report(instruments: [Text], samples: [Text], report: Str, max_gap: Int
     + samples.join(", ")
     + `]}`
   scenarios.run(main.main, autostart: false, () => {
-    expect run_command("-", input: input) == CommandResult { stdout: "{report}\n" }
+    expect run_command("- {options}", input: input) == CommandResult { stdout: "{report}\n" }
   })
 }
 
@@ -289,5 +295,130 @@ test "an offer that comes late draws only what still fits" with scenarios {
       Collect again: 0
       """,
     max_gap: 16,
+  )
+}
+
+test "an idle instrument keeps its control fresh" with scenarios {
+  expect_report(
+    instruments: [`{"name": "A", "minutes": 3, "ml": 10, "group_size": 3}`],
+    samples: [
+      `{"name": "tap", "ml": 50, "arrives": 16, "deadline": 200, "level": 2.5}`,
+      `{"name": "well", "ml": 50, "arrives": 16, "deadline": 200, "level": 6}`,
+      `{"name": "park", "ml": 50, "arrives": 44, "deadline": 200, "level": 1}`,
+      `{"name": "school", "ml": 50, "arrives": 120, "deadline": 200, "level": 3.2}`,
+    ],
+    """
+      Released: 4
+      sample  result  instrument  controls at  minute  deadline  ml left
+      tap     2.500   A           3 and 23     24      200       40
+      well    6.000   A           23 and 31    32      200       40
+      park    1.000   A           31 and 51    52      200       40
+      school  3.200   A           123 and 131  132     200       40
+
+      Reruns: 0
+
+      Collect again: 0
+
+      Failed controls: 0
+      """,
+    max_gap: 20,
+    options: "--failed-controls",
+  )
+}
+
+test "an instrument that drifts while idle is caught before it uses up a sample" with scenarios {
+  expect_report(
+    instruments: [
+      `{"name": "A", "minutes": 2, "ml": 10, "group_size": 3, `
+        + `"drifts": [{"from": 15, "until": 60, "bias": 3}]}`,
+      `{"name": "B", "minutes": 4, "ml": 10, "group_size": 3}`,
+    ],
+    samples: [
+      `{"name": "tap", "ml": 50, "deadline": 90, "level": 2.5}`,
+      `{"name": "well", "ml": 10, "arrives": 45, "deadline": 90, "level": 6}`,
+      `{"name": "park", "ml": 50, "arrives": 70, "deadline": 120, "level": 1}`,
+    ],
+    """
+      Released: 3
+      sample  result  instrument  controls at  minute  deadline  ml left
+      tap     2.500   A           2 and 8      9       90        40
+      well    6.000   B           38 and 54    55      90        0
+      park    1.000   A           61 and 75    76      120       40
+
+      Reruns: 0
+
+      Collect again: 0
+
+      Failed controls: 1
+      instrument  last passed  failed at  result  times  passed again  pulled back
+      A           8            27         13.000  17     61            0
+      """,
+    max_gap: 20,
+    options: "--failed-controls",
+  )
+}
+
+test "a fresh control that fails hands back its offer, and is no sample's reason" with scenarios {
+  expect_report(
+    instruments: [
+      `{"name": "A", "minutes": 2, "ml": 10, "group_size": 3, `
+        + `"outages": [{"from": 4, "until": 14}], `
+        + `"drifts": [{"from": 13, "until": 14, "bias": -2}]}`,
+    ],
+    samples: [`{"name": "tap", "ml": 10, "deadline": 90, "level": 2.5}`],
+    """
+      Released: 1
+      sample  result  instrument  controls at  minute  deadline  ml left
+      tap     2.500   A           15 and 21    22      90        0
+
+      Reruns: 0
+
+      Collect again: 0
+
+      Failed controls: 1
+      instrument  last passed  failed at  result  times  passed again  pulled back
+      A           2            13         8.000   1      15            0
+      """,
+    max_gap: 12,
+    options: "--failed-controls",
+  )
+}
+
+test "each series of failed controls is listed, without a gap too" with scenarios {
+  expect_report(
+    instruments: [
+      `{"name": "A", "minutes": 2, "ml": 10, "group_size": 3, `
+        + `"drifts": [{"from": 9, "until": 20, "bias": 3}, {"from": 30, "bias": -1.5}], `
+        + `"power_cuts": [{"from": 13, "until": 15}]}`,
+      `{"name": "B", "minutes": 3, "ml": 10, "group_size": 3, `
+        + `"drifts": [{"from": 0, "until": 8, "bias": 1.25}]}`,
+    ],
+    samples: [
+      `{"name": "tap", "ml": 50, "deadline": 90, "level": 2.5}`,
+      `{"name": "well", "ml": 50, "deadline": 90, "level": 6}`,
+      `{"name": "park", "ml": 50, "arrives": 28, "deadline": 90, "level": 1}`,
+    ],
+    """
+      Released: 3
+      sample  result  instrument  controls at  minute  deadline  ml left
+      tap     2.500   B           9 and 21     22      90        30
+      well    6.000   B           9 and 21     22      90        30
+      park    1.000   B           21 and 41    42      90        30
+
+      Reruns: 3
+      sample  minute  deadline  from  to  why
+      tap     11      90        A     B   failed control
+      well    11      90        A     B   failed control
+      park    34      90        A     B   failed control
+
+      Collect again: 0
+
+      Failed controls: 3
+      instrument  last passed  failed at  result  times  passed again  pulled back
+      B           none         3          11.250  2      9             0
+      A           2            10         13.000  4      21            2
+      A           21           33         8.500   5      not yet       1
+      """,
+    options: "--failed-controls",
   )
 }

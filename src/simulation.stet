@@ -13,7 +13,10 @@ import ./samples { Attempt, Sample }
 import ./scenario { Scenario }
 
 // The desk's records at the end, and each instrument's own log, which the desk may not have heard.
-pub data History { samples: List<Sample>, logs: List<List<Entry>> }
+pub data History { samples: List<Sample>, logs: List<List<Entry>>, read_counts: List<Size> }
+
+// As much of an instrument's log as the desk had read when the run ended.
+pub fn History.log_read(self, index: Int) -> [Entry] { @logs[index][..@read_counts[index]] }
 
 pub type World {
   desk: Desk,
@@ -66,11 +69,11 @@ spec fn History.agrees_with_logs(self, control: Control) -> Bool {
     }
   })
     and every index, log in @logs {
-      any read_count in 0..=log.size {
-        every sample in @samples {
+      @read_counts.get(index) is some(read_count)
+        and read_count <= log.size
+        and every sample in @samples {
           matches_log(sample, InstrumentId(index), control, log[..read_count])
         }
-      }
     }
 }
 
@@ -193,7 +196,11 @@ pub fn World.history(take self) -> History {
     @desk.log_read(index).is_prefix_of(instrument.log)
   }
 
-  History { samples: @desk.samples, logs: @instruments.map(instrument => instrument.log) }
+  History {
+    samples: @desk.samples,
+    logs: @instruments.map(instrument => instrument.log),
+    read_counts: List.filled_by(@instruments.size, index => @desk.read_count(index)),
+  }
 }
 
 // Runs one minute, and returns what the desk sent in it, whether or not that will arrive.

@@ -503,6 +503,39 @@ fn audit_bottles(lab: Scenario, history: History, read_logs: [List<Entry>]) {
   }
 }
 
+// How many attempts the desk pulled back for this entry, by its records of the samples.
+fn pulled_back_by(history: History, log: [Entry], ending: Entry) -> Int {
+  history.samples.count(
+    sample => sample.attempts.any(
+      attempt => attempt.instrument == ending.instrument
+        and attempt.doubt is some(:failed_control | :silence_then_failed_control)
+        and log[attempt.entry_number..].first_where(ends_group) == ending
+    )
+  )
+}
+
+// There's a row for each failed control that the desk has read, unless the one before it failed
+// too.
+fn audit_failed_controls(lab: Scenario, history: History, read_logs: [List<Entry>]) {
+  var rows = List<(Int, Int, Text)>()
+  for index, log in read_logs {
+    controls = log.filter(entry => entry.event is :control(_))
+    for turn, first in controls {
+      if is_good(first) or (turn > 0 and not is_good(controls[turn - 1])) { continue }
+      :control(level) = first.event else panic("not a control")
+      times = controls[turn..].find_where(is_good) else (controls.size - turn)
+      before = if turn > 0 { "{controls[turn - 1].at}" } else { "none" }
+      after = if controls.get(turn + times) is some(next) { "{next.at}" } else { "not yet" }
+      name = lab.instruments[index].name
+      count = pulled_back_by(history, log, first)
+      rows.push((first.at, index, "{name}|{before}|{first.at}|{level}|{times}|{after}|{count}"))
+    }
+  }
+
+  expect printed_rows(report.failed_controls(lab, history), "Failed controls")
+    == rows.sorted().map(row => row.2)
+}
+
 // Watches a run a minute at a time, since its end doesn't show who was waiting, or what was sent.
 fn audit_as_it_runs(lab: Scenario, seed: Int) {
   var world = World.new(lab, seed), history = world.history()
@@ -535,6 +568,7 @@ fn audit_as_it_runs(lab: Scenario, seed: Int) {
   expect history == simulation.run(lab, seed)
   audit_reasons(lab, history, read_logs)
   audit_bottles(lab, history, read_logs)
+  audit_failed_controls(lab, history, read_logs)
 }
 
 test "any lab passes the audit in every minute" (lab_seed: Int, network_seed: Int) {

@@ -21,7 +21,7 @@ pub data Policy {
 // them changes or another comes due, so a minute of waiting doesn't have to go through them again.
 data Lull {
   next_review: Int? = 0,  // None can be given up before this. It's none if all have outcomes.
-  idle_since: Map<InstrumentId, Minute> = Map(),  // When there was none to offer the instrument
+  idle: Set<InstrumentId> = Set(),  // There was none to offer these instruments.
 }
 
 pub type Desk {
@@ -71,7 +71,7 @@ pub type Desk {
   claim @intake.tracks(@samples)
   claim every method except [step, take_in] { @minute() == (old self).minute() }
   claim @lull.ends_in_time(@samples, @minute())
-  claim every instrument, since in @lull.idle_since { @has_no_work_for(since, Int(instrument)) }
+  claim every instrument in @lull.idle { @has_no_work_for(@minute(), Int(instrument)) }
 
 pub fn Desk.new(policy: Policy, take fleet: List<Capability>) -> Desk {
   claim result.has_not_begun() and result.samples.is_empty()
@@ -294,14 +294,14 @@ fn Desk.make_offer(edit self, now: Minute, instrument: InstrumentId) {
 
   claim if @stations[Int(instrument)].group is none { @may_idle(now, Int(instrument)) }
 
-  if @lull.idle_since.get(instrument) is some(since) and since <= now { return }
+  if @lull.idle.has(instrument) { return }
 
   // Having no room isn't a lull, since a fresh control ends it without changing any sample.
   close_by = @stations[Int(instrument)].journal.close_by()
   if not @fleet[Int(instrument)].has_room(now + @policy.transit, close_by) { return }
   chosen = @choose(now, instrument).map(ticket => ticket.sample)
   if chosen.is_empty() {
-    @lull.idle_since[instrument] = now
+    @lull.idle.add(instrument)
     return
   }
 
@@ -414,7 +414,18 @@ fn Desk.review_samples(edit self, now: Minute) {
 
   if now < (@lull.next_review else return) { return }
   var earliest: Int? = none
-  for id in @intake.current {
+  for done, id in @intake.current {
+    invariant has_no_more_waiting(old @samples, @samples)
+    invariant if earliest is some(next) { now < next }
+    invariant every index, sample in @samples {
+      if sample.outcome is some(outcome) {
+        (old @samples)[index].outcome is not none or outcome.minute() == now
+      } else {
+        not @intake.current[..done].has(SampleId(index))
+          or (earliest is some(next) and next <= sample.deadline)
+      }
+    }
+
     if @samples[Int(id)].review(now, @fleet, @policy.transit) is some(next) {
       earliest = min(next, earliest else next)
     }

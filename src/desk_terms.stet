@@ -141,7 +141,7 @@ spec fn says_ready(station: Station, inbox: [Envelope<ToDesk>]) -> Bool {
 spec fn Desk.could_offer(self, now: Minute, index: Int, sample: Sample) -> Bool {
   @fleet.get(index) is some(capability)
     and sample.may_go_to(InstrumentId(index), capability.ml)
-    and sample.arrives <= @minute()
+    and sample.arrives <= now
     and now + 2 * @policy.transit + 2 * capability.minutes <= sample.deadline
 }
 

@@ -55,7 +55,7 @@ pub fn Intake.add(edit self, sample: SampleId, due: Minute) {
 pub fn Intake.advance(edit self, now: Minute) -> Bool {
   require now >= @minute
   claim @minute == now
-  claim result or @current == old @current
+  claim result or identical(self, Intake { ..old self, minute: now })
 
   count = @current.size
   while @upcoming.peek() is some(next) and next.due <= now {

@@ -3,7 +3,7 @@
 part desk_terms
 
 import ./bookkeeping { is_after_reading, is_same_sample }
-import ./entries { Entry }
+import ./entries { Entry, opening_control }
 import ./groups { Capability, Ticket }
 import ./intake { Intake }
 import ./lab { Control, InstrumentId, Milliliters, Minute, Positive, SampleId }

@@ -153,8 +153,11 @@ spec fn Desk.has_no_work_for(self, now: Minute, index: Int) -> Bool {
 spec fn Desk.fits_gap(self, now: Minute, index: Int, size: Int) -> Bool {
   @stations.get(index) is some(station)
     and @fleet.get(index) is some(capability)
-    and if station.journal.close_by() is some(limit) {
-      now + @policy.transit + (size + 1) * capability.minutes <= limit
+    and if opening_control(station.journal.history, @policy.control) is some(opening) {
+      @policy.control.allows_gap(
+        opening.at,
+        now + @policy.transit + (size + 1) * capability.minutes,
+      )
     } else {
       true
     }

@@ -22,6 +22,12 @@ pub spec fn is_passing_control(entry: Entry, control: Control) -> Bool {
   entry.event is :control(measured) and control.passes(measured)
 }
 
+// The control that would open a group drawn next. There's none after a failed one or a restart.
+pub spec fn opening_control(log: [Entry], control: Control) -> Entry? {
+  last = log.last_where(entry => entry.ends_group()) else return none
+  if is_passing_control(last, control) { last } else { none }
+}
+
 // The entries are from one instrument, with none missing, no restart and no failed control.
 pub spec fn is_unbroken(entries: [Entry], control: Control) -> Bool {
   every index, entry in entries {

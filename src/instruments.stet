@@ -1,5 +1,5 @@
 // The rules that an instrument follows. It knows nothing of the other instruments.
-import ./entries { Entry, Event, is_passing_control }
+import ./entries { Entry, Event, is_passing_control, opening_control }
 import ./groups { Capability }
 import ./lab { Control, InstrumentId, Level, Minute, SampleId }
 import ./messages { Offer, ToDesk, ToInstrument }
@@ -12,8 +12,8 @@ pub type Specimen = control | sample(SampleId)
 // Only the log and its two counts survive a restart.
 pub type Instrument {
   pub readonly id: InstrumentId,
-  capability: Capability,
-  control: Control,
+  pub readonly capability: Capability,
+  pub readonly control: Control,
   pub readonly log: List<Entry> = [],
   sent: Size = 0,
   acknowledged: Size = 0,
@@ -30,12 +30,23 @@ pub type Instrument {
       and is_passing_control(last, @control)
       and @close_by == @control.close_by(last.at)
   }
+  claim are_groups_within_gap(@log, @control, @capability.minutes)
   claim every method {
     @id == old @id and @capability == old @capability and @control == old @control
   }
   claim every method {
     @log.size >= old @log.size and @log[..old @log.size] == old @log
   }
+
+// Rule 9. Each group follows a passing control, and leaves time to close within `max_gap` of it.
+pub spec fn are_groups_within_gap(log: [Entry], control: Control, minutes: Int) -> Bool {
+  every number, entry in log {
+    if entry.event is :drew(ids) and not ids.is_empty() {
+      opening_control(log[..number], control) is some(opening)
+        and control.allows_gap(opening.at, entry.at + (ids.size + 1) * minutes)
+    }
+  }
+}
 
 // It begins with a control, at minute 0.
 pub fn Instrument.new(id: InstrumentId, capability: Capability, control: Control) -> Instrument {
@@ -85,6 +96,12 @@ pub fn Instrument.step(
 
   claim every message in result {
     if message is :entry(entry) { @log.get(entry.number) == entry }
+  }
+
+  // It says that it's ready only while one sample and a closing control still fit.
+  claim if result.any(message => message is :ready(_)) {
+    opening_control(@log, @control) is some(opening)
+      and @control.allows_gap(opening.at, now + 2 * @capability.minutes)
   }
 
   if @busy_until is some(end) and end <= now { @finish_measuring(now, measure) }
@@ -144,6 +161,11 @@ fn Instrument.consider(edit self, now: Minute, offer: Offer) {
 
 fn Instrument.write(edit self, now: Minute, take event: Event) {
   proved require @busy_until is not none or event is :drew(_)
+  proved require are_groups_within_gap(
+    @log + [Entry { instrument: @id, number: @log.size, at: now, event }],
+    @control,
+    @capability.minutes,
+  )
 
   @log.push(Entry { instrument: @id, number: @log.size, at: now, event })
 }

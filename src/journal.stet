@@ -1,6 +1,6 @@
 // The desk's view of one instrument's log. Entries arrive late, twice or out of order, and are read
 // strictly in order, so nothing after a missing entry counts until that entry has come.
-import ./entries { Bracket, Entry, opens_well }
+import ./entries { Bracket, Entry, opening_control, opens_well }
 import ./lab { Control, InstrumentId }
 
 // What an entry means for the work since the last passing control.
@@ -24,6 +24,7 @@ pub type Journal {
     entry.number == number and entry.instrument == @instrument
   }
   claim every entry in @open_run { entry.is_in(@history) }
+  claim @open_run.first() == opening_control(@history, @control)
   claim every method { @instrument == old @instrument and @control == old @control }
   claim if not @open_run.is_empty() {
     opens_well(@open_run, @control)

@@ -5,7 +5,7 @@ import ./bookkeeping { matches_log }
 import ./desk { Desk, Policy, are_as_of, keeps_policy }
 import ./entries { Entry }
 import ./groups { Capability }
-import ./instruments { Instrument, Specimen }
+import ./instruments { Instrument, Specimen, are_groups_within_gap }
 import ./lab { Control, InstrumentId, Level, Minute, SampleId }
 import ./messages { Envelope, ToDesk, ToInstrument }
 import ./network { Network }
@@ -25,7 +25,11 @@ pub type World {
   to_instruments: Network<Envelope<ToInstrument>>,
 }
   claim @instruments.size == @desk.fleet.size
-  claim every index, instrument in @instruments { instrument.id == InstrumentId(index) }
+  claim every index, instrument in @instruments {
+    instrument.id == InstrumentId(index)
+      and instrument.capability == @desk.fleet[index]
+      and instrument.control == @desk.policy.control
+  }
 
   // Every entry that has reached the desk, or is on its way there, is in its instrument's own log.
   claim @to_desk.carries_only(envelope => is_truthful(envelope.message, @instruments))
@@ -149,6 +153,17 @@ pub fn run(scenario: Scenario, seed: Int) -> History {
     sample.left_ml <= result.ml_in_bottle(sample) <= sample.most_left_ml()
   }
 
+  // Rule 9: no result spans more than `max_gap`, and no group is drawn that wouldn't fit.
+  claim every sample in result.samples {
+    if sample.outcome is some(:released(_, cleared)) {
+      scenario.control.allows_gap(cleared.bracket.opening().at, cleared.bracket.closing().at)
+    }
+  }
+
+  claim every index, log in result.logs {
+    are_groups_within_gap(log, scenario.control, scenario.instruments[index].minutes)
+  }
+
   var world = World.new(scenario, seed), now: Minute = 0
   loop {
     invariant every sample in world.desk.samples {
@@ -191,6 +206,9 @@ pub fn World.new(scenario: Scenario, seed: Int) -> World {
 pub fn World.history(take self) -> History {
   claim result.samples == @desk.samples and result.logs.size == @instruments.size
   claim result.agrees_with_logs(@desk.policy.control) and result.charges_every_draw()
+  claim every index, log in result.logs {
+    are_groups_within_gap(log, @desk.policy.control, @desk.fleet[index].minutes)
+  }
 
   prove every index, instrument in @instruments {
     @desk.log_read(index).is_prefix_of(instrument.log)
@@ -233,7 +251,10 @@ fn World.step_instruments(edit self, scenario: Scenario, now: Minute) {
   for index, setup in scenario.instruments {
     invariant every each in @instruments { are_draws_covered(each, @desk) }
     invariant @instruments.size == old @instruments.size and every at, each in @instruments {
-      each.id == InstrumentId(at) and (old @instruments)[at].log.is_prefix_of(each.log)
+      each.id == InstrumentId(at)
+        and each.capability == @desk.fleet[at]
+        and each.control == @desk.policy.control
+        and (old @instruments)[at].log.is_prefix_of(each.log)
     }
 
     invariant @to_desk.carries_only(envelope => is_truthful(envelope.message, @instruments))

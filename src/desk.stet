@@ -58,6 +58,11 @@ pub type Desk {
     }
   }
 
+  // Rule 10: only a sample that has arrived has attempts.
+  claim every sample in @samples {
+    every _ in sample.attempts { sample.arrives <= @minute() }
+  }
+
   // Rule 5: no sample is dropped or replaced, and no outcome changes.
   claim every method except [add_sample] { are_kept(old @samples, @samples) }
 
@@ -108,6 +113,7 @@ pub fn Desk.step(
   now: Minute,
   inbox: [Envelope<ToDesk>],
 ) -> List<Envelope<ToInstrument>> {
+  claim @minute() == now and now >= (old self).minute()
   claim are_as_of(now, old @samples, @samples)
   claim @has_learned_only(old self, inbox) and @has_lost_nothing(old self, inbox)
   claim every index, sample in @samples { @doubts_the_overdue(now, (old @samples)[index], sample) }
@@ -146,7 +152,7 @@ pub fn Desk.step(
 }
 
 fn Desk.take_in(edit self, now: Minute) {
-  claim @minute() == now
+  claim @minute() == now and now >= (old self).minute()
   claim identical(@stations, old @stations) and identical(@samples, old @samples)
 
   if @intake.advance(now) { @lull = Lull {} }

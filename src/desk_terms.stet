@@ -197,10 +197,11 @@ spec fn are_by_deadline(ids: [SampleId], samples: [Sample]) -> Bool {
   }
 }
 
-// The offer is in deadline order, and each of its samples has been charged for it.
+// The offer is in deadline order, and each of its samples has arrived and been charged for it.
 spec fn Desk.stands_by(self, instrument: InstrumentId, offer: Offer) -> Bool {
   are_by_deadline(offer.sample_ids(), @samples) and every ticket in offer.tickets {
     @samples.get(Int(ticket.sample)) is some(sample)
+      and sample.arrives <= @minute()
       and ticket.finish_by == sample.deadline - @policy.transit
       and any attempt in sample.attempts {
         attempt.instrument == instrument

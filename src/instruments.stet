@@ -85,13 +85,14 @@ pub fn Instrument.step(
 ) -> List<ToDesk> {
   // It draws only in answer to an offer, and reports only what's in its log.
   claim every entry in @log[old @log.size..] {
-    if entry.event is :drew(ids) {
-      any message in inbox {
-        message is :offer(offer)
-          and offer.entry_number == entry.number
-          and are_in_time(ids, offer, now, @capability)
+    entry.at == now
+      and if entry.event is :drew(ids) {
+        any message in inbox {
+          message is :offer(offer)
+            and offer.entry_number == entry.number
+            and are_in_time(ids, offer, now, @capability)
+        }
       }
-    }
   }
 
   claim every message in result {

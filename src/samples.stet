@@ -64,6 +64,7 @@ pub type Sample {
 }
   claim @left_ml >= 0 and @left_ml == @collected_ml - @attempts.sum(attempt => attempt.ml)
   claim if @outcome is some(:released(at, cleared)) { cleared.sample == @id and at <= @deadline }
+  claim if @outcome is some(:released(_, _)) { @attempts.any(attempt => attempt.stage is :closed) }
   claim are_reruns(@attempts)
   claim every method except [hand_back] { @left_ml <= old @left_ml }
   claim every method { old @outcome is none or identical(@outcome, old @outcome) }
@@ -96,6 +97,10 @@ spec fn are_reruns(attempts: [Attempt]) -> Bool {
 
 pub fn Sample.new(id: SampleId, ml: Milliliters, deadline: Minute, arrives: Minute = 0) -> Sample {
   Sample { id, collected_ml: ml, arrives, deadline, left_ml: ml }
+}
+
+pub spec fn is_here_by(samples: [Sample], id: SampleId, minute: Minute) -> Bool {
+  samples.get(Int(id)) is some(sample) and sample.arrives <= minute
 }
 
 // The first minute in which it can be offered or given up.

@@ -9,7 +9,7 @@ import ./instruments { Instrument, Specimen, are_groups_within_gap }
 import ./lab { Control, InstrumentId, Level, Minute, SampleId }
 import ./messages { Envelope, ToDesk, ToInstrument }
 import ./network { Network }
-import ./samples { Attempt, Sample }
+import ./samples { Attempt, Sample, is_here_by }
 import ./scenario { Scenario }
 
 // The desk's records at the end, and each instrument's own log, which the desk may not have heard.
@@ -42,6 +42,23 @@ pub type World {
     envelope => is_covered(envelope.instrument, envelope.message, @desk)
   )
   claim every instrument in @instruments { are_draws_covered(instrument, @desk) }
+
+  // No sample is on offer, or has been drawn, before it arrived.
+  claim @to_instruments.carries_only(envelope => offers_what_is_here(envelope.message, @desk))
+  claim every instrument in @instruments { draws_what_is_here(instrument.log, @desk.samples) }
+
+spec fn offers_what_is_here(message: ToInstrument, desk: Desk) -> Bool {
+  :offer(offer) = message else return true
+  every ticket in offer.tickets { is_here_by(desk.samples, ticket.sample, desk.minute()) }
+}
+
+spec fn draws_what_is_here(log: [Entry], samples: [Sample]) -> Bool {
+  every entry in log {
+    if entry.event is :drew(ids) {
+      every id in ids { is_here_by(samples, id, entry.at) }
+    }
+  }
+}
 
 spec fn is_covered(instrument: InstrumentId, message: ToInstrument, desk: Desk) -> Bool {
   :offer(offer) = message else return true
@@ -164,8 +181,17 @@ pub fn run(scenario: Scenario, seed: Int) -> History {
     are_groups_within_gap(log, scenario.control, scenario.instruments[index].minutes)
   }
 
+  // Rule 10: no sample is drawn before it arrives, and one that comes too late is left whole.
+  claim every log in result.logs { draws_what_is_here(log, result.samples) }
+  claim every sample in result.samples {
+    if sample.arrives > sample.deadline {
+      sample.outcome == :recollect(sample.deadline, :not_here) and sample.attempts.is_empty()
+    }
+  }
+
   var world = World.new(scenario, seed), now: Minute = 0
   loop {
+    invariant world.desk.minute() <= now
     invariant every sample in world.desk.samples {
       if sample.outcome is some(outcome) {
         outcome.minute() <= sample.deadline
@@ -184,7 +210,7 @@ pub fn run(scenario: Scenario, seed: Int) -> History {
 
 pub fn World.new(scenario: Scenario, seed: Int) -> World {
   claim result.desk.policy == policy_of(scenario) and result.desk.fleet == fleet_of(scenario)
-  claim are_from(scenario, result.desk.samples)
+  claim are_from(scenario, result.desk.samples) and result.desk.minute() == 0
   claim every sample in result.desk.samples { sample.outcome is none }
 
   control = scenario.control
@@ -210,6 +236,8 @@ pub fn World.history(take self) -> History {
     are_groups_within_gap(log, @desk.policy.control, @desk.fleet[index].minutes)
   }
 
+  claim every log in result.logs { draws_what_is_here(log, result.samples) }
+
   prove every index, instrument in @instruments {
     @desk.log_read(index).is_prefix_of(instrument.log)
   }
@@ -227,6 +255,8 @@ pub fn World.step(
   scenario: Scenario,
   now: Minute,
 ) -> ignorable List<Envelope<ToInstrument>> {
+  proved require now >= @desk.minute()
+  claim @desk.minute() == now
   claim @desk.policy == old @desk.policy and @desk.fleet == old @desk.fleet
   claim are_as_of(now, old @desk.samples, @desk.samples)
 
@@ -235,12 +265,15 @@ pub fn World.step(
 }
 
 fn World.step_instruments(edit self, scenario: Scenario, now: Minute) {
+  proved require now >= @desk.minute()
   claim identical(@desk, old @desk)
 
   var inboxes = List.filled(@instruments.size, List<ToInstrument>())
   for envelope in take @to_instruments.deliver(now) {
     invariant inboxes.size == @instruments.size and every at, inbox in inboxes {
-      every message in inbox { is_covered(InstrumentId(at), message, @desk) }
+      every message in inbox {
+        is_covered(InstrumentId(at), message, @desk) and offers_what_is_here(message, @desk)
+      }
     }
 
     if is_reachable(scenario, envelope.instrument, now) {
@@ -250,6 +283,7 @@ fn World.step_instruments(edit self, scenario: Scenario, now: Minute) {
 
   for index, setup in scenario.instruments {
     invariant every each in @instruments { are_draws_covered(each, @desk) }
+    invariant every each in @instruments { draws_what_is_here(each.log, @desk.samples) }
     invariant @instruments.size == old @instruments.size and every at, each in @instruments {
       each.id == InstrumentId(at)
         and each.capability == @desk.fleet[at]
@@ -282,6 +316,7 @@ fn World.step_desk(edit self, scenario: Scenario, now: Minute) -> List<Envelope<
   outbox = @desk.step(now, inbox)
   for envelope in outbox {
     invariant @to_instruments.carries_only(each => is_covered(each.instrument, each.message, @desk))
+    invariant @to_instruments.carries_only(each => offers_what_is_here(each.message, @desk))
 
     if is_reachable(scenario, envelope.instrument, now) { @to_instruments.send(now, envelope) }
   }

@@ -419,24 +419,26 @@ fn Desk.review_samples(edit self, now: Minute) {
   claim every index, sample in @samples { sample.attempts == (old @samples)[index].attempts }
 
   if now < (@lull.next_review else return) { return }
-  var earliest: Int? = none
+  var earliest: Int? = none, unfinished = List<SampleId>()
   for done, id in @intake.current {
     invariant has_no_more_waiting(old @samples, @samples)
+    invariant every each in unfinished { @intake.current.has(each) }
     invariant if earliest is some(next) { now < next }
     invariant every index, sample in @samples {
       if sample.outcome is some(outcome) {
         (old @samples)[index].outcome is not none or outcome.minute() == now
       } else {
         not @intake.current[..done].has(SampleId(index))
-          or (earliest is some(next) and next <= sample.deadline)
+          or (earliest is some(next) and next <= sample.deadline and unfinished.has(sample.id))
       }
     }
 
     if @samples[Int(id)].review(now, @fleet, @policy.transit) is some(next) {
       earliest = min(next, earliest else next)
+      unfinished.push(id)
     }
   }
 
-  @intake.drop_finished(@samples)
+  @intake.keep_only(unfinished)
   @lull.next_review = earliest
 }

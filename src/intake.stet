@@ -69,9 +69,8 @@ pub fn Intake.advance(edit self, now: Minute) -> Bool {
   true
 }
 
-pub fn Intake.drop_finished(edit self, samples: [Sample]) {
-  @current.retain(id => samples[Int(id)].outcome is none)
-}
+// Drops the current samples that aren't among these, which have to be in the same order.
+pub fn Intake.keep_only(edit self, take unfinished: List<SampleId>) { @current = unfinished }
 
 test "samples come due by the minute, and then stand in the order of the input" {
   var intake = Intake.new()

@@ -40,7 +40,7 @@ pub fn Capability.form_group(self, start: Int, tickets: [Ticket], close_by: Int?
 
   if not @has_room(start, close_by) { return [] }
   var group = tickets.filter(ticket => start <= @last_start(ticket.finish_by))
-  group.sort_by(ticket => ticket.finish_by)
+  group.sort_by_int(ticket => ticket.finish_by)
   most_urgent = group.first() else return []
   finish_by = min(most_urgent.finish_by, close_by else most_urgent.finish_by)
   room = (finish_by - start) / @minutes - 1

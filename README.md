@@ -8,6 +8,37 @@ A simulation of a drinking water lab. Instruments measure samples in groups, wit
 
 The first run prints [examples/morning.txt](examples/morning.txt). The seed chooses which messages are lost, repeated and delayed, and the same seed gives the same run. Give `-` as the file to read standard input. The exit code is 0 for a finished run, even if samples must be collected again, 1 for a mistake in the scenario, 2 for a wrong command line or a file that can't be read, and 3 if the output was lost.
 
+## A whole day
+In [examples/day.json](examples/day.json), bottles come in over eight hours, and the controls around a result may be at most 45 minutes apart.
+
+    tmp/main examples/day.json --failed-controls
+
+    Released: 7
+    sample     result  instrument  controls at  minute  deadline  ml left
+    school     3.200   Alder       3 and 16     18      60        40
+    clinic     0.800   Alder       3 and 16     18      60        40
+    daycare    1.150   Birch       46 and 85    86      180       40
+    well 1     6.400   Birch       169 and 200  202     300       0
+    well 2     5.900   Alder       262 and 274  275     360       20
+    reservoir  0.300   Alder       262 and 274  275     360       40
+    tower      0.450   Alder       446 and 457  459     480       50
+
+    Reruns: 2
+    sample     minute  deadline  from   to     why
+    well 2     263     360       Birch  Alder  failed control
+    reservoir  263     360       Birch  Alder  failed control
+
+    Collect again: 1
+    sample  minute  deadline  ml left  why
+    farm    400     400       50       not here by the deadline
+
+    Failed controls: 2
+    instrument  last passed  failed at  result  times  passed again  pulled back
+    Alder       102          145        12.500  39     262           0
+    Birch       242          257        8.500   6      281           2
+
+Alder drifts while it's idle, and a fresh control catches that at minute 145. So "well 1", which has enough for one attempt, goes to Birch. Birch drifts in the middle of a group, and its two samples are rerun once Alder has passed again. The bottle from the farm would come at 420, after its deadline.
+
 ## Reading the report
 A rerun's `why` says why the attempt before it was pulled back, and a sample to collect again has the same in parentheses if its last attempt was pulled back. The reason is `failed control`, `restart` or `report overdue`. If the desk later reads that an overdue attempt ended in one of the first two, it's `report overdue, then failed control` or `report overdue, then restart`.
 
@@ -15,13 +46,15 @@ The run ends as soon as every sample has an outcome, and the report goes by all 
 
 An offer is unanswered if the desk hasn't read its answer when the run ends, and the desk can't know whether it was drawn. If a sample has any such offers, first attempts included, its `ml left` is a range such as `30 to 40`: what's left if all of them were drawn, and then if none was. A rerun whose own offer is unanswered has `(offer unanswered)` at the end of its `why`, and may never have happened.
 
+`--failed-controls` adds a fourth list, with a row for each series of failed controls on an instrument. Only a passing control ends a series, and a restart doesn't. `failed at` and `result` are those of its first control, and `times` is how many failed. `last passed` and `passed again` are the passing controls on either side, or `none` and `not yet`. `pulled back` is how many samples were drawn in the group that its first control ended, even if they were already overdue.
+
 ## A scenario
 A scenario is a JSON object, as in [examples/morning.json](examples/morning.json). Times are whole minutes from 0, volumes are whole milliliters, and concentrations have up to three decimal places. No number may be over 1,000,000.
 
 | Field | Meaning |
 |-|-|
-| `control` | Its `known` concentration, and the `tolerance` on either side within which it passes. |
-| `samples` | Each has a `name`, its `ml`, a `deadline`, and the true `level` in the water. |
+| `control` | Its `known` concentration, and the `tolerance` on either side within which it passes. Optional: `max_gap`, the most minutes between the two controls around a result (no limit). It must be at least two measurements and two `max_delay`s on every instrument. |
+| `samples` | Each has a `name`, its `ml`, a `deadline`, and the true `level` in the water. Optional: the minute that it `arrives` (0). |
 | `instruments` | Each has a `name`, the `minutes` that a sample or a control takes, the `ml` that an attempt takes, and its largest `group_size`. |
 | `network` | Optional: `loss_percent` (0), `duplicate_percent` (0), and the `max_delay` of a message (1). |
 | `patience` | Optional: how overdue an instrument's next report may be before its work is pulled back (10). |
@@ -35,11 +68,11 @@ An instrument may also have lists of faults. Each lasts `from` a minute `until` 
 | `outages` | It keeps working, but its messages are lost, both ways. |
 
 ## How the nodes work
-- **An instrument** (src/instruments.stet) writes each control, draw, reading and restart in a numbered log, and repeats entries until the desk acknowledges them. It asks for work only after a passing control. From an offer, it forms a group of the samples that it can still finish (src/groups.stet).
-- **The desk** (src/desk.stet) reads each log strictly in order (src/journal.stet), and follows it for the samples that are out at that instrument (src/stations.stet). A passing control releases the group before it. A failed control, a restart or a long silence pulls that group back, to be offered elsewhere by deadline.
+- **An instrument** (src/instruments.stet) writes each control, draw, reading and restart in a numbered log, and repeats entries until the desk acknowledges them. It asks for work only after a passing control. From an offer, it forms a group of the samples that it can still finish, within any `max_gap` (src/groups.stet). If it stands idle until not even one would fit, it starts a fresh control.
+- **The desk** (src/desk.stet) reads each log strictly in order (src/journal.stet), and follows it for the samples that are out at that instrument (src/stations.stet). A passing control releases the group before it. A failed control, a restart or a long silence pulls that group back, to be offered elsewhere by deadline. It looks at a sample only from the minute that it arrives, or from its deadline if that's sooner (src/intake.stet).
 - **An offer** names the log entry that has to answer it (src/messages.stet), so a repeated or stale one draws nothing. The desk subtracts the volume when it offers a sample, and gives it back only if that entry shows no draw.
 
-src/simulation.stet runs them, and is the only part that sees the faults and the true levels.
+src/simulation.stet runs them, and is the only part that sees the faults and the true levels. The list of failed controls is made at the end, from as much of each log as the desk has read (src/failures.stet).
 
 ## What's proved
 The numbers are those of the rules in NOTES.md. The proofs hold for every scenario and seed, in runs that finish. They stop at the desk's records and the instruments' logs, before anything is printed.
@@ -47,23 +80,29 @@ The numbers are those of the rules in NOTES.md. The proofs hold for every scenar
 1. **Results.** A released result is that sample's reading from a stretch of one instrument's own log. The stretch opens and closes with a measurement that passes the scenario's control, and has no missing number, restart or failed control. When the desk reads a passing control, it releases each sample of that group that has no outcome and isn't past its deadline.
 2. **Volumes.** What's left of a sample is the scenario's volume less that instrument's milliliters for each attempt, and is never negative. Every draw in an instrument's log is charged once, even if the desk never hears of it. Volume comes back only when the desk reads the answer to an offer, and that shows no draw from the sample.
 3. **Pulling back.** The desk reads each log as far as the first entry that hasn't arrived. In what it has read, a draw is pulled back if the first control or restart after it is a failed control or a restart. The only other attempts that are pulled back are those that were open on an overdue instrument, and all of those are.
-4. **Offers.** Every offer that the desk sends is in deadline order. A new one has time for the whole group, its control and both messages, and leaves no more urgent sample waiting that this instrument could take. A repeat of an unanswered offer isn't judged again. An instrument that says it's ready is left idle only if the desk is still missing some of its log, it already has an offer, or no sample could go to it. A sample is rerun only once its earlier attempts are pulled back, and returns to an instrument only after another has drawn from it. An instrument draws only what it's offered and can still finish, and only if its last control passed, with no restart since.
+4. **Offers.** Every offer that the desk sends is in deadline order. A new one has time for the whole group, its control and both messages, and leaves no more urgent sample waiting that has arrived and that this instrument could take. A repeat of an unanswered offer isn't judged again. An instrument that says it's ready is left idle only if the desk is still missing some of its log, it already has an offer, no sample that has arrived could go to it, or not even one would fit in `max_gap`. A sample is rerun only once its earlier attempts are pulled back, and returns to an instrument only after another has drawn from it. An instrument draws only what it's offered and can still finish, and only if its last control passed, with no restart since.
 5. **Outcomes.** Each of the scenario's samples is released or given up by its deadline, and no later minute changes that.
 6. **Giving up.** A sample is given up before its deadline only if no attempt is open, and every instrument but the one that had it last lacks the time or the volume.
 7. **Reasons.** The reason on record for an attempt names a failed control or a restart just if that's the first control or restart after its draw, in as much of the log as the desk has read. That holds whether or not it was overdue first, and whatever became of the sample.
 8. **What's in the bottle.** An attempt whose offer was answered was really drawn, by the instrument's own log. What's left after the draws that the logs show is between the two ends of the sample's range, which differ by just the milliliters of its unanswered offers.
+9. **The gap.** Every group in an instrument's log is drawn early enough to close within `max_gap` of the passing control before it, at that instrument's `minutes` a measurement. A new offer fits too, with `max_delay` to get there, and an instrument says that it's ready only while one sample still fits. That the closing control really is in time is checked before every release, as below, so no result rests on controls that are further apart.
+10. **Arrivals.** No sample is offered or drawn before it arrives. Nor is it given up before then, unless it arrives after its deadline. Just those samples are given up as not here, at their deadlines, with nothing taken from them.
+
+It's also proved that the series made from a log add up to as many failed controls as it has, and that each one's minute and reading are those of a control that failed.
 
 The main claims are on `run` in src/simulation.stet, and on `Desk` and `Desk.step` in src/desk.stet. Their words are defined in src/bookkeeping.stet and src/desk_terms.stet.
 
 ## What's checked at run time
-The desk stops the program if a log draws a sample that wasn't offered, closes a group that no passing control opened, or doesn't have one reading for each sample drawn. The proofs of rules 1 to 3 rely on those checks. Ranges, and the desk's other assumptions about its own records, are checked as it runs too. That none of these checks fails, and that every run ends, is only tested.
+The desk stops the program if a log draws a sample that wasn't offered, closes a group that no passing control opened, doesn't have one reading for each sample drawn, or has two passing controls in a row, with no restart, that are more than `max_gap` apart. The proofs of rules 1 to 3, and of the results in rule 9, rely on those checks. Ranges, and the desk's other assumptions about its own records, are checked as it runs too. That none of these checks fails, and that every run ends, is only tested.
 
 ## What's only tested
 - That the logs say what happened in the lab: a power cut is logged as a restart, a reading is the true level plus any drift, and measurements take as long as they should.
 - That entries and offers get through and are acknowledged, so that samples do get released when there's time and volume.
 - The minute that an instrument's silence is counted from, how full a group is, how ties are broken, that a hopeless sample is given up at once, and which reason is given when several stop a sample.
-- The network's losses and delays, the reading of scenarios, and the three printed lists, with their reasons, ranges and marks.
+- The minute in which an idle instrument starts a fresh control.
+- Where a series of failed controls begins and ends, its other columns, and that the list stops where the desk's reading did.
+- The network's losses and delays, the reading and refusing of scenarios, and the four printed lists, with their reasons, ranges and marks.
 
-src/audit.tests runs generated labs with every kind of fault. It checks the eight rules against the scenario and the instruments' own logs, minute by minute and at the end, and reads back every printed row.
+src/audit.tests runs generated labs with every kind of fault, with and without arrivals and `max_gap`. It checks the ten rules against the scenario and the instruments' own logs, minute by minute and at the end, and reads back every printed row.
 
-10,000 samples on ten instruments take about 0.2 seconds, and 100,000 take about 15. Waiting a million minutes for a deadline adds about a second, even with 20,000 samples (test/waiting.sh). It takes longer with thousands of faults, or if a huge `patience` keeps a very large offer repeating.
+A month in which 10,000 samples arrive one by one, on ten instruments, takes about 0.1 seconds, or about 2 if thousands are left waiting beside idle instruments (test/month.sh). If they're all there at once, 10,000 take about 0.2 seconds, and 100,000 take about 12. Waiting a million minutes for a deadline adds about a second, even with 20,000 samples (test/waiting.sh). It takes longer with thousands of faults, or if a huge `patience` keeps a very large offer repeating. Every control stays in its log, so a million minutes on ten instruments with a `max_gap` of 4 take about 260 MB.

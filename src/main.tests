@@ -3,6 +3,8 @@ import server/scenarios { CommandResult, run_command, start_command }
 
 const morning: [u8] = embed "../examples/morning.json"
 const morning_report: [u8] = embed "../examples/morning.txt"
+const day: [u8] = embed "../examples/day.json"
+const day_report: [u8] = embed "../examples/day.txt"
 
 fn with_tool(scene: fn()) {
   scenarios.run(main, autostart: false, files: [("morning", morning.utf8_lossy())], scene)
@@ -14,6 +16,16 @@ test "the example's report, from a file or from standard input" with scenarios {
     expect run_command("morning") == expected
     expect run_command("- --seed 1", input: morning.utf8_lossy()) == expected
     expect run_command("morning --seed 2").stdout != expected.stdout
+  })
+}
+
+test "the example of a day, which lists failed controls only if it's asked to" with scenarios {
+  with_tool(() => {
+    report = day_report.utf8_lossy()
+    expect run_command("- --failed-controls", input: day.utf8_lossy())
+      == CommandResult { stdout: report }
+    expect run_command("-", input: day.utf8_lossy()).stdout
+      == report.cut_text("\nFailed controls").0
   })
 }
 

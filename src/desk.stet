@@ -385,6 +385,8 @@ fn Desk.open_offers(self) -> List<Envelope<ToInstrument>> {
 
   var offers = List<Envelope<ToInstrument>>()
   for index, station in @stations {
+    invariant every done in 0..index { @is_all_offered_to(InstrumentId(done), offers) }
+
     instrument = InstrumentId(index)
     if station.group is some(group) and not group.is_drawn {
       offers.push(Envelope { instrument, message: :offer(@offer_of(group, instrument)) })

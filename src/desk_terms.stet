@@ -220,14 +220,20 @@ spec fn Desk.is_offer_of(self, group: Group, instrument: InstrumentId, offer: Of
 
 // An offer goes out every minute, until it's answered or no longer needed.
 spec fn Desk.are_all_offered(self, outbox: [Envelope<ToInstrument>]) -> Bool {
-  every index in 0..@fleet.size {
-    every sample in @samples {
-      if sample.is_due_an_offer(InstrumentId(index)) {
-        any envelope in outbox {
-          envelope.instrument == InstrumentId(index)
-            and envelope.message is :offer(offer)
-            and offer.sample_ids().has(sample.id)
-        }
+  every index in 0..@fleet.size { @is_all_offered_to(InstrumentId(index), outbox) }
+}
+
+spec fn Desk.is_all_offered_to(
+  self,
+  instrument: InstrumentId,
+  outbox: [Envelope<ToInstrument>],
+) -> Bool {
+  every sample in @samples {
+    if sample.is_due_an_offer(instrument) {
+      any envelope in outbox {
+        envelope.instrument == instrument
+          and envelope.message is :offer(offer)
+          and offer.sample_ids().has(sample.id)
       }
     }
   }

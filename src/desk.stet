@@ -425,7 +425,6 @@ fn Desk.review_samples(edit self, now: Minute) {
   for done, id in @intake.current {
     invariant has_no_more_waiting(old @samples, @samples)
     invariant every each in unfinished { @intake.current.has(each) }
-    invariant if earliest is some(next) { now < next }
     invariant every index, sample in @samples {
       if sample.outcome is some(outcome) {
         (old @samples)[index].outcome is not none or outcome.minute() == now

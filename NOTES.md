@@ -26,13 +26,13 @@
 - The deadline is for the release at the desk: the closing control has to reach it in or before that minute.
 - Reruns and first attempts share one queue by deadline, with ties in the order of the input. That holds under overload too, so the most urgent sample that can be met goes next, even alone.
 - "In time" allows `max_delay` for the offer and again for the report, and nothing for lost messages. A group is filled as far as its most urgent sample and `max_gap` allow, with no time to spare, so one failed control or lost message can cost that sample its deadline.
-- Order and time are judged when an offer is first made. It's then repeated until it's answered, and doesn't make way for a more urgent rerun. If time has run short, the instrument draws only what it can still finish, and what still fits in `max_gap`.
+- Order and time are judged when an offer is first made. It's then repeated until it's answered, and doesn't make way for a more urgent rerun or arrival. If time has run short, the instrument draws only what it can still finish, and what still fits in `max_gap`.
 - Of the instruments that are ready in the same minute, the fastest is offered the most urgent samples, with ties in the order of the input.
 - An instrument's next entry is due one measurement and two `max_delay`s after its last one, or after the offer. `patience` counts from then.
 - An instrument repeats only its 16 oldest unacknowledged entries each minute, and gets no work until the desk has its whole log. Catching up on 1,400 entries takes about three hours.
 - Work that's pulled back for silence stays pulled back when its instrument reports again, but a late report can still release it. The first result to be cleared stands, and a rerun that was already drawn still costs its volume.
 - The desk charges an offer until it's answered, so it judges whether there's enough for a rerun by the lower end of the range. An offer that was handed back undrawn costs nothing and isn't listed.
 - Results and samples to collect again are listed in the order of the input, and reruns by minute and then by deadline.
-- `--failed-controls` lists each series of failed controls that the desk has read, by the minute of its first and then in the order of the input. Only a passing control ends a series. Its `pulled back` counts every sample drawn in the group that its first control ended, even one that was overdue or already had an outcome, and is 0 if a restart ended that group first.
-- A scenario is refused if `max_gap` is less than two measurements and two `max_delay`s on any instrument, and the message names the first.
+- Series of failed controls are listed by `failed at`, and then in the order of the input. `pulled back` counts a sample that already had an outcome, and is 0 if a restart ended the group first.
+- When `max_gap` is too short, the refusal names the first instrument that it's too short for.
 - A scenario needs at least one instrument. It's refused if it has an unknown field or a blank name, or if two samples or two instruments share a name. Names are compared as the report prints them, ignoring extra or unusual spaces, invisible marks and how an accent was typed. Case counts, and so does a letter's alphabet.

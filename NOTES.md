@@ -1,5 +1,8 @@
 # Notes
 
+## Open question
+**What should become of a group that a pause stretches past `max_gap`?** The ticket on pauses says that the instrument finishes its group and loses nothing, and doesn't mention `max_gap`. Rule 9 forbids releasing those results, and it's kept. So the instrument finishes the group, and the desk then pulls it back with a new reason, `controls too far apart`. That costs each sample an attempt, and it's rerun like any other: elsewhere first, and on the same instrument only after another has drawn from it. If paused minutes shouldn't count toward `max_gap`, rule 9 has to change.
+
 ## Rules that must always hold
 1. No result is released unless it was measured between two passing controls on the same instrument, with no missing entry and no restart between them.
 2. Every attempt takes its whole milliliters from the sample, once, and no sample gives more than it has.
@@ -11,14 +14,17 @@
 8. What's really in a bottle when the run ends is the number printed, or lies within the range printed. A rerun that's listed without "(offer unanswered)" was really drawn.
 9. No result is released between controls that are more than `max_gap` apart, and no sample is drawn for a group that wouldn't fit.
 10. No sample is offered or drawn before it arrives. Nor is it given up, unless its deadline comes first.
+11. A pause is never reported as a restart or a failed control, and never makes an instrument lose or draw again what it has drawn. Whether the results are released is still up to rule 9.
 
 ## Other rules
-- All nodes share one clock. The desk never fails, and instruments don't lie in their logs. If a log ever drew what wasn't offered, skipped a reading or overran `max_gap`, the program would stop.
+- All nodes share one clock. The desk never fails, and instruments don't lie in their logs. If a log ever drew what wasn't offered or skipped a reading, the program would stop.
 - An instrument draws from every sample of a group as the group begins, so a restart costs all of them an attempt, measured or not. Controls cost time, but no sample's volume.
 - After a failed control or a restart, an instrument repeats the control until one passes.
 - The control that closes one group opens the next. Without `max_gap`, that's so however long the instrument stands idle between them.
 - With `max_gap`, an idle instrument starts a fresh control in the first minute when one sample and a closing control would no longer fit, and is busy from that minute. That control hands back any offer that's still out. If it fails, it pulls nothing back and is no sample's reason.
 - A group is cut to what fits in `max_gap`, keeping the most urgent samples. The desk allows `max_delay` for the offer, and offers nothing if not even one sample fits.
+- Paused minutes count toward `max_gap`. Whether a group fits is judged as it's drawn, when nobody knows of a pause. If its closing control passes too late, the whole group is pulled back as the desk reads that control, which still opens the next group. If that control fails, the reason is `failed control`.
+- A fresh control that falls due in a pause starts in the first minute after it, before any offer is taken. However late it is, it pulls nothing back.
 - Giving up goes by time and volume alone, so a sample can run out of time while it waits for a fresh control.
 - No instrument waits for a sample that's still to come, however urgent. From the minute it arrives, it's in the queue like any other.
 - A sample that arrives after its deadline is listed at its deadline as `not here by the deadline`, with all its volume. One that arrives in that very minute is here, and is given up for time or volume.

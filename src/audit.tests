@@ -159,6 +159,7 @@ fn audit_attempts(lab: Scenario, history: History, sample: Sample) {
       match attempt.doubt {
         some(:failed_control | :silence_then_failed_control) => expect draw.fate is :failed
         some(:restart | :silence_then_restart) => expect draw.fate is :restarted
+        some(:long_gap | :silence_then_long_gap) => panic("nothing here can delay a control")
         some(:silence) | none => expect draw.fate is :passed or attempt.stage is not :closed
       }
 
@@ -200,9 +201,11 @@ fn audit_gaps(lab: Scenario, index: Int, log: [Entry]) {
 const doubt_words = [
   "failed control",
   "restart",
+  "controls too far apart",
   "report overdue",
   "report overdue, then failed control",
   "report overdue, then restart",
+  "report overdue, then controls too far apart",
 ]
 
 const unanswered_mark = " (offer unanswered)"

@@ -44,6 +44,7 @@ spec fn named_ending(attempt: Attempt) -> Doubt? {
   match attempt.doubt {
     some(:failed_control | :silence_then_failed_control) => :failed_control
     some(:restart | :silence_then_restart) => :restart
+    some(:long_gap | :silence_then_long_gap) => :long_gap
     some(:silence) | none => none
   }
 }

@@ -105,6 +105,40 @@ test "a fresh control hands an offer back at no cost, even if it fails" {
   expect desk.samples[0].left_ml == 30 and desk.samples[0].attempts == []
 }
 
+test "a group that closes after `max_gap` is pulled back, and its control opens the next" {
+  var in_time = desk_with([99; 4], max_gap: 10)
+  expect in_time.ask(1, 0) == [0, 1]
+  var too_late = copy in_time
+  in_time.hear(10, 0, measured([0, 1], good))
+  expect in_time.states() == "RRWW"
+
+  too_late.hear(11, 0, measured([0, 1], good))
+  expect too_late.states() == "WWWW" and too_late.samples[0].attempts[0].doubt == :long_gap
+  expect too_late.ask(12, 0) == [2, 3]
+  too_late.hear(19, 0, measured([2, 3], good))
+  expect too_late.states() == "WWRR"
+}
+
+test "a group that closes after `max_gap` was overdue first, or has a failed control named" {
+  var overdue = desk_with([99], max_gap: 10)
+  overdue.ask(1, 0)
+  var failed = copy overdue
+  overdue.hear(16, 0, [])
+  overdue.hear(17, 0, measured([0], good))
+  expect overdue.states() == "W" and overdue.samples[0].attempts[0].doubt == :silence_then_long_gap
+
+  failed.hear(11, 0, measured([0], bad))
+  expect failed.samples[0].attempts[0].doubt == :failed_control
+}
+
+test "a fresh control after `max_gap` pulls nothing back, and hands an offer back at no cost" {
+  var desk = desk_with([99], max_gap: 12)
+  expect desk.ask(7, 0) == [0]
+  for instrument in 0..2 { desk.hear(13, instrument, [good]) }
+  expect desk.samples[0].left_ml == 30 and desk.samples[0].attempts == []
+  expect desk.ask(14, each(0, 1)) == [0]
+}
+
 test "a repeated offer is charged once, and what isn't drawn is handed back" {
   var desk = desk_with([99, 99])
   expect desk.ask(1, 0) == [0, 1] and desk.ask(2, 0) == [0, 1]
@@ -176,10 +210,10 @@ test "a late failed control doesn't pull back the rerun" {
 }
 
 // Whether the desk stops the program at these entries, which follow an offer of sample 0.
-fn is_stopped_by(events: [Event], before_offer: [Event] = [], max_gap: Minute? = none) -> Bool {
+fn is_stopped_by(events: [Event], before_offer: [Event] = []) -> Bool {
   sim.allow_panics(4)
   tasks.isolated(() => {
-    var desk = desk_with([99, 0], max_gap)
+    var desk = desk_with([99, 0])
     desk.hear(0, 0, before_offer)
     desk.ask(1, 0)
     desk.hear(10, 0, events)
@@ -195,6 +229,4 @@ test "a log that breaks the instrument's own rules stops the desk" {
   expect is_stopped_by(measured([0], good) + [:drew([SampleId(0)])])
   expect is_stopped_by([:drew([SampleId(0)]), good])
   expect is_stopped_by(measured([0], good), before_offer: [bad])
-  expect not is_stopped_by(measured([0], good), max_gap: 10)
-  expect is_stopped_by(measured([0], good), max_gap: 9)
 }

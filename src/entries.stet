@@ -51,10 +51,7 @@ pub type Bracket { pub readonly control: Control, pub readonly entries: List<Ent
 pub fn Bracket.new(control: Control, take entries: List<Entry>) -> Bracket {
   proved require entries.size >= 2 and opens_well(entries, control)
   proved require is_passing_control(entries[entries.size - 1], control)
-
-  if control.close_by(entries[0].at) is some(limit) and entries[entries.size - 1].at > limit {
-    panic("an instrument keeps its controls within `max_gap`")
-  }
+  proved require control.allows_gap(entries[0].at, entries[entries.size - 1].at)
 
   Bracket { control, entries }
 }

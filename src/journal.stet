@@ -4,7 +4,7 @@ import ./entries { Bracket, Entry, opening_control, opens_well }
 import ./lab { Control, InstrumentId }
 
 // What an entry means for the work since the last passing control.
-pub type Verdict = undecided | cleared(Bracket) | failed_control | restart
+pub type Verdict = undecided | cleared(Bracket) | failed_control | restart | long_gap
 
 pub type Journal {
   pub readonly instrument: InstrumentId,
@@ -105,7 +105,13 @@ pub fn Journal.read_next(edit self) -> (Entry, Verdict)? {
     :control(level) if not @control.passes(level) => :failed_control
     :control(_) => {
       @open_run = [entry]
-      if run.is_empty() { :undecided } else { :cleared(Bracket.new(@control, run + [entry])) }
+      if run.is_empty() {
+        :undecided
+      } else if @control.close_by(run[0].at) is some(limit) and entry.at > limit {
+        :long_gap
+      } else {
+        :cleared(Bracket.new(@control, run + [entry]))
+      }
     }
     :drew(_) | :reading(_, _) => {
       if not run.is_empty() { run.push(entry) }

@@ -9,9 +9,11 @@ import ./simulation { History }
 table describe_doubt(doubt: Doubt) -> Str {
   :failed_control              => "failed control"
   :restart                     => "restart"
+  :long_gap                    => "controls too far apart"
   :silence                     => "report overdue"
   :silence_then_failed_control => "report overdue, then failed control"
   :silence_then_restart        => "report overdue, then restart"
+  :silence_then_long_gap       => "report overdue, then controls too far apart"
 }
 
 table describe_obstacle(obstacle: Obstacle) -> Str {

@@ -8,14 +8,17 @@ import ./lab { InstrumentId, Milliliters, Minute, Positive, SampleId }
 pub type Doubt =
   | failed_control
   | restart
+  | long_gap  // Both of its controls passed, but a pause left them more than `max_gap` apart.
   | silence
   | silence_then_failed_control
   | silence_then_restart
+  | silence_then_long_gap
 
 // An attempt that's pulled back for silence stays open, so its log may yet cast a second doubt.
 pub table combined_doubt(earlier: Doubt?, latest: Doubt) -> Doubt {
   some(:silence) | :failed_control => :silence_then_failed_control
   some(:silence) | :restart        => :silence_then_restart
+  some(:silence) | :long_gap       => :silence_then_long_gap
   _              | _               => latest
 }
 
@@ -39,7 +42,9 @@ pub fn Attempt.is_open_on(self, instrument: InstrumentId) -> Bool {
 }
 
 pub spec fn Attempt.was_overdue(self) -> Bool {
-  @doubt is some(:silence | :silence_then_failed_control | :silence_then_restart)
+  @doubt is some(
+    :silence | :silence_then_failed_control | :silence_then_restart | :silence_then_long_gap
+  )
 }
 
 // Why a sample has to be collected again.

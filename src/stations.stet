@@ -332,6 +332,7 @@ inline fn Station.follow_verdict(
     :cleared(bracket) => @release(now, bracket, edit samples)
     :failed_control => @pull_back(:failed_control, edit samples)
     :restart => @pull_back(:restart, edit samples)
+    :long_gap => @pull_back(:long_gap, edit samples)
   }
 
   @group = none

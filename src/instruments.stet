@@ -62,6 +62,12 @@ pub fn Instrument.restart(edit self, now: Minute) {
   @write(now, :restarted)
 }
 
+// Spends one minute paused, in place of a step. Any measurement that's under way ends a minute
+// later.
+pub fn Instrument.pause(edit self) {
+  if @busy_until is some(end) { @busy_until = end + 1 }
+}
+
 // These samples were all on offer, and a group of them that starts now is done in time for each.
 pub spec fn are_in_time(
   ids: [SampleId],

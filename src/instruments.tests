@@ -79,6 +79,17 @@ test "a restart is logged, empties the rack and voids earlier offers" {
   expect instrument.events_from(2) == [(4, :restarted), (6, :control(10))]
 }
 
+test "each paused minute delays the measurement that's under way, even one that's due in it" {
+  var instrument = ready_instrument()
+  instrument.pause()  // It's idle in minute 3, so nothing is delayed.
+  instrument.hear(4, [offer(1)])
+  instrument.run(5, 5)
+  for _ in 6..9 { instrument.pause() }
+  instrument.run(9, 20)
+  expect instrument.events_from(1)
+    == [(4, :drew([a, b])), (9, :reading(a, 10)), (11, :reading(b, 10)), (13, :control(10))]
+}
+
 test "an entry is repeated until it's acknowledged" {
   var instrument = ready_instrument()
   opening = instrument.log[0]

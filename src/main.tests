@@ -69,6 +69,17 @@ test "a gap that's too short for an instrument exits with 1" with scenarios {
   })
 }
 
+test "a pause that doesn't end after it begins exits with 1" with scenarios {
+  input = `{"control": {"known": 10, "tolerance": 1}, "instruments": [{"name": "A", "minutes": 3, `
+    + `"ml": 10, "group_size": 4, "pauses": [{"from": 9, "until": 9}]}], `
+    + `"samples": [{"name": "tap", "ml": 50, "deadline": 90, "level": 2.5}]}`
+  with_tool(() => {
+    refused = run_command("-", input: input)
+    expect refused.exit_code == 1 and refused.stdout == ""
+    expect refused.stderr.contains("`until` must be after `from`")
+  })
+}
+
 test "a damaged scenario is refused or runs to its end" (position: u16, new_byte: u8?) {
   var source = copy morning
   index = Int(position) % source.size

@@ -29,6 +29,7 @@ pub data InstrumentSetup {
   drifts: List<Drift> = [],
   power_cuts: List<Period> = [],
   outages: List<Period> = [],  // It keeps working, but the network doesn't reach it.
+  pauses: List<Period> = [],   // It does nothing, and then carries on where it left off.
 }
 
 // `level` is what's really in the water, which only a measurement reveals.
@@ -104,6 +105,20 @@ pub fn InstrumentSetup.capability(self) -> Capability {
 
 pub fn InstrumentSetup.has_power(self, now: Minute) -> Bool {
   not @power_cuts.any(cut => is_during(now, cut.from, cut.until))
+}
+
+pub fn InstrumentSetup.is_paused(self, now: Minute) -> Bool {
+  @pauses.any(pause => is_during(now, pause.from, pause.until))
+}
+
+// It has been without power since the last minute in which it worked.
+pub fn InstrumentSetup.needs_restart(self, now: Minute) -> Bool {
+  for minute in reverse 0..now {
+    if not @has_power(minute) { return true }
+    if not @is_paused(minute) { return false }
+  }
+
+  false
 }
 
 pub fn InstrumentSetup.is_reachable(self, now: Minute) -> Bool {

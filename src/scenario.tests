@@ -2,7 +2,8 @@ const valid = """
   \{"control": \{"known": 10, "tolerance": 0.5},
    "instruments": [\{"name": "A", "minutes": 2, "ml": 5, "group_size": 3,
      "drifts": [\{"from": 5, "until": 8, "bias": 1.5}, \{"from": 7, "bias": -0.25}],
-     "power_cuts": [\{"from": 1, "until": 2}], "outages": [\{"from": 3}]}],
+     "power_cuts": [\{"from": 1, "until": 2}], "outages": [\{"from": 3}],
+     "pauses": [\{"from": 4, "until": 6}, \{"from": 9}]}],
    "samples": [\{"name": "tap", "ml": 20, "deadline": 60, "level": 3.2},
                \{"name": "well", "ml": 21, "deadline": 90, "level": 0}]}
   """
@@ -17,6 +18,19 @@ test "a fault lasts from its first minute to the one before `until`, or for good
   expect [4, 5, 7, 8, 1_000_000].map(now => instrument.bias(now)) == [0, 1.5, 1.25, -0.25, -0.25]
   expect [0, 1, 2].map(now => instrument.has_power(now)) == [true, false, true]
   expect [2, 3, 1_000_000].map(now => instrument.is_reachable(now)) == [true, false, false]
+  expect [3, 4, 5, 6, 1_000_000].map(now => instrument.is_paused(now))
+    == [false, true, true, false, true]
+}
+
+test "a restart is needed after a pause just if the power was cut in it or right before it" {
+  var instrument = copy parse(valid).instruments[0]
+  minutes: List<Minute> = [2, 3, 4, 5, 6]
+  restarts = minutes.map(from => {
+    instrument.power_cuts = [Period { from, until: from + 1 }]
+    instrument.needs_restart(6)
+  })
+
+  expect restarts == [false, true, true, true, false]
 }
 
 test "a mistake is refused, with its place" {
@@ -29,6 +43,7 @@ test "a mistake is refused, with its place" {
   expect refusal(valid.replace("3.2", "3.2001")).contains("samples[0].level")
   expect refusal(valid.replace("outages", "outage")).contains("outage")
   expect refusal(valid.replace(`"until": 2`, `"until": 1`)).contains("must be after")
+  expect refusal(valid.replace(`"until": 6`, `"until": 4`)).contains("instruments[0].pauses[0]")
   expect refusal(valid.replace("tap", " ")).contains("can't be blank")
   expect refusal(valid.replace("tap", "well")) == "the name well is used twice"
   expect refusal(`{"control": {"known": 1, "tolerance": 0}, "instruments": [], "samples": []}`)

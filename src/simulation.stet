@@ -295,7 +295,12 @@ fn World.step_instruments(edit self, scenario: Scenario, now: Minute) {
 
     if not setup.has_power(now) { continue }
     edit instrument = @instruments[index]
-    if now > 0 and not setup.has_power(now - 1) { instrument.restart(now) }
+    if setup.is_paused(now) {
+      instrument.pause()
+      continue
+    }
+
+    if setup.needs_restart(now) { instrument.restart(now) }
     outbox = instrument.step(
       now,
       inboxes[index],

@@ -67,7 +67,33 @@ fn some_day(seed: Int) -> Scenario {
   lab
 }
 
-type Fate = passed | failed | restarted | unfinished
+// The same day, with long and short pauses. They may overlap each other, and any other fault.
+fn some_paused_day(seed: Int) -> Scenario {
+  var lab = some_day(seed), rng = random.stream(seed, 2)
+  for edit setup in lab.instruments {
+    setup.pauses = some_periods(edit rng)
+    for _ in 0..rng.below(6) {
+      from = rng.below(80)
+      setup.pauses.push(Period { from, until: from + 1 + rng.below(4) })
+    }
+  }
+
+  lab
+}
+
+fn is_in(periods: [Period], minute: Int) -> Bool {
+  periods.any(period => period.from <= minute < (period.until else (minute + 1)))
+}
+
+// The minutes from `first` to `last` in which the instrument has power and isn't paused.
+fn working_minutes(setup: InstrumentSetup, first: Int, last: Int) -> List<Int> {
+  List
+    .filled_by(last + 1 - first, offset => first + offset)
+    .filter(minute => not is_in(setup.power_cuts, minute) and not is_in(setup.pauses, minute))
+}
+
+// A group is stretched if its closing control passed, but later than `max_gap` allows.
+type Fate = passed | stretched | failed | restarted | unfinished
 
 // One draw from a sample, with the log from the entry before it to the one that ended its group.
 data Draw { fate: Fate, entries: List<Entry> }
@@ -75,7 +101,7 @@ data Draw { fate: Fate, entries: List<Entry> }
 fn is_good(entry: Entry) -> Bool { entry.event is :control(level) and 9 <= level <= 11 }
 fn ends_group(entry: Entry) -> Bool { entry.event is :control(_) | :restarted }
 
-fn draws(log: [Entry], sample: SampleId) -> List<Draw> {
+fn draws(lab: Scenario, log: [Entry], sample: SampleId) -> List<Draw> {
   var found = List<Draw>()
   for index, entry in log {
     if not (entry.event is :drew(group) and group.has(sample)) { continue }
@@ -88,7 +114,11 @@ fn draws(log: [Entry], sample: SampleId) -> List<Draw> {
 
     last = log[index + length]
     fate: Fate = if is_good(last) {
-      :passed
+      if lab.control.max_gap is some(max_gap) and last.at - log[first].at > max_gap {
+        :stretched
+      } else {
+        :passed
+      }
     } else if last.event is :restarted {
       :restarted
     } else {
@@ -112,7 +142,7 @@ fn audit_outcome(lab: Scenario, history: History, sample: Sample) {
       closed = cleared.bracket.closing().at
       expect closed < at <= given.deadline
       if lab.control.max_gap is some(max_gap) { expect closed - opened <= max_gap }
-      expect draws(history.logs[index], sample.id)
+      expect draws(lab, history.logs[index], sample.id)
         .any(draw => draw.fate is :passed and draw.entries == cleared.bracket.entries)
       expect not setup.power_cuts.any(cut => opened <= cut.from <= closed)
       expect setup.bias(opened).abs() <= 1 and setup.bias(closed).abs() <= 1
@@ -128,7 +158,7 @@ fn audit_outcome(lab: Scenario, history: History, sample: Sample) {
 fn audit_volume(lab: Scenario, history: History, sample: Sample) {
   var left: Int = lab.samples[Int(sample.id)].ml
   for index, setup in lab.instruments {
-    drawn = draws(history.logs[index], sample.id).size
+    drawn = draws(lab, history.logs[index], sample.id).size
     attempts = sample.attempts.filter(attempt => attempt.instrument == InstrumentId(index))
     unanswered = attempts.count(attempt => attempt.stage is :offered)
     expect unanswered <= 1 and attempts.size - unanswered <= drawn <= attempts.size
@@ -146,25 +176,31 @@ fn audit_attempts(lab: Scenario, history: History, sample: Sample) {
 
   for index, setup in lab.instruments {
     attempts = sample.attempts.filter(attempt => attempt.instrument == InstrumentId(index))
-    for turn, draw in draws(history.logs[index], sample.id) {
+    for turn, draw in draws(lab, history.logs[index], sample.id) {
       attempt = attempts[turn]
       expect history.logs[index][attempt.entry_number].event is :drew(ids) and ids.has(sample.id)
-      expect lab.samples[Int(sample.id)].arrives
-        <= attempt.offered_at
-        < history.logs[index][attempt.entry_number].at
-      if draw.fate is :passed | :failed {
-        expect draw.entries[draw.entries.size - 1].at + lab.network.max_delay <= sample.deadline
+      drawn_at = history.logs[index][attempt.entry_number].at
+      expect lab.samples[Int(sample.id)].arrives <= attempt.offered_at < drawn_at
+
+      // But for its paused minutes, the group closes in time.
+      if draw.fate is :passed | :stretched | :failed {
+        worked = working_minutes(setup, drawn_at + 1, draw.entries[draw.entries.size - 1].at).size
+        expect drawn_at + worked + lab.network.max_delay <= sample.deadline
+        if draw.fate is :stretched {
+          expect drawn_at + worked < draw.entries[draw.entries.size - 1].at
+        }
       }
 
       match attempt.doubt {
         some(:failed_control | :silence_then_failed_control) => expect draw.fate is :failed
         some(:restart | :silence_then_restart) => expect draw.fate is :restarted
-        some(:long_gap | :silence_then_long_gap) => panic("nothing here can delay a control")
+        some(:long_gap | :silence_then_long_gap) => expect draw.fate is :stretched
         some(:silence) | none => expect draw.fate is :passed or attempt.stage is not :closed
       }
 
-      if attempt.doubt is some(:silence | :silence_then_failed_control | :silence_then_restart) {
-        expect lab.network.loss_percent > 0 or setup.outages.size + setup.power_cuts.size > 0
+      if attempt.doubt is some(doubt) and doubt.name.starts_with("silence") {
+        expect lab.network.loss_percent > 0
+          or setup.outages.size + setup.power_cuts.size + setup.pauses.size > 0
       }
     }
   }
@@ -190,11 +226,45 @@ fn audit_gaps(lab: Scenario, index: Int, log: [Entry]) {
     }
 
     if is_idle and entry.event is :control(_) {
-      started = entry.at - lab.instruments[index].minutes
-      expect fits(lab, index, before, started - 1, 1) and not fits(lab, index, before, started, 1)
+      setup = lab.instruments[index]
+      worked = working_minutes(setup, log[number - 1].at, entry.at)
+      start = worked.size - 1 - setup.minutes
+      expect fits(lab, index, before, worked[start - 1], 1)
+        and not fits(lab, index, before, worked[start], 1)
     }
 
     is_idle = is_good(entry)
+  }
+}
+
+// Rule 11. An instrument writes only in its working minutes, and restarts in the first of them
+// after a power cut. Otherwise it measures all that it drew, in turn, and only those minutes count.
+fn audit_work(lab: Scenario, setup: InstrumentSetup, log: [Entry]) {
+  var rack = List<SampleId>(), is_idle = false
+  for number, entry in log {
+    since = if number == 0 { 0 } else { log[number - 1].at }
+    worked = working_minutes(setup, since, entry.at)
+    expect worked.last() == entry.at
+    cut = setup.power_cuts.map(each => each.from).filter(from => since <= from <= entry.at).min()
+    expect (entry.event is :restarted) == (cut is not none)
+    if cut is some(from) { expect working_minutes(setup, from, entry.at).size == 1 }
+    if entry.event is :reading(_, _) | :control(_) and not is_idle {
+      expect worked.size - 1 == setup.minutes
+    }
+
+    match entry.event {
+      :restarted => rack.clear()
+      :drew(group) => {
+        expect is_idle
+        rack = group
+      }
+      :reading(id, level) => {
+        expect rack.remove(0) == id and level == lab.samples[Int(id)].level + setup.bias(entry.at)
+      }
+      :control(level) => expect rack.is_empty() and level == 10 + setup.bias(entry.at)
+    }
+
+    is_idle = is_good(entry) or entry.event == :drew([])
   }
 }
 
@@ -295,7 +365,11 @@ fn audit(lab: Scenario, seed: Int) -> ignorable History {
     audit_attempts(lab, history, sample)
   }
 
-  for index, log in history.logs { audit_gaps(lab, index, log) }
+  for index, log in history.logs {
+    audit_gaps(lab, index, log)
+    audit_work(lab, lab.instruments[index], log)
+  }
+
   audit_report(lab, history)
 
   history
@@ -352,13 +426,14 @@ fn audit_new_offer(lab: Scenario, now: Minute, history: History, index: Int, off
 }
 
 // Rule 3. Once the desk has acknowledged the entry that ended a group, it has acted on it.
-fn audit_acknowledgment(history: History, index: Int, next_number: Size) {
+fn audit_acknowledgment(lab: Scenario, history: History, index: Int, next_number: Size) {
   for sample in history.samples {
     attempts = sample.attempts.filter(attempt => Int(attempt.instrument) == index)
-    for turn, draw in draws(history.logs[index][..next_number], sample.id) {
+    for turn, draw in draws(lab, history.logs[index][..next_number], sample.id) {
       doubt = attempts[turn].doubt
       match draw.fate {
         :passed => expect sample.outcome is not none and (doubt is none or doubt == :silence)
+        :stretched => expect doubt is some(:long_gap | :silence_then_long_gap)
         :failed => expect doubt is some(:failed_control | :silence_then_failed_control)
         :restarted => expect doubt is some(:restart | :silence_then_restart)
         :unfinished => expect doubt is none or doubt == :silence
@@ -385,7 +460,8 @@ fn audit_giving_up(lab: Scenario, now: Minute, history: History, sample: Sample,
   var has_other = false, has_volume = false
   expect sample.attempts.all(attempt => attempt.stage is :closed)
   for index, setup in lab.instruments {
-    expect draws(history.logs[index], sample.id).all(draw => draw.fate is :failed | :restarted)
+    expect draws(lab, history.logs[index], sample.id)
+      .all(draw => draw.fate is :stretched | :failed | :restarted)
     expect not could_take(lab, now, index, sample)
     if last_holder(sample) == index { continue }
     has_other = true
@@ -437,11 +513,17 @@ fn rows_for(output: Str, title: Str, name: Str) -> List<List<Text>> {
 }
 
 // Any reason that's true of an attempt, going by as much of each log as the desk has read.
-fn true_reasons(read_logs: [List<Entry>], sample: SampleId, attempt: Attempt) -> List<Text> {
-  draw = draws(read_logs[Int(attempt.instrument)], sample)
+fn true_reasons(
+  lab: Scenario,
+  read_logs: [List<Entry>],
+  sample: SampleId,
+  attempt: Attempt,
+) -> List<Text> {
+  draw = draws(lab, read_logs[Int(attempt.instrument)], sample)
       .first_where(each => each.entries.any(entry => entry.number == attempt.entry_number))
     else return ["report overdue"]
   match draw.fate {
+    :stretched => ["controls too far apart", "report overdue, then controls too far apart"]
     :failed => ["failed control", "report overdue, then failed control"]
     :restarted => ["restart", "report overdue, then restart"]
     :passed | :unfinished => ["report overdue"]
@@ -456,13 +538,13 @@ fn audit_reasons(lab: Scenario, history: History, read_logs: [List<Entry>]) {
     name = lab.samples[Int(sample.id)].name
     for turn, row in rows_for(output, "Reruns", name) {
       reason = row[5].trim_suffix(unanswered_mark)
-      expect true_reasons(read_logs, sample.id, sample.attempts[turn]).has(reason)
+      expect true_reasons(lab, read_logs, sample.id, sample.attempts[turn]).has(reason)
     }
 
     [row] = rows_for(output, "Collect again", name) else continue
     last = sample.attempts.last() else continue
     meter = lab.instruments[Int(last.instrument)].name
-    reasons = true_reasons(read_logs, sample.id, last)
+    reasons = true_reasons(lab, read_logs, sample.id, last)
     if row[4].contains("(") {
       expect reasons.any(reason => row[4].ends_with(" ({reason} on {meter})"))
     } else {
@@ -479,7 +561,7 @@ fn audit_bottles(lab: Scenario, history: History, read_logs: [List<Entry>]) {
     given = lab.samples[Int(sample.id)]
     var in_bottle: Int = given.ml
     for index, setup in lab.instruments {
-      in_bottle -= setup.ml * draws(history.logs[index], sample.id).size
+      in_bottle -= setup.ml * draws(lab, history.logs[index], sample.id).size
     }
 
     var least = in_bottle, most = in_bottle
@@ -552,7 +634,7 @@ fn audit_as_it_runs(lab: Scenario, seed: Int) {
       index = Int(envelope.instrument)
       match envelope.message {
         :acknowledge(next_number) => if acknowledged.add((index, next_number)) {
-          audit_acknowledgment(history, index, next_number)
+          audit_acknowledgment(lab, history, index, next_number)
           read_logs[index] = history.logs[index][..next_number]
         }
         :offer(offer) => if first_offers.get((index, offer.entry_number)) is some(first) {
@@ -587,6 +669,11 @@ test "any day passes both audits" (lab_seed: Int, network_seed: Int) {
   audit(some_day(lab_seed), network_seed)
 }
 
+test "any day with pauses passes both audits" (lab_seed: Int, network_seed: Int) {
+  audit_as_it_runs(some_paused_day(lab_seed), network_seed)
+  audit(some_paused_day(lab_seed), network_seed)
+}
+
 // Audits 300 labs, and returns the kinds of doubt and the endings that they reach.
 fn kinds_reached(generate: fn(Int) -> Scenario) -> Set<Text> {
   var seen = Set<Text>()
@@ -603,18 +690,22 @@ fn kinds_reached(generate: fn(Int) -> Scenario) -> Set<Text> {
   seen
 }
 
-test "the generated labs reach every kind of doubt, and every ending of a sample that's here" {
+test "the generated labs reach every doubt that needs no pause, and every ending of a sample that's here" {
   expect kinds_reached(some_lab).size == 10
 }
 
-test "the generated days reach every kind of doubt and every ending" {
+test "the generated days reach every doubt that needs no pause, and every ending" {
   expect kinds_reached(some_day).size == 11
+}
+
+test "the generated days with pauses reach every kind of doubt and every ending" {
+  expect kinds_reached(some_paused_day).size == 13
 }
 
 test "with volume and time to spare, and two instruments that recover, every sample is released" (
   seed: Int,
 ) {
-  var lab = if each(false, true) { some_day(seed) } else { some_lab(seed) }
+  var lab = each(some_lab(seed), some_day(seed), some_paused_day(seed))
   lab.instruments += List.filled(2, InstrumentSetup {
     name: "spare",
     minutes: 5,
@@ -641,5 +732,27 @@ test "when nothing fails or is lost, nothing is rerun, however messages are dela
 
   for sample in audit(lab, seed).samples {
     expect sample.attempts.size == if sample.outcome is some(:released(_, _)) { 1 } else { 0 }
+  }
+}
+
+test "pauses alone are never a restart or a failed control, and without a gap spoil nothing" (
+  seed: Int,
+) {
+  var lab = some_paused_day(seed)
+  if each(false, true) { lab.control.max_gap = none }
+  for edit setup in lab.instruments {
+    setup = InstrumentSetup { ..setup, drifts: [], power_cuts: [], outages: [] }
+  }
+
+  history = audit(lab, seed)
+  output = report.outcomes(lab, history.samples)
+  expect not output.contains("restart") and not output.contains("failed control")
+  expect report.failed_controls(lab, history) == "Failed controls: 0\n"
+  if lab.control.max_gap is not none { return }
+  for sample in history.samples {
+    for log in history.logs {
+      drawn = draws(lab, log, sample.id)
+      expect drawn.size <= 1 and drawn.all(draw => draw.fate is :passed | :unfinished)
+    }
   }
 }

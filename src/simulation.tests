@@ -75,6 +75,40 @@ test "an outage loses a message that's sent or would arrive during it" {
   expect ending(scenario) == "4.000 from 0 at 11, 10 ml"
 }
 
+test "a pause loses a message that would arrive during it, and none that's sent before or to it" {
+  var scenario = one_sample()
+  scenario.instruments[0].pauses = [Period { from: 3, until: 4 }]  // The offer is sent.
+  expect ending(scenario) == "4.000 from 0 at 9, 10 ml"
+  scenario.instruments[0].pauses = [Period { from: 4, until: 5 }]  // It would arrive.
+  expect ending(scenario) == "4.000 from 0 at 10, 10 ml"
+  scenario.instruments[0].pauses = [Period { from: 9 }]  // The closing control is on its way.
+  expect ending(scenario) == "4.000 from 0 at 9, 10 ml"
+}
+
+test "a paused instrument doesn't repeat an entry that was lost" {
+  var scenario = one_sample()
+  scenario.instruments[0].outages = [Period { from: 8, until: 9 }]
+  scenario.instruments[0].pauses = [Period { from: 9, until: 14 }]
+  expect ending(scenario) == "4.000 from 0 at 15, 10 ml"
+}
+
+test "a pause may stretch a group to `max_gap`, and no further" {
+  var scenario = one_sample()
+  scenario.control.max_gap = 10
+  scenario.instruments[0].pauses = [Period { from: 5, until: 9 }]
+  expect ending(scenario) == "4.000 from 0 at 13, 10 ml"
+  scenario.instruments[0].pauses = [Period { from: 5, until: 10 }]
+  expect ending(scenario) == "4.000 from 1 at 20, 0 ml"
+}
+
+test "an idle instrument that's paused past `max_gap` passes a fresh control before it draws" {
+  var scenario = one_sample()
+  scenario.control.max_gap = 10
+  scenario.instruments[0].pauses = [Period { from: 3, until: 14 }]
+  scenario.instruments.truncate(1)
+  expect ending(scenario) == "4.000 from 0 at 23, 10 ml"
+}
+
 test "a network that loses everything costs no volume" {
   scenario = Scenario { ..one_sample(), network: Conditions { loss_percent: 100 } }
   expect ending(scenario) == "too_late at 95, 20 ml"

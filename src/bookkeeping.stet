@@ -1,6 +1,6 @@
 // What it means for the desk's record of a sample to agree with an instrument's log. These are
 // rules 2, 3 and 7 of NOTES.md, in the words that claims use. None of this runs.
-import ./entries { Entry, is_passing_control }
+import ./entries { Entry, is_passing_control, opening_control }
 import ./lab { Control, InstrumentId, Minute, SampleId }
 import ./samples { Attempt, Doubt, Sample, combined_doubt }
 
@@ -20,7 +20,8 @@ pub spec fn matches_log(
 }
 
 // An attempt is either unanswered or drawn. A draw is closed by the first control or restart after
-// it. Its doubt names that entry just if it's a failed control or a restart, overdue or not.
+// it. Its doubt names that entry just if it's a failed control, a restart or a passing control
+// that's too far from the one before the draw, overdue or not.
 pub spec fn is_borne_out(
   attempt: Attempt,
   sample: SampleId,
@@ -33,13 +34,14 @@ pub spec fn is_borne_out(
   } else if ending(log, answer) is some(end) {
     log[answer].shows_draw(sample)
       and attempt.stage is :closed
-      and named_ending(attempt) == doubt_cast_by(end, control)
+      and named_ending(attempt)
+        == doubt_cast_by(opening_control(log[..answer], control), end, control)
   } else {
     log[answer].shows_draw(sample) and attempt.stage is :drawn and named_ending(attempt) is none
   }
 }
 
-// The failed control or restart that an attempt's doubt names, if any.
+// The failed control, restart or long gap that an attempt's doubt names, if any.
 spec fn named_ending(attempt: Attempt) -> Doubt? {
   match attempt.doubt {
     some(:failed_control | :silence_then_failed_control) => :failed_control
@@ -55,8 +57,12 @@ pub spec fn ending(log: [Entry], number: Size) -> Entry? {
   log[number..].first_where(entry => entry.ends_group())
 }
 
-pub spec fn doubt_cast_by(end: Entry, control: Control) -> Doubt? {
-  if is_passing_control(end, control) { return none }
+pub spec fn doubt_cast_by(opening: Entry?, end: Entry, control: Control) -> Doubt? {
+  if is_passing_control(end, control) {
+    if opening is some(first) and not control.allows_gap(first.at, end.at) { return :long_gap }
+    return none
+  }
+
   if end.event is :restarted { :restart } else { :failed_control }
 }
 
@@ -150,20 +156,21 @@ pub spec fn is_cleared(
     }
 }
 
-// All that reading one entry does to a sample's record.
+// All that reading the entry that comes after `log` does to a sample's record.
 pub spec fn follows(
   before: Sample,
   after: Sample,
   entry: Entry,
   control: Control,
   now: Minute,
+  log: [Entry],
 ) -> Bool {
   instrument = entry.instrument
   if before.is_offered_to(instrument) {
     is_answered(before, after, instrument, entry.shows_draw(before.id))
   } else if not (before.is_open_on(instrument) and entry.ends_group()) {
     identical(after, before) and not entry.shows_draw(before.id)
-  } else if doubt_cast_by(entry, control) is some(doubt) {
+  } else if doubt_cast_by(opening_control(log, control), entry, control) is some(doubt) {
     is_pulled_back(before, after, instrument, doubt)
   } else {
     is_cleared(before, after, instrument, control, now)
@@ -179,7 +186,7 @@ pub proof fn following_keeps_matching(
   log: [Entry],
 ) {
   require matches_log(before, entry.instrument, control, log)
-  require follows(before, after, entry, control, now)
+  require follows(before, after, entry, control, now, log)
   claim matches_log(after, entry.instrument, control, log + [entry])
 }
 

@@ -1,6 +1,6 @@
 // The desk's view of one instrument's log. Entries arrive late, twice or out of order, and are read
 // strictly in order, so nothing after a missing entry counts until that entry has come.
-import ./entries { Bracket, Entry, opening_control, opens_well }
+import ./entries { Bracket, Entry, is_passing_control, opening_control, opens_well }
 import ./lab { Control, InstrumentId }
 
 // What an entry means for the work since the last passing control.
@@ -73,11 +73,15 @@ pub fn Journal.read_next(edit self) -> (Entry, Verdict)? {
       and (verdict is :restart) == (entry.event is :restarted)
       and (verdict is :failed_control)
         == (entry.event is :control(level) and not @control.passes(level))
+      and (verdict is :long_gap)
+        == (is_passing_control(entry, @control)
+          and opening_control(old @history, @control) is some(opening)
+          and not @control.allows_gap(opening.at, entry.at))
   }
 
-  // A passing control clears all that followed the one before it, if nothing broke the run.
+  // Any other passing control clears all that followed the one before it, if nothing broke the run.
   claim if result is some((entry, verdict)) and entry.event is :control(level) {
-    if @control.passes(level) and not (old @open_run).is_empty() {
+    if @control.passes(level) and not (old @open_run).is_empty() and verdict is not :long_gap {
       verdict is :cleared(bracket)
         and bracket.control == @control
         and bracket.entries == old @open_run + [entry]

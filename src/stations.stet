@@ -225,7 +225,7 @@ fn Station.follow_next(edit self, now: Minute, edit samples: [Sample]) -> Bool {
     @journal.history.last() is some(entry)
       and @journal.history == old @journal.history + [entry]
       and every index, sample in samples {
-        follows((old samples)[index], sample, entry, @journal.control, now)
+        follows((old samples)[index], sample, entry, @journal.control, now, old @journal.history)
       }
   }
 
@@ -238,7 +238,7 @@ fn Station.follow_next(edit self, now: Minute, edit samples: [Sample]) -> Bool {
   }
 
   prove every index, sample in samples {
-    follows((old samples)[index], sample, entry, @journal.control, now)
+    follows((old samples)[index], sample, entry, @journal.control, now, old @journal.history)
   }
 
   prove every index, sample in samples {

@@ -65,6 +65,10 @@ pub fn Instrument.restart(edit self, now: Minute) {
 // Spends one minute paused, in place of a step. Any measurement that's under way ends a minute
 // later.
 pub fn Instrument.pause(edit self) {
+  // Nothing else changes, so it keeps what it has drawn.
+  claim identical(self, Instrument { ..old self, busy_until: @busy_until })
+  claim @busy_until == if old @busy_until is some(end) { some(end + 1) } else { none }
+
   if @busy_until is some(end) { @busy_until = end + 1 }
 }
 
@@ -99,6 +103,12 @@ pub fn Instrument.step(
             and are_in_time(ids, offer, now, @capability)
         }
       }
+  }
+
+  // It logs no restart, and logs a control as it was measured.
+  claim every entry in @log[old @log.size..] {
+    entry.event is not :restarted
+      and if entry.event is :control(level) { level == measure(:control) }
   }
 
   claim every message in result {

@@ -113,7 +113,13 @@ pub fn InstrumentSetup.is_paused(self, now: Minute) -> Bool {
 
 // It has been without power since the last minute in which it worked.
 pub fn InstrumentSetup.needs_restart(self, now: Minute) -> Bool {
+  claim result == any cut in 0..now {
+    not @has_power(cut) and every minute in cut + 1..now { @is_paused(minute) }
+  }
+
   for minute in reverse 0..now {
+    invariant every later in minute..now { @has_power(later) and @is_paused(later) }
+
     if not @has_power(minute) { return true }
     if not @is_paused(minute) { return false }
   }

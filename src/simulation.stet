@@ -10,7 +10,7 @@ import ./lab { Control, InstrumentId, Level, Minute, SampleId }
 import ./messages { Envelope, ToDesk, ToInstrument }
 import ./network { Network }
 import ./samples { Attempt, Sample, is_here_by }
-import ./scenario { Scenario }
+import ./scenario { InstrumentSetup, Scenario }
 
 // The desk's records at the end, and each instrument's own log, which the desk may not have heard.
 pub data History { samples: List<Sample>, logs: List<List<Entry>>, read_counts: List<Size> }
@@ -122,6 +122,24 @@ spec fn History.ml_in_bottle(self, sample: Sample) -> Int {
     - sample.attempts.sum(attempt => if @was_drawn(sample.id, attempt) { attempt.ml } else { 0 })
 }
 
+// Rule 11. Nothing is logged in a pause. A restart follows a power cut, and a control is off by
+// just the drift of its minute, so a pause can't pass for either.
+spec fn is_true_to_faults(log: [Entry], setup: InstrumentSetup, control: Control) -> Bool {
+  every entry in log {
+    not setup.is_paused(entry.at) and match entry.event {
+      :restarted => setup.needs_restart(entry.at)
+      :control(level) => level == control.known + setup.bias(entry.at)
+      :drew(_) | :reading(_, _) => true
+    }
+  }
+}
+
+spec fn are_true_to_faults(instruments: [Instrument], scenario: Scenario) -> Bool {
+  instruments.size == scenario.instruments.size and every index, instrument in instruments {
+    is_true_to_faults(instrument.log, scenario.instruments[index], scenario.control)
+  }
+}
+
 // These are the scenario's samples, in its order.
 spec fn are_from(scenario: Scenario, samples: [Sample]) -> Bool {
   samples.size == scenario.samples.size and every index, given in scenario.samples {
@@ -189,8 +207,13 @@ pub fn run(scenario: Scenario, seed: Int) -> History {
     }
   }
 
+  claim every index, log in result.logs {
+    is_true_to_faults(log, scenario.instruments[index], scenario.control)
+  }
+
   var world = World.new(scenario, seed), now: Minute = 0
   loop {
+    invariant are_true_to_faults(world.instruments, scenario)
     invariant world.desk.minute() <= now
     invariant every sample in world.desk.samples {
       if sample.outcome is some(outcome) {
@@ -212,6 +235,7 @@ pub fn World.new(scenario: Scenario, seed: Int) -> World {
   claim result.desk.policy == policy_of(scenario) and result.desk.fleet == fleet_of(scenario)
   claim are_from(scenario, result.desk.samples) and result.desk.minute() == 0
   claim every sample in result.desk.samples { sample.outcome is none }
+  claim are_true_to_faults(result.instruments, scenario)
 
   control = scenario.control
   fleet = scenario.instruments.map(setup => setup.capability())
@@ -231,6 +255,7 @@ pub fn World.new(scenario: Scenario, seed: Int) -> World {
 
 pub fn World.history(take self) -> History {
   claim result.samples == @desk.samples and result.logs.size == @instruments.size
+  claim every index, log in result.logs { log == @instruments[index].log }
   claim result.agrees_with_logs(@desk.policy.control) and result.charges_every_draw()
   claim every index, log in result.logs {
     are_groups_within_gap(log, @desk.policy.control, @desk.fleet[index].minutes)
@@ -259,6 +284,9 @@ pub fn World.step(
   claim @desk.minute() == now
   claim @desk.policy == old @desk.policy and @desk.fleet == old @desk.fleet
   claim are_as_of(now, old @desk.samples, @desk.samples)
+  claim if are_true_to_faults(old @instruments, scenario) {
+    are_true_to_faults(@instruments, scenario)
+  }
 
   @step_instruments(scenario, now)
   @step_desk(scenario, now)
@@ -267,6 +295,9 @@ pub fn World.step(
 fn World.step_instruments(edit self, scenario: Scenario, now: Minute) {
   proved require now >= @desk.minute()
   claim identical(@desk, old @desk)
+  claim if are_true_to_faults(old @instruments, scenario) {
+    are_true_to_faults(@instruments, scenario)
+  }
 
   var inboxes = List.filled(@instruments.size, List<ToInstrument>())
   for envelope in take @to_instruments.deliver(now) {
@@ -292,6 +323,9 @@ fn World.step_instruments(edit self, scenario: Scenario, now: Minute) {
     }
 
     invariant @to_desk.carries_only(envelope => is_truthful(envelope.message, @instruments))
+    invariant if are_true_to_faults(old @instruments, scenario) {
+      are_true_to_faults(@instruments, scenario)
+    }
 
     if not setup.has_power(now) { continue }
     edit instrument = @instruments[index]

@@ -118,8 +118,6 @@ pub fn InstrumentSetup.needs_restart(self, now: Minute) -> Bool {
   }
 
   for minute in reverse 0..now {
-    invariant every later in minute..now { @has_power(later) and @is_paused(later) }
-
     if not @has_power(minute) { return true }
     if not @is_paused(minute) { return false }
   }

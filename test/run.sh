@@ -36,3 +36,18 @@ test "$(grep -c '^s[0-9]* *1\.000 ' out)" = 10000
  "samples": [{"name": "far", "ml": 1000000, "deadline": 1000000, "level": 1000000}]}
 END
 grep -q '^far  *999997  *1000000  *1000000  *no instrument can finish in time$' out
+
+# This one is paused in mid-group for nearly a million minutes, and then finishes the group.
+long_pause() {
+  cat <<END
+{"control": {"known": 10, "tolerance": 1$1},
+ "instruments": [{"name": "A", "minutes": 2, "ml": 10, "group_size": 1,
+   "pauses": [{"from": 5, "until": 999996}]}],
+ "samples": [{"name": "far", "ml": 10, "deadline": 1000000, "level": 1}]}
+END
+}
+
+long_pause '' | "$PROGRAM" - > out
+grep -q '^far  *1\.000  *A  *2 and 999999  *1000000  *1000000  *0$' out
+long_pause ', "max_gap": 999996' | "$PROGRAM" - > out
+grep -q '^far .*(report overdue, then controls too far apart on A)$' out

@@ -40,7 +40,7 @@ In [examples/day.json](examples/day.json), bottles come in over eight hours, and
 Alder drifts while it's idle, and a fresh control catches that at minute 145. So "well 1", which has enough for one attempt, goes to Birch. Birch drifts in the middle of a group, and its two samples are rerun once Alder has passed again. The bottle from the farm would come at 420, after its deadline.
 
 ## Reading the report
-A rerun's `why` says why the attempt before it was pulled back, and a sample to collect again has the same in parentheses if its last attempt was pulled back. The reason is `failed control`, `restart` or `report overdue`. If the desk later reads that an overdue attempt ended in one of the first two, it's `report overdue, then failed control` or `report overdue, then restart`.
+A rerun's `why` says why the attempt before it was pulled back, and a sample to collect again has the same in parentheses if its last attempt was pulled back. The reason is `failed control`, `restart`, `controls too far apart` or `report overdue`. The third means that both controls passed, but a pause left them more than `max_gap` apart. If the desk later reads that an overdue attempt ended in one of the first three, it gives both, as in `report overdue, then failed control`.
 
 The run ends as soon as every sample has an outcome, and the report goes by all that the desk has read by then. A failed control that it hasn't read isn't shown, so `report overdue` alone doesn't mean that the instrument is sound.
 
@@ -66,10 +66,13 @@ An instrument may also have lists of faults. Each lasts `from` a minute `until` 
 | `drifts` | A `bias` is added to all that it measures. Controls can't catch one that's within the tolerance, or that comes and goes between two of them. |
 | `power_cuts` | It stops, loses what it has drawn, and restarts afterward. Its log survives. |
 | `outages` | It keeps working, but its messages are lost, both ways. |
+| `pauses` | It does nothing, and messages that reach it are lost. Then it carries on with its group, with no restart. |
+
+A measurement that's under way ends one minute later for each paused minute, and has the drift of the minute in which it really ends. Where pauses overlap, each minute counts once. The desk just hears nothing, so a long pause can lead to `report overdue`, and neither deadlines nor `max_gap` move. A power cut during a pause still loses the group, and the restart comes in the first minute when the instrument has power and isn't paused.
 
 ## How the nodes work
 - **An instrument** (src/instruments.stet) writes each control, draw, reading and restart in a numbered log, and repeats entries until the desk acknowledges them. It asks for work only after a passing control. From an offer, it forms a group of the samples that it can still finish, within any `max_gap` (src/groups.stet). If it stands idle until not even one would fit, it starts a fresh control.
-- **The desk** (src/desk.stet) reads each log strictly in order (src/journal.stet), and follows it for the samples that are out at that instrument (src/stations.stet). A passing control releases the group before it. A failed control, a restart or a long silence pulls that group back, to be offered elsewhere by deadline. It looks at a sample only from the minute that it arrives, or from its deadline if that's sooner (src/intake.stet).
+- **The desk** (src/desk.stet) reads each log strictly in order (src/journal.stet), and follows it for the samples that are out at that instrument (src/stations.stet). A passing control releases the group before it. A failed control, a restart, a control that comes after `max_gap` or a long silence pulls that group back, to be offered elsewhere by deadline. It looks at a sample only from the minute that it arrives, or from its deadline if that's sooner (src/intake.stet).
 - **An offer** names the log entry that has to answer it (src/messages.stet), so a repeated or stale one draws nothing. The desk subtracts the volume when it offers a sample, and gives it back only if that entry shows no draw.
 
 src/simulation.stet runs them, and is the only part that sees the faults and the true levels. The list of failed controls is made at the end, from as much of each log as the desk has read (src/failures.stet).
@@ -77,32 +80,34 @@ src/simulation.stet runs them, and is the only part that sees the faults and the
 ## What's proved
 The numbers are those of the rules in NOTES.md. The proofs hold for every scenario and seed, in runs that finish. They stop at the desk's records and the instruments' logs, before anything is printed.
 
-1. **Results.** A released result is that sample's reading from a stretch of one instrument's own log. The stretch opens and closes with a measurement that passes the scenario's control, and has no missing number, restart or failed control. When the desk reads a passing control, it releases each sample of that group that has no outcome and isn't past its deadline.
+1. **Results.** A released result is that sample's reading from a stretch of one instrument's own log. The stretch opens and closes with a measurement that passes the scenario's control, and has no missing number, restart or failed control. When the desk reads a passing control that's within any `max_gap`, it releases each sample of that group that has no outcome and isn't past its deadline.
 2. **Volumes.** What's left of a sample is the scenario's volume less that instrument's milliliters for each attempt, and is never negative. Every draw in an instrument's log is charged once, even if the desk never hears of it. Volume comes back only when the desk reads the answer to an offer, and that shows no draw from the sample.
-3. **Pulling back.** The desk reads each log as far as the first entry that hasn't arrived. In what it has read, a draw is pulled back if the first control or restart after it is a failed control or a restart. The only other attempts that are pulled back are those that were open on an overdue instrument, and all of those are.
+3. **Pulling back.** The desk reads each log as far as the first entry that hasn't arrived. In what it has read, a draw is pulled back if the first control or restart after it is a failed control, a restart, or a passing control more than `max_gap` after the one before the draw. The only other attempts that are pulled back are those that were open on an overdue instrument, and all of those are.
 4. **Offers.** Every offer that the desk sends is in deadline order. A new one has time for the whole group, its control and both messages, and leaves no more urgent sample waiting that has arrived and that this instrument could take. A repeat of an unanswered offer isn't judged again. An instrument that says it's ready is left idle only if the desk is still missing some of its log, it already has an offer, no sample that has arrived could go to it, or not even one would fit in `max_gap`. A sample is rerun only once its earlier attempts are pulled back, and returns to an instrument only after another has drawn from it. An instrument draws only what it's offered and can still finish, and only if its last control passed, with no restart since.
 5. **Outcomes.** Each of the scenario's samples is released or given up by its deadline, and no later minute changes that.
 6. **Giving up.** A sample is given up before its deadline only if no attempt is open, and every instrument but the one that had it last lacks the time or the volume.
-7. **Reasons.** The reason on record for an attempt names a failed control or a restart just if that's the first control or restart after its draw, in as much of the log as the desk has read. That holds whether or not it was overdue first, and whatever became of the sample.
+7. **Reasons.** The reason on record for an attempt names a failed control or a restart just if that's the first control or restart after its draw, in as much of the log as the desk has read. It says that the controls were too far apart just if that's a passing control which came after `max_gap`. That holds whether or not it was overdue first, and whatever became of the sample.
 8. **What's in the bottle.** An attempt whose offer was answered was really drawn, by the instrument's own log. What's left after the draws that the logs show is between the two ends of the sample's range, which differ by just the milliliters of its unanswered offers.
-9. **The gap.** Every group in an instrument's log is drawn early enough to close within `max_gap` of the passing control before it, at that instrument's `minutes` a measurement. A new offer fits too, with `max_delay` to get there, and an instrument says that it's ready only while one sample still fits. That the closing control really is in time is checked before every release, as below, so no result rests on controls that are further apart.
+9. **The gap.** Every group in an instrument's log is drawn early enough to close within `max_gap` of the passing control before it, at that instrument's `minutes` a measurement and with no pause. A new offer fits too, with `max_delay` to get there, and an instrument says that it's ready only while one sample still fits. No result rests on controls that are further apart, whatever the pauses.
 10. **Arrivals.** No sample is offered or drawn before it arrives. Nor is it given up before then, unless it arrives after its deadline. Just those samples are given up as not here, at their deadlines, with nothing taken from them.
+11. **Pauses.** An instrument logs nothing in a paused minute. It logs a restart only after a minute without power, with nothing but paused minutes since. Each control reads the known level plus the drift of its minute, so only a drift can fail one. Pausing for a minute puts off the end of any measurement by one, and changes nothing else in the instrument. Working out from the scenario which minutes are paused, which have power and what their drift is, is only tested.
 
 It's also proved that the series made from a log add up to as many failed controls as it has, and that each one's minute and reading are those of a control that failed.
 
 The main claims are on `run` in src/simulation.stet, and on `Desk` and `Desk.step` in src/desk.stet. Their words are defined in src/bookkeeping.stet and src/desk_terms.stet.
 
 ## What's checked at run time
-The desk stops the program if a log draws a sample that wasn't offered, closes a group that no passing control opened, doesn't have one reading for each sample drawn, or has two passing controls in a row, with no restart, that are more than `max_gap` apart. The proofs of rules 1 to 3, and of the results in rule 9, rely on those checks. Ranges, and the desk's other assumptions about its own records, are checked as it runs too. That none of these checks fails, and that every run ends, is only tested.
+The desk stops the program if a log draws a sample that wasn't offered, closes a group that no passing control opened, or would release a group without one reading for each sample drawn. The proofs of rules 1 to 3 rely on those checks. Ranges, and the desk's other assumptions about its own records, are checked as it runs too. That none of these checks fails, and that every run ends, is only tested.
 
 ## What's only tested
-- That the logs say what happened in the lab: a power cut is logged as a restart, a reading is the true level plus any drift, and measurements take as long as they should.
+- That the logs say what happened in the lab: a power cut is logged as a restart, a sample's reading is its true level plus any drift, and measurements take as long as they should.
+- That a paused instrument sends and hears nothing, that it then measures all that it has drawn, and that only a pause leaves a group's controls too far apart.
 - That entries and offers get through and are acknowledged, so that samples do get released when there's time and volume.
 - The minute that an instrument's silence is counted from, how full a group is, how ties are broken, that a hopeless sample is given up at once, and which reason is given when several stop a sample.
 - The minute in which an idle instrument starts a fresh control.
 - Where a series of failed controls begins and ends, its other columns, and that the list stops where the desk's reading did.
 - The network's losses and delays, the reading and refusing of scenarios, and the four printed lists, with their reasons, ranges and marks.
 
-src/audit.tests runs generated labs with every kind of fault, with and without arrivals and `max_gap`. It checks the ten rules against the scenario and the instruments' own logs, minute by minute and at the end, and reads back every printed row.
+src/audit.tests runs generated labs with every kind of fault, with and without arrivals, `max_gap` and pauses. It checks the eleven rules against the scenario and the instruments' own logs, minute by minute and at the end, and reads back every printed row.
 
 A month in which 10,000 samples arrive one by one, on ten instruments, takes about 0.1 seconds, or about 2 if thousands are left waiting beside idle instruments (test/month.sh). If they're all there at once, 10,000 take about 0.2 seconds, and 100,000 take about 12. Waiting a million minutes for a deadline adds about a second, even with 20,000 samples (test/waiting.sh). It takes longer with thousands of faults, or if a huge `patience` keeps a very large offer repeating. Every control stays in its log, so a million minutes on ten instruments with a `max_gap` of 4 take about 260 MB.

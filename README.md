@@ -80,19 +80,27 @@ src/simulation.stet runs them, and is the only part that sees the faults and the
 ## What's proved
 The numbers are those of the rules in NOTES.md. The proofs hold for every scenario and seed, in runs that finish. They stop at the desk's records and the instruments' logs, before anything is printed.
 
-1. **Results.** A released result is that sample's reading from a stretch of one instrument's own log. The stretch opens and closes with a measurement that passes the scenario's control, and has no missing number, restart or failed control. When the desk reads a passing control that's within any `max_gap`, it releases each sample of that group that has no outcome and isn't past its deadline.
-2. **Volumes.** What's left of a sample is the scenario's volume less that instrument's milliliters for each attempt, and is never negative. Every draw in an instrument's log is charged once, even if the desk never hears of it. Volume comes back only when the desk reads the answer to an offer, and that shows no draw from the sample.
-3. **Pulling back.** The desk reads each log as far as the first entry that hasn't arrived. In what it has read, a draw is pulled back if the first control or restart after it is a failed control, a restart, or a passing control more than `max_gap` after the one before the draw. The only other attempts that are pulled back are those that were open on an overdue instrument, and all of those are.
-4. **Offers.** Every offer that the desk sends is in deadline order. A new one has time for the whole group, its control and both messages, and leaves no more urgent sample waiting that has arrived and that this instrument could take. A repeat of an unanswered offer isn't judged again. An instrument that says it's ready is left idle only if the desk is still missing some of its log, it already has an offer, no sample that has arrived could go to it, or not even one would fit in `max_gap`. A sample is rerun only once its earlier attempts are pulled back, and returns to an instrument only after another has drawn from it. An instrument draws only what it's offered and can still finish, and only if its last control passed, with no restart since.
+1. **Results.** A released result is that sample's reading in one instrument's own log, between two passing controls, with no missing entry, restart or failed control between them. When the desk reads a passing control that's within any `max_gap`, it releases each sample of that group that has no outcome and isn't past its deadline.
+2. **Volumes.** What's left of a sample is the scenario's volume less that instrument's milliliters for each attempt, and is never negative. Every draw in an instrument's log is charged once, even if the desk never hears of it. Volume comes back only when the desk reads that an offered sample wasn't drawn.
+3. **Pulling back.** The desk reads each log as far as the first entry that hasn't arrived. It pulls a group back when it reads that the group ended in a failed control, a restart, or a passing control that came after `max_gap`. It also pulls back all that's out at an overdue instrument, and nothing else.
+4. **Offers.**
+   - Every offer is in deadline order. A new one has time for the whole group, its control and both messages, and passes over no more urgent sample that this instrument could take. A repeat of an unanswered offer isn't judged again.
+   - An instrument that says it's ready gets an offer, unless it already has one, the desk is missing some of its log, or no waiting sample could go to it and fit in `max_gap`.
+   - A sample is rerun only once its earlier attempts are pulled back, and never on the instrument that had it last.
+   - An instrument draws only what it's offered and can still finish, and only if its last control passed, with no restart since.
 5. **Outcomes.** Each of the scenario's samples is released or given up by its deadline, and no later minute changes that.
 6. **Giving up.** A sample is given up before its deadline only if no attempt is open, and every instrument but the one that had it last lacks the time or the volume.
-7. **Reasons.** The reason on record for an attempt names a failed control or a restart just if that's the first control or restart after its draw, in as much of the log as the desk has read. It says that the controls were too far apart just if that's a passing control which came after `max_gap`. That holds whether or not it was overdue first, and whatever became of the sample.
-8. **What's in the bottle.** An attempt whose offer was answered was really drawn, by the instrument's own log. What's left after the draws that the logs show is between the two ends of the sample's range, which differ by just the milliliters of its unanswered offers.
-9. **The gap.** Every group in an instrument's log is drawn early enough to close within `max_gap` of the passing control before it, at that instrument's `minutes` a measurement and with no pause. A new offer fits too, with `max_delay` to get there, and an instrument says that it's ready only while one sample still fits. No result rests on controls that are further apart, whatever the pauses.
-10. **Arrivals.** No sample is offered or drawn before it arrives. Nor is it given up before then, unless it arrives after its deadline. Just those samples are given up as not here, at their deadlines, with nothing taken from them.
-11. **Pauses.** An instrument logs nothing in a paused minute. It logs a restart only after a minute without power, with nothing but paused minutes since. Each control reads the known level plus the drift of its minute, so only a drift can fail one. Pausing for a minute puts off the end of any measurement by one, and changes nothing else in the instrument. Working out from the scenario which minutes are paused, which have power and what their drift is, is only tested.
+7. **Reasons.** If the desk has read that an attempt ended in a failed control, a restart or controls too far apart, its reason says which, even if it was overdue first. It never names one of those otherwise.
+8. **What's in the bottle.** An attempt whose offer was answered was really drawn, by the instrument's own log. What's left after all the draws in the logs is within the sample's range, whose ends differ by just the milliliters of its unanswered offers.
+9. **The gap.** No result rests on controls that are more than `max_gap` apart, whatever the pauses. A group is offered and drawn only if it has time to close within `max_gap`, and an instrument says that it's ready only while one sample still fits.
+10. **Arrivals.** No sample is offered or drawn before it arrives. One that arrives after its deadline is given up at that deadline as not here, with nothing taken from it. No other is given up as not here, or before it arrives.
+11. **Pauses.** An instrument logs nothing in a paused minute. It logs a restart only after a power cut, and only a drift can fail a control. That it keeps its group through a pause, and finishes one minute later for each paused minute, is only tested.
 
-It's also proved that the series made from a log add up to as many failed controls as it has, and that each one's minute and reading are those of a control that failed.
+Two limits apply to several of these:
+- **Time** (4, 6 and 9) is judged as if each message took `max_delay`, and there were no pause or other fault. So a group that had time can still end too late, and a sample can be given up that quicker messages would have saved.
+- **Which instrument had a sample last** (4 and 6) goes by the order of the offers that were drawn. If an overdue offer is drawn after the rerun that replaced it, the sample can go straight back to that instrument, or be given up though the other could take it (see REVIEWS.md).
+
+For the list of failed controls, it's proved that an instrument's `times` add up to the failed controls in the log that they're counted from, and that each `failed at` and `result` are those of a control that failed.
 
 The main claims are on `run` in src/simulation.stet, and on `Desk` and `Desk.step` in src/desk.stet. Their words are defined in src/bookkeeping.stet and src/desk_terms.stet.
 
@@ -101,7 +109,8 @@ The desk stops the program if a log draws a sample that wasn't offered, closes a
 
 ## What's only tested
 - That the logs say what happened in the lab: a power cut is logged as a restart, a sample's reading is its true level plus any drift, and measurements take as long as they should.
-- That a paused instrument sends and hears nothing, that it then measures all that it has drawn, and that only a pause leaves a group's controls too far apart.
+- Working out from the scenario which minutes are paused, which have power and what their drift is.
+- That a paused instrument sends and hears nothing, and that only a pause leaves a group's controls too far apart.
 - That entries and offers get through and are acknowledged, so that samples do get released when there's time and volume.
 - The minute that an instrument's silence is counted from, how full a group is, how ties are broken, that a hopeless sample is given up at once, and which reason is given when several stop a sample.
 - The minute in which an idle instrument starts a fresh control.

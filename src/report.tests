@@ -8,6 +8,7 @@ fn expect_report(
   report: Str,
   max_gap: Int? = none,
   options: Str = "",
+  settings: Str = "",  // Any other fields of the scenario, each after a comma
 ) {
   limit = if max_gap is some(minutes) { `, "max_gap": ` + "{minutes}" } else { "" }
   input = `{"control": {"known": 10, "tolerance": 1`
@@ -16,7 +17,7 @@ fn expect_report(
     + instruments.join(", ")
     + `], "samples": [`
     + samples.join(", ")
-    + `]}`
+    + "]{settings}}"
   scenarios.run(main.main, autostart: false, () => {
     expect run_command("- {options}", input: input) == CommandResult { stdout: "{report}\n" }
   })
@@ -643,5 +644,101 @@ test "a group that's overdue and then closes past `max_gap` isn't released by it
       tap     42      90        40       no other instrument to rerun it (report overdue, then controls too far apart on A)
       """,
     max_gap: 20,
+  )
+}
+
+test "a rerun goes away from the instrument that drew last, though its offer came first"
+    with scenarios {
+  expect_report(
+    instruments: [
+      `{"name": "A", "minutes": 3, "ml": 10, "group_size": 1, `
+        + `"drifts": [{"from": 10, "until": 35, "bias": 5}], `
+        + `"outages": [{"from": 6, "until": 18}]}`,
+      `{"name": "B", "minutes": 3, "ml": 10, "group_size": 1, `
+        + `"drifts": [{"from": 10, "until": 35, "bias": 5}]}`,
+    ],
+    samples: [`{"name": "tap", "ml": 50, "deadline": 200, "level": 2.5}`],
+    """
+      Released: 1
+      sample  result  instrument  controls at  minute  deadline  ml left
+      tap     2.500   B           35 and 48    52      200       20
+
+      Reruns: 2
+      sample  minute  deadline  from  to  why
+      tap     19      200       A     B   report overdue, then failed control
+      tap     40      200       A     B   report overdue, then failed control
+
+      Collect again: 0
+
+      Failed controls: 2
+      instrument  last passed  failed at  result  times  passed again  pulled back
+      B           3            26         15.000  3      35            1
+      A           3            27         15.000  3      36            1
+      """,
+    options: "--seed 33 --failed-controls",
+    settings: `, "network": {"max_delay": 5}, "patience": 0`,
+  )
+}
+
+test "a sample isn't given up while the instrument that drew earlier can take it" with scenarios {
+  expect_report(
+    instruments: [
+      `{"name": "A", "minutes": 3, "ml": 30, "group_size": 1, `
+        + `"drifts": [{"from": 10, "until": 35, "bias": 5}], `
+        + `"outages": [{"from": 6, "until": 18}]}`,
+      `{"name": "B", "minutes": 3, "ml": 10, "group_size": 1, `
+        + `"drifts": [{"from": 10, "until": 35, "bias": 5}]}`,
+    ],
+    samples: [`{"name": "tap", "ml": 50, "deadline": 200, "level": 2.5}`],
+    """
+      Released: 1
+      sample  result  instrument  controls at  minute  deadline  ml left
+      tap     2.500   B           35 and 48    52      200       0
+
+      Reruns: 2
+      sample  minute  deadline  from  to  why
+      tap     19      200       A     B   report overdue, then failed control
+      tap     40      200       A     B   report overdue, then failed control
+
+      Collect again: 0
+
+      Failed controls: 2
+      instrument  last passed  failed at  result  times  passed again  pulled back
+      B           3            26         15.000  3      35            1
+      A           3            27         15.000  3      36            1
+      """,
+    options: "--seed 33 --failed-controls",
+    settings: `, "network": {"max_delay": 5}, "patience": 0`,
+  )
+}
+
+test "a sample to collect again names the attempt that was drawn last" with scenarios {
+  expect_report(
+    instruments: [
+      `{"name": "A", "minutes": 3, "ml": 10, "group_size": 1, `
+        + `"drifts": [{"from": 10, "until": 35, "bias": 5}], `
+        + `"outages": [{"from": 6, "until": 18}]}`,
+      `{"name": "B", "minutes": 3, "ml": 30, "group_size": 1, `
+        + `"drifts": [{"from": 10, "until": 35, "bias": 5}]}`,
+    ],
+    samples: [`{"name": "tap", "ml": 50, "deadline": 200, "level": 2.5}`],
+    """
+      Released: 0
+
+      Reruns: 1
+      sample  minute  deadline  from  to  why
+      tap     19      200       A     B   report overdue, then failed control
+
+      Collect again: 1
+      sample  minute  deadline  ml left  why
+      tap     30      200       10       too little left (report overdue, then failed control on A)
+
+      Failed controls: 2
+      instrument  last passed  failed at  result  times  passed again  pulled back
+      B           3            26         15.000  1      not yet       1
+      A           3            27         15.000  1      not yet       1
+      """,
+    options: "--seed 33 --failed-controls",
+    settings: `, "network": {"max_delay": 5}, "patience": 0`,
   )
 }

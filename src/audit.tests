@@ -81,6 +81,45 @@ fn some_paused_day(seed: Int) -> Scenario {
   lab
 }
 
+// A small lab whose instruments go quiet for about as long as the desk waits, so that an overdue
+// offer or report races with the rerun that replaced it.
+fn some_race(seed: Int) -> Scenario {
+  var rng = random.new(seed)
+  max_delay = [1, 6, 12][rng.below(3)]
+  biases: [Level; 3] = [0.5, 5, 5]
+  instruments = List.filled_by(2 + rng.below(2), index => {
+    // The first is the fastest, so it tends to get the first offer.
+    minutes = if index == 0 { 1 } else { 2 + rng.below(2) }
+    from = 3 + rng.below(3)
+    until = 6 + 2 * max_delay + rng.below(8)
+    quiet = Period { from, until }
+    is_quiet = index == 0 or rng.below(4) == 0
+    is_paused = rng.below(4) > 0
+    InstrumentSetup {
+      name: "meter {index}",
+      minutes,
+      ml: 5 + 5 * rng.below(3),
+      group_size: 1 + rng.below(2),
+      drifts: [Drift { from: 4, until: until + rng.below(40), bias: biases[rng.below(3)] }],
+      outages: if is_quiet and not is_paused { [quiet] } else { [] },
+      pauses: if is_quiet and is_paused { [quiet] } else { [] },
+    }
+  })
+
+  Scenario {
+    control: Control { known: 10, tolerance: 1 },
+    instruments,
+    samples: List.filled_by(1 + rng.below(2), index => SampleSetup {
+      name: "tap {index}",
+      ml: 20 + 5 * rng.below(8),
+      deadline: 40 + rng.below(120),
+      level: Level.units(1000 * index),
+    }),
+    network: Conditions { duplicate_percent: 30 * rng.below(2), max_delay },
+    patience: rng.below(2),
+  }
+}
+
 fn is_in(periods: [Period], minute: Int) -> Bool {
   periods.any(period => period.from <= minute < (period.until else (minute + 1)))
 }
@@ -131,6 +170,28 @@ fn draws(lab: Scenario, log: [Entry], sample: SampleId) -> List<Draw> {
   found
 }
 
+// The minute of an attempt's draw, by the instrument's own log, if the desk has read that far.
+fn known_draw(history: History, attempt: Attempt) -> Int? {
+  (try history.log_read(Int(attempt.instrument)).get(attempt.entry_number)).at
+}
+
+// Of two draws in one minute, the later offer's counts.
+fn latest_draw(history: History, attempts: [Attempt]) -> Attempt? {
+  minute = try attempts.filter_map(attempt => known_draw(history, attempt)).max()
+  attempts.filter(attempt => known_draw(history, attempt) == minute).last()
+}
+
+// The instrument that drew from the sample last, by the logs that the desk has read.
+fn last_holder(history: History, attempts: [Attempt]) -> Int? {
+  latest_draw(history, attempts).map(attempt => Int(attempt.instrument))
+}
+
+// Which of these attempts the report has to name.
+fn attempt_to_name(history: History, attempts: [Attempt]) -> Attempt? {
+  last = try attempts.last()
+  if known_draw(history, last) is none { last } else { latest_draw(history, attempts) }
+}
+
 fn audit_outcome(lab: Scenario, history: History, sample: Sample) {
   given = lab.samples[Int(sample.id)]
   match sample.outcome else panic("a sample has no outcome") {
@@ -170,8 +231,10 @@ fn audit_volume(lab: Scenario, history: History, sample: Sample) {
 
 fn audit_attempts(lab: Scenario, history: History, sample: Sample) {
   for index in 1..sample.attempts.size {
-    before = sample.attempts[index - 1]
-    expect before.doubt is not none and before.instrument != sample.attempts[index].instrument
+    before = sample.attempts[..index]
+    instrument = sample.attempts[index].instrument
+    expect before[index - 1].doubt is not none and last_holder(history, before) != Int(instrument)
+    expect attempt_to_name(history, before)?.instrument != instrument
   }
 
   for index, setup in lab.instruments {
@@ -301,15 +364,16 @@ fn printed_rows(section: Str, title: Str) -> List<Text> {
   rows
 }
 
-fn expected_reruns(lab: Scenario, samples: [Sample]) -> List<Text> {
+fn expected_reruns(lab: Scenario, history: History) -> List<Text> {
   var rows = List<(Int, Int, Int, Text)>()
   for index, given in lab.samples {
-    attempts = samples[index].attempts
+    attempts = history.samples[index].attempts
     for turn in 1..attempts.size {
       at = attempts[turn].offered_at
-      from = lab.instruments[Int(attempts[turn - 1].instrument)].name
+      before = attempt_to_name(history, attempts[..turn]) else panic("a rerun of nothing")
+      from = lab.instruments[Int(before.instrument)].name
       to = lab.instruments[Int(attempts[turn].instrument)].name
-      doubt = attempts[turn - 1].doubt else panic("a trusted attempt was rerun")
+      doubt = before.doubt else panic("a trusted attempt was rerun")
       mark = if attempts[turn].stage is :offered { unanswered_mark } else { "" }
       why = doubt_words[Int(doubt)] + mark
       rows.push((at, given.deadline, index, "{given.name}|{at}|{given.deadline}|{from}|{to}|{why}"))
@@ -339,7 +403,7 @@ fn audit_report(lab: Scenario, history: History) {
       }
       :recollect(at, obstacle) => {
         var row = "{given.name}|{at}|{ending}|{obstacle_words[Int(obstacle)]}"
-        if sample.attempts.last() is some(last) and last.doubt is some(doubt) {
+        if attempt_to_name(history, sample.attempts) is some(last) and last.doubt is some(doubt) {
           row += " ({doubt_words[Int(doubt)]} on {lab.instruments[Int(last.instrument)].name})"
         }
 
@@ -352,7 +416,7 @@ fn audit_report(lab: Scenario, history: History) {
   sections = output.split_text("\n\n").list()
   expect sections.size == 3
   expect printed_rows(sections[0], "Released") == released
-  expect printed_rows(sections[1], "Reruns") == expected_reruns(lab, history.samples)
+  expect printed_rows(sections[1], "Reruns") == expected_reruns(lab, history)
   expect printed_rows(sections[2], "Collect again") == recollect
 }
 
@@ -375,22 +439,14 @@ fn audit(lab: Scenario, seed: Int) -> ignorable History {
   history
 }
 
-// The instrument that the desk last knew to have drawn from the sample.
-fn last_holder(sample: Sample) -> Int? {
-  sample.attempts
-    .filter(attempt => attempt.stage is not :offered)
-    .last()
-    .map(attempt => Int(attempt.instrument))
-}
-
 // When the desk would hear the closing control of a group that it offered now, at the latest.
 fn heard_by(lab: Scenario, now: Minute, index: Int, group_size: Int) -> Int {
   now + 2 * lab.network.max_delay + (group_size + 1) * lab.instruments[index].minutes
 }
 
-fn could_take(lab: Scenario, now: Minute, index: Int, sample: Sample) -> Bool {
+fn could_take(lab: Scenario, now: Minute, history: History, index: Int, sample: Sample) -> Bool {
   lab.samples[Int(sample.id)].arrives <= now
-    and last_holder(sample) != index
+    and last_holder(history, sample.attempts) != index
     and lab.instruments[index].ml <= sample.left_ml
     and heard_by(lab, now, index, 1) <= lab.samples[Int(sample.id)].deadline
 }
@@ -406,7 +462,8 @@ fn audit_new_offer(lab: Scenario, now: Minute, history: History, index: Int, off
   for ticket in offer.tickets {
     sample = samples[Int(ticket.sample)]
     expect ticket.finish_by + lab.network.max_delay == lab.samples[Int(sample.id)].deadline
-    expect lab.samples[Int(sample.id)].arrives <= now and last_holder(sample) != index
+    expect lab.samples[Int(sample.id)].arrives <= now
+      and last_holder(history, sample.attempts) != index
     expect sample.attempts.last() is some(last)
       and Int(last.instrument) == index
       and last.offered_at == now
@@ -416,7 +473,7 @@ fn audit_new_offer(lab: Scenario, now: Minute, history: History, index: Int, off
   last = offer.tickets[offer.tickets.size - 1].sample
   for sample in samples {
     is_waiting = sample.outcome is none and sample.attempts.all(each => each.doubt is not none)
-    if not (is_waiting and could_take(lab, now, index, sample)) { continue }
+    if not (is_waiting and could_take(lab, now, history, index, sample)) { continue }
     expect (lab.samples[Int(last)].deadline, Int(last))
       < (lab.samples[Int(sample.id)].deadline, Int(sample.id))
     expect deadlines.size == lab.instruments[index].group_size
@@ -462,8 +519,8 @@ fn audit_giving_up(lab: Scenario, now: Minute, history: History, sample: Sample,
   for index, setup in lab.instruments {
     expect draws(lab, history.logs[index], sample.id)
       .all(draw => draw.fate is :stretched | :failed | :restarted)
-    expect not could_take(lab, now, index, sample)
-    if last_holder(sample) == index { continue }
+    expect not could_take(lab, now, history, index, sample)
+    if last_holder(history, sample.attempts) == index { continue }
     has_other = true
     if setup.ml <= sample.left_ml { has_volume = true }
   }
@@ -472,9 +529,9 @@ fn audit_giving_up(lab: Scenario, now: Minute, history: History, sample: Sample,
 }
 
 // A sample without one is given up at once, so that there's as long as possible to collect another.
-fn has_a_chance(lab: Scenario, now: Minute, sample: Sample) -> Bool {
+fn has_a_chance(lab: Scenario, now: Minute, history: History, sample: Sample) -> Bool {
   for index in 0..lab.instruments.size {
-    if could_take(lab, now, index, sample) { return true }
+    if could_take(lab, now, history, index, sample) { return true }
   }
 
   sample.attempts.any(attempt => attempt.stage is not :closed)
@@ -492,7 +549,7 @@ fn audit_minute(lab: Scenario, now: Minute, before: [Sample], history: History) 
     match sample.outcome {
       none => {
         expect now < lab.samples[index].deadline
-        expect now < lab.samples[index].arrives or has_a_chance(lab, now, sample)
+        expect now < lab.samples[index].arrives or has_a_chance(lab, now, history, sample)
       }
       some(:released(at, _)) => expect at == now
       some(:recollect(at, why)) => {
@@ -538,11 +595,12 @@ fn audit_reasons(lab: Scenario, history: History, read_logs: [List<Entry>]) {
     name = lab.samples[Int(sample.id)].name
     for turn, row in rows_for(output, "Reruns", name) {
       reason = row[5].trim_suffix(unanswered_mark)
-      expect true_reasons(lab, read_logs, sample.id, sample.attempts[turn]).has(reason)
+      before = attempt_to_name(history, sample.attempts[..=turn]) else panic("a rerun of nothing")
+      expect true_reasons(lab, read_logs, sample.id, before).has(reason)
     }
 
     [row] = rows_for(output, "Collect again", name) else continue
-    last = sample.attempts.last() else continue
+    last = attempt_to_name(history, sample.attempts) else continue
     meter = lab.instruments[Int(last.instrument)].name
     reasons = true_reasons(lab, read_logs, sample.id, last)
     if row[4].contains("(") {
@@ -639,7 +697,10 @@ fn audit_as_it_runs(lab: Scenario, seed: Int) {
         }
         :offer(offer) => if first_offers.get((index, offer.entry_number)) is some(first) {
           expect offer.tickets == first.tickets.filter(ticket => offer.tickets.has(ticket))
-          expect offer.tickets.all(ticket => before.samples[Int(ticket.sample)].outcome is none)
+          for ticket in offer.tickets {
+            expect before.samples[Int(ticket.sample)].outcome is none
+            expect last_holder(history, history.samples[Int(ticket.sample)].attempts) != index
+          }
         } else {
           audit_new_offer(lab, now, history, index, offer)
           first_offers[(index, offer.entry_number)] = offer
@@ -672,6 +733,26 @@ test "any day passes both audits" (lab_seed: Int, network_seed: Int) {
 test "any day with pauses passes both audits" (lab_seed: Int, network_seed: Int) {
   audit_as_it_runs(some_paused_day(lab_seed), network_seed)
   audit(some_paused_day(lab_seed), network_seed)
+}
+
+test "any race passes both audits" (lab_seed: Int, network_seed: Int) {
+  audit_as_it_runs(some_race(lab_seed), network_seed)
+  audit(some_race(lab_seed), network_seed)
+}
+
+test "the generated races reach offers that are drawn out of order, and in the same minute" {
+  var out_of_order = 0, tied = 0
+  for seed in 0..1000 {
+    audit_as_it_runs(some_race(seed), seed)
+    history = audit(some_race(seed), seed)
+    for sample in history.samples {
+      minutes = sample.attempts.filter_map(attempt => known_draw(history, attempt))
+      if not minutes.is_sorted() { out_of_order += 1 }
+      if Set.of(minutes).size < minutes.size { tied += 1 }
+    }
+  }
+
+  expect out_of_order >= 10 and tied >= 10
 }
 
 // Audits 300 labs, and returns the kinds of doubt and the endings that they reach.

@@ -116,6 +116,26 @@ spec fn History.was_drawn(self, sample: SampleId, attempt: Attempt) -> Bool {
     and entry.shows_draw(sample)
 }
 
+// When an attempt was drawn, by the instrument's own log, if the desk has read its answer.
+spec fn History.known_draw(self, attempt: Attempt) -> Minute? {
+  if attempt.stage is :offered { return none }
+  (try (try @logs.get(Int(attempt.instrument))).get(attempt.entry_number)).at
+}
+
+// Each of this instrument's draws was followed by another instrument's, so it didn't have the
+// sample last. Of two draws in one minute, the later offer's counts.
+spec fn History.has_moved_on(self, attempts: [Attempt], instrument: InstrumentId) -> Bool {
+  every index, attempt in attempts {
+    if attempt.instrument == instrument and @known_draw(attempt) is some(minute) {
+      any other_index, other in attempts {
+        other.instrument != instrument
+          and @known_draw(other) is some(other_minute)
+          and (other_minute > minute or (other_minute == minute and other_index > index))
+      }
+    }
+  }
+}
+
 // What's really left of a sample. Every draw is charged, so its attempts include them all.
 spec fn History.ml_in_bottle(self, sample: Sample) -> Int {
   sample.collected_ml
@@ -175,6 +195,23 @@ pub fn run(scenario: Scenario, seed: Int) -> History {
 
   claim every sample in result.samples {
     keeps_policy(sample, policy_of(scenario), fleet_of(scenario))
+  }
+
+  // Rules 4 and 6, by the logs. No sample goes straight back to the instrument that drew from it
+  // last, or is given up early while any other has the volume and the time.
+  claim every sample in result.samples {
+    every index, attempt in sample.attempts {
+      result.has_moved_on(sample.attempts[..index], attempt.instrument)
+    }
+  }
+
+  claim every sample in result.samples {
+    every index, setup in scenario.instruments {
+      if sample.outcome is some(:recollect(at, _))
+          and at + 2 * scenario.network.max_delay + 2 * setup.minutes <= sample.deadline {
+        setup.ml > sample.left_ml or not result.has_moved_on(sample.attempts, InstrumentId(index))
+      }
+    }
   }
 
   // Rule 8: only an unanswered offer may not have been drawn, and the range allows for that.

@@ -7,9 +7,9 @@
 1. No result is released unless it was measured between two passing controls on the same instrument, with no missing entry and no restart between them.
 2. Every attempt takes its whole milliliters from the sample, once, and no sample gives more than it has.
 3. A failed control pulls back all the work since the last good one on that instrument, and nothing else.
-4. Reruns are offered in deadline order, to another instrument, and only to one that can finish in time.
+4. Reruns are offered in deadline order, and only to an instrument that can finish in time. No sample is offered to the one that drew from it last, as far as the desk has read.
 5. By its deadline, every sample is either released or listed to be collected again, and that answer never changes.
-6. Nobody is sent to collect a sample again before its deadline while an attempt is open, or another instrument could take it in time.
+6. Nobody is sent to collect a sample again before its deadline while an attempt is open, or any instrument but the one that drew from it last could take it in time.
 7. Wherever the report says why an attempt was pulled back, it names the failed control or restart that ended that attempt, if the desk has read it, and never one that didn't.
 8. What's really in a bottle when the run ends is the number printed, or lies within the range printed. A rerun that's listed without "(offer unanswered)" was really drawn.
 9. No result is released between controls that are more than `max_gap` apart, and no sample is drawn for a group that wouldn't fit.
@@ -28,7 +28,7 @@
 - Giving up goes by time and volume alone, so a sample can run out of time while it waits for a fresh control.
 - No instrument waits for a sample that's still to come, however urgent. From the minute it arrives, it's in the queue like any other.
 - A sample that arrives after its deadline is listed at its deadline as `not here by the deadline`, with all its volume. One that arrives in that very minute is here, and is given up for time or volume.
-- A rerun never goes straight back to the instrument that just had it, even once that instrument passes a control again. It may go back after another has had it. So a lab with one instrument reruns nothing.
+- A rerun never goes straight back to the instrument that drew from it last, even once that instrument passes a control again. It may go back once the desk has read of a later draw by another. So a lab with one instrument reruns nothing.
 - The deadline is for the release at the desk: the closing control has to reach it in or before that minute.
 - Reruns and first attempts share one queue by deadline, with ties in the order of the input. That holds under overload too, so the most urgent sample that can be met goes next, even alone.
 - "In time" allows `max_delay` for the offer and again for the report, and nothing for lost messages. A group is filled as far as its most urgent sample and `max_gap` allow, with no time to spare, so one failed control or lost message can cost that sample its deadline.

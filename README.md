@@ -40,7 +40,9 @@ In [examples/day.json](examples/day.json), bottles come in over eight hours, and
 Alder drifts while it's idle, and a fresh control catches that at minute 145. So "well 1", which has enough for one attempt, goes to Birch. Birch drifts in the middle of a group, and its two samples are rerun once Alder has passed again. The bottle from the farm would come at 420, after its deadline.
 
 ## Reading the report
-A rerun's `why` says why the attempt before it was pulled back, and a sample to collect again has the same in parentheses if its last attempt was pulled back. The reason is `failed control`, `restart`, `controls too far apart` or `report overdue`. The third means that both controls passed, but a pause left them more than `max_gap` apart. If the desk later reads that an overdue attempt ended in one of the first three, it gives both, as in `report overdue, then failed control`.
+A rerun's `from` and `why` name the attempt that was drawn last, of those offered before it, and say why it was pulled back. A sample to collect again has the same in parentheses for the last drawn of all, if that was pulled back. In both places, if the latest of those offers is unanswered, it's the one named. The reason is `failed control`, `restart`, `controls too far apart` or `report overdue`. The third means that both controls passed, but a pause left them more than `max_gap` apart. If the desk later reads that an overdue attempt ended in one of the first three, it gives both, as in `report overdue, then failed control`.
+
+A rerun never goes straight back to the instrument that had the sample last. That's the one that drew from it latest, by the logs that the desk has read, and of two draws in one minute, the later offer's counts. An overdue offer can be drawn after the rerun that replaced it, so two reruns in a row can both be from A to B.
 
 The run ends as soon as every sample has an outcome, and the report goes by all that the desk has read by then. A failed control that it hasn't read isn't shown, so `report overdue` alone doesn't mean that the instrument is sound.
 
@@ -86,19 +88,17 @@ The numbers are those of the rules in NOTES.md. The proofs hold for every scenar
 4. **Offers.**
    - Every offer is in deadline order. A new one has time for the whole group, its control and both messages, and passes over no more urgent sample that this instrument could take. A repeat of an unanswered offer isn't judged again.
    - An instrument that says it's ready gets an offer, unless it already has one, the desk is missing some of its log, or no waiting sample could go to it and fit in `max_gap`.
-   - A sample is rerun only once its earlier attempts are pulled back, and never on the instrument that had it last.
+   - A sample is rerun only once its earlier attempts are pulled back, and never on the instrument that drew from it last, by the minutes in the logs that the desk has read.
    - An instrument draws only what it's offered and can still finish, and only if its last control passed, with no restart since.
 5. **Outcomes.** Each of the scenario's samples is released or given up by its deadline, and no later minute changes that.
-6. **Giving up.** A sample is given up before its deadline only if no attempt is open, and every instrument but the one that had it last lacks the time or the volume.
+6. **Giving up.** A sample is given up before its deadline only if no attempt is open, and every instrument but the one that drew from it last lacks the time or the volume.
 7. **Reasons.** If the desk has read that an attempt ended in a failed control, a restart or controls too far apart, its reason says which, even if it was overdue first. It never names one of those otherwise.
 8. **What's in the bottle.** An attempt whose offer was answered was really drawn, by the instrument's own log. What's left after all the draws in the logs is within the sample's range, whose ends differ by just the milliliters of its unanswered offers.
 9. **The gap.** No result rests on controls that are more than `max_gap` apart, whatever the pauses. A group is offered and drawn only if it has time to close within `max_gap`, and an instrument says that it's ready only while one sample still fits.
 10. **Arrivals.** No sample is offered or drawn before it arrives. One that arrives after its deadline is given up at that deadline as not here, with nothing taken from it. No other is given up as not here, or before it arrives.
 11. **Pauses.** An instrument logs nothing in a paused minute. It logs a restart only after a power cut, and only a drift can fail a control. That it keeps its group through a pause, and finishes one minute later for each paused minute, is only tested.
 
-Two limits apply to several of these:
-- **Time** (4, 6 and 9) is judged as if each message took `max_delay`, and there were no pause or other fault. So a group that had time can still end too late, and a sample can be given up that quicker messages would have saved.
-- **Which instrument had a sample last** (4 and 6) goes by the order of the offers that were drawn. If an overdue offer is drawn after the rerun that replaced it, the sample can go straight back to that instrument, or be given up though the other could take it (see REVIEWS.md).
+Time (4, 6 and 9) is judged as if each message took `max_delay`, and there were no pause or other fault. So a group that had time can still end too late, and a sample can be given up that quicker messages would have saved.
 
 For the list of failed controls, it's proved that an instrument's `times` add up to the failed controls in the log that they're counted from, and that each `failed at` and `result` are those of a control that failed.
 
@@ -115,8 +115,8 @@ The desk stops the program if a log draws a sample that wasn't offered, closes a
 - The minute that an instrument's silence is counted from, how full a group is, how ties are broken, that a hopeless sample is given up at once, and which reason is given when several stop a sample.
 - The minute in which an idle instrument starts a fresh control.
 - Where a series of failed controls begins and ends, its other columns, and that the list stops where the desk's reading did.
-- The network's losses and delays, the reading and refusing of scenarios, and the four printed lists, with their reasons, ranges and marks.
+- The network's losses and delays, the reading and refusing of scenarios, and the four printed lists, with their reasons, ranges and marks, and which attempt a row names.
 
-src/audit.tests runs generated labs with every kind of fault, with and without arrivals, `max_gap` and pauses. It checks the eleven rules against the scenario and the instruments' own logs, minute by minute and at the end, and reads back every printed row.
+src/audit.tests runs generated labs with every kind of fault, with and without arrivals, `max_gap` and pauses, and labs in which an overdue offer or report races with its rerun. It checks the eleven rules against the scenario and the instruments' own logs, minute by minute and at the end, and reads back every printed row.
 
 A month in which 10,000 samples arrive one by one, on ten instruments, takes about 0.1 seconds, or about 2 if thousands are left waiting beside idle instruments (test/month.sh). If they're all there at once, 10,000 take about 0.2 seconds, and 100,000 take about 12. Waiting a million minutes for a deadline adds about a second, even with 20,000 samples (test/waiting.sh). It takes longer with thousands of faults, or if a huge `patience` keeps a very large offer repeating. Every control stays in its log, so a million minutes on ten instruments with a `max_gap` of 4 take about 260 MB.

@@ -33,11 +33,15 @@ pub spec fn is_borne_out(
     answer == log.size and attempt.stage is :offered and named_ending(attempt) is none
   } else if ending(log, answer) is some(end) {
     log[answer].shows_draw(sample)
+      and attempt.drawn_at == log[answer].at
       and attempt.stage is :closed
       and named_ending(attempt)
         == doubt_cast_by(opening_control(log[..answer], control), end, control)
   } else {
-    log[answer].shows_draw(sample) and attempt.stage is :drawn and named_ending(attempt) is none
+    log[answer].shows_draw(sample)
+      and attempt.drawn_at == log[answer].at
+      and attempt.stage is :drawn
+      and named_ending(attempt) is none
   }
 }
 
@@ -104,14 +108,18 @@ pub spec fn is_answered(
   before: Sample,
   after: Sample,
   instrument: InstrumentId,
-  was_drawn: Bool,
+  drawn_at: Minute?,
 ) -> Bool {
   open = open_index(before, instrument) else return false
   is_same_sample(before, after)
     and after.outcome == before.outcome
     and after.attempts
-      == if was_drawn {
-        before.attempts.with_item_at(open, Attempt { ..before.attempts[open], stage: :drawn })
+      == if drawn_at is not none {
+        before.attempts.with_item_at(open, Attempt {
+          ..before.attempts[open],
+          stage: :drawn,
+          drawn_at,
+        })
       } else {
         before.attempts.without(open)
       }
@@ -167,7 +175,7 @@ pub spec fn follows(
 ) -> Bool {
   instrument = entry.instrument
   if before.is_offered_to(instrument) {
-    is_answered(before, after, instrument, entry.shows_draw(before.id))
+    is_answered(before, after, instrument, entry.draw_minute(before.id))
   } else if not (before.is_open_on(instrument) and entry.ends_group()) {
     identical(after, before) and not entry.shows_draw(before.id)
   } else if doubt_cast_by(opening_control(log, control), entry, control) is some(doubt) {
@@ -212,8 +220,12 @@ pub spec fn is_after_reading(before: Sample, after: Sample, control: Control, no
         and cleared.bracket.control == control))
     and every attempt in after.attempts {
       any was in before.attempts {
-        attempt == Attempt { ..was, stage: attempt.stage, doubt: attempt.doubt }
-          and attempt.was_overdue() == was.was_overdue()
+        attempt == Attempt {
+          ..was,
+          stage: attempt.stage,
+          drawn_at: attempt.drawn_at,
+          doubt: attempt.doubt,
+        } and attempt.was_overdue() == was.was_overdue()
       }
     }
 }

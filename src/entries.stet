@@ -14,6 +14,10 @@ pub spec fn Entry.shows_draw(self, sample: SampleId) -> Bool {
   @event is :drew(samples) and samples.has(sample)
 }
 
+pub spec fn Entry.draw_minute(self, sample: SampleId) -> Minute? {
+  if @shows_draw(sample) { @at } else { none }
+}
+
 pub spec fn Entry.ends_group(self) -> Bool { @event is :control(_) | :restarted }
 
 pub spec fn Entry.is_in(self, log: [Entry]) -> Bool { log.get(@number) == self }

@@ -2,7 +2,7 @@
 import unicode
 import ./failures { Series, series_in }
 import ./lab { InstrumentId, Minute }
-import ./samples { Attempt, Doubt, Obstacle, Sample }
+import ./samples { Attempt, Doubt, Obstacle, Sample, last_drawn }
 import ./scenario { Scenario }
 import ./simulation { History }
 
@@ -70,6 +70,12 @@ pub fn outcomes(scenario: Scenario, samples: [Sample]) -> Text {
   sections.join("\n")
 }
 
+// Which of these attempts is given as a reason. An unanswered offer may have been drawn last.
+fn named_attempt(attempts: [Attempt]) -> Attempt? {
+  latest_offer = try attempts.last()
+  if latest_offer.stage is :offered { latest_offer } else { last_drawn(attempts) }
+}
+
 data Rerun { sample: read Sample, before: Attempt, attempt: Attempt }
 
 fn reruns(scenario: Scenario, samples: [Sample]) -> List<List<Text>> {
@@ -78,7 +84,7 @@ fn reruns(scenario: Scenario, samples: [Sample]) -> List<List<Text>> {
     for index in 1..sample.attempts.size {
       found.push(Rerun {
         sample,
-        before: sample.attempts[index - 1],
+        before: named_attempt(sample.attempts[..index]) else panic("an answered offer was drawn"),
         attempt: sample.attempts[index],
       })
     }
@@ -102,7 +108,7 @@ fn Rerun.row(self, scenario: Scenario) -> List<Text> {
 
 fn explain(scenario: Scenario, sample: Sample, obstacle: Obstacle) -> Text {
   reason = describe_obstacle(obstacle)
-  last = sample.attempts.last() else return reason
+  last = named_attempt(sample.attempts) else return reason
   doubt = last.doubt else return reason
   "{reason} ({describe_doubt(doubt)} on {instrument_name(scenario, last.instrument)})"
 }

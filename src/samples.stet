@@ -32,6 +32,7 @@ pub data Attempt {
   offered_at: Minute,
   ml: Positive,
   stage: Stage = :offered,
+  drawn_at: Minute? = none,  // The minute of that entry, once the desk has read it
   doubt: Doubt? = none,
 }
 
@@ -45,6 +46,50 @@ pub spec fn Attempt.was_overdue(self) -> Bool {
   @doubt is some(
     :silence | :silence_then_failed_control | :silence_then_restart | :silence_then_long_gap
   )
+}
+
+// Each of this instrument's draws was followed by another instrument's, so it didn't have the
+// sample last. Of two draws in one minute, the later offer's counts.
+pub spec fn has_moved_on(attempts: [Attempt], instrument: InstrumentId) -> Bool {
+  every index, attempt in attempts {
+    if attempt.instrument == instrument and attempt.drawn_at is some(minute) {
+      any other_index, other in attempts {
+        other.instrument != instrument
+          and other.drawn_at is some(other_minute)
+          and (other_minute > minute or (other_minute == minute and other_index > index))
+      }
+    }
+  }
+}
+
+// Attempts stand in the order of their offers, but an overdue offer can be drawn after its rerun.
+// An offer with no answer doesn't count, since it may yet be handed back.
+pub fn last_drawn(attempts: [Attempt]) -> Attempt? {
+  claim every instrument: InstrumentId {
+    has_moved_on(attempts, instrument) == (result?.instrument != instrument)
+  }
+
+  var last: Size? = none, latest: Minute = 0
+  for index, attempt in attempts {
+    invariant if last is some(at) {
+      at < index and attempts[at].drawn_at == latest
+    } else {
+      latest == 0
+    }
+
+    invariant every done in 0..index {
+      if attempts[done].drawn_at is some(minute) {
+        last is some(at) and (minute < latest or (minute == latest and done <= at))
+      }
+    }
+
+    if attempt.drawn_at is some(minute) and minute >= latest {
+      last = index
+      latest = minute
+    }
+  }
+
+  attempts[try last]
 }
 
 // Why a sample has to be collected again.
@@ -70,6 +115,9 @@ pub type Sample {
   claim @left_ml >= 0 and @left_ml == @collected_ml - @attempts.sum(attempt => attempt.ml)
   claim if @outcome is some(:released(at, cleared)) { cleared.sample == @id and at <= @deadline }
   claim if @outcome is some(:released(_, _)) { @attempts.any(attempt => attempt.stage is :closed) }
+  claim every attempt in @attempts {
+    if attempt.stage is :offered { attempt.drawn_at is none }
+  }
   claim are_reruns(@attempts)
   claim every method except [hand_back] { @left_ml <= old @left_ml }
   claim every method { old @outcome is none or identical(@outcome, old @outcome) }
@@ -81,18 +129,14 @@ pub type Sample {
   }
 
 // Each attempt was pulled back before the next began. An instrument gets a sample again only in a
-// later group, and once another instrument has drawn from it.
+// later group, and once another instrument has drawn from it since.
 spec fn are_reruns(attempts: [Attempt]) -> Bool {
   every later in 0..attempts.size {
-    every earlier in 0..later {
+    has_moved_on(attempts[..later], attempts[later].instrument) and every earlier in 0..later {
       attempts[earlier].doubt is not none
         and if attempts[earlier].instrument == attempts[later].instrument {
           attempts[earlier].stage is :closed
             and attempts[earlier].entry_number < attempts[later].entry_number
-            and any between in earlier + 1..later {
-              attempts[between].instrument != attempts[later].instrument
-                and attempts[between].stage is not :offered
-            }
         } else {
           true
         }
@@ -154,12 +198,6 @@ pub fn Sample.is_waiting(self) -> Bool {
   @outcome is none and @attempts.all(attempt => attempt.doubt is not none)
 }
 
-// An offer with no answer doesn't count, since it may yet be handed back.
-fn Sample.was_last_on(self, instrument: InstrumentId) -> Bool {
-  @attempts.last_where(attempt => attempt.stage is not :offered) is some(attempt)
-    and attempt.instrument == instrument
-}
-
 pub fn Sample.may_go_to(self, instrument: InstrumentId, ml: Positive) -> Bool {
   // No sample is overdrawn, or measured again while an attempt is trusted or once it has an
   // outcome.
@@ -167,10 +205,8 @@ pub fn Sample.may_go_to(self, instrument: InstrumentId, ml: Positive) -> Bool {
     ml <= @left_ml and @outcome is none and every attempt in @attempts { attempt.doubt is not none }
   }
 
-  // Nor does it go straight back to the instrument that drew from it.
-  claim if result and @attempts.last() is some(last) and last.stage is not :offered {
-    last.instrument != instrument
-  }
+  // Nor does it go straight back to the instrument that drew from it last.
+  claim if result { has_moved_on(@attempts, instrument) }
 
   // Nothing else keeps it from an instrument that hasn't had it.
   claim if ml <= @left_ml and @outcome is none {
@@ -181,16 +217,10 @@ pub fn Sample.may_go_to(self, instrument: InstrumentId, ml: Positive) -> Bool {
   claim if ml <= @left_ml
       and @outcome is none
       and @attempts.all(attempt => attempt.doubt is not none) {
-    result == every index, attempt in @attempts {
-      if attempt.instrument == instrument and attempt.stage is not :offered {
-        any later in index + 1..@attempts.size {
-          @attempts[later].instrument != instrument and @attempts[later].stage is not :offered
-        }
-      }
-    }
+    result == has_moved_on(@attempts, instrument)
   }
 
-  @is_waiting() and not @was_last_on(instrument) and ml <= @left_ml
+  @is_waiting() and last_drawn(@attempts)?.instrument != instrument and ml <= @left_ml
 }
 
 // The volume is subtracted as the offer is made, because the desk may never hear what became of it.
@@ -221,16 +251,19 @@ fn Sample.open_attempt(self, instrument: InstrumentId) -> Size {
     else panic("a sample in an instrument's group has an open attempt there")
 }
 
-pub fn Sample.confirm_draw(edit self, instrument: InstrumentId) {
-  claim is_answered(old self, self, instrument, was_drawn: true)
+pub fn Sample.confirm_draw(edit self, instrument: InstrumentId, drawn_at: Minute) {
+  proved require @is_offered_to(instrument)
+  claim is_answered(old self, self, instrument, drawn_at)
 
-  @attempts[@open_attempt(instrument)].stage = :drawn
+  edit attempt = @attempts[@open_attempt(instrument)]
+  attempt.stage = :drawn
+  attempt.drawn_at = drawn_at
 }
 
 // The instrument's log shows that it never drew from this sample, so that was no attempt.
 pub fn Sample.hand_back(edit self, instrument: InstrumentId) {
   proved require @is_offered_to(instrument)
-  claim is_answered(old self, self, instrument, was_drawn: false)
+  claim is_answered(old self, self, instrument, drawn_at: none)
 
   @left_ml += @attempts.remove(@open_attempt(instrument)).ml
 }
@@ -274,7 +307,7 @@ pub spec fn Sample.is_stopped_by(
   if now < @arrives { return false }
   if obstacle is :no_result { return now >= @deadline }
   @attempts.all(attempt => attempt.stage is :closed) and every index, capability in fleet {
-    (@attempts.last() is some(last) and last.instrument == InstrumentId(index))
+    not has_moved_on(@attempts, InstrumentId(index))
       or (obstacle is :too_little_left | :too_late and capability.ml > @left_ml)
       or (obstacle is :too_late and now + 2 * transit + 2 * capability.minutes > @deadline)
   }
@@ -321,9 +354,10 @@ fn Sample.prospect(self, now: Minute, fleet: [Capability], transit: Positive) ->
     return if now < @deadline { :safe_until(@deadline) } else { :stopped(:no_result) }
   }
 
+  last_holder = last_drawn(@attempts)?.instrument
   var closest = Obstacle.no_other_instrument
   for index, capability in fleet {
-    if @was_last_on(InstrumentId(index)) { continue }
+    if last_holder == InstrumentId(index) { continue }
     if capability.ml <= @left_ml {
       last_offer = capability.last_start(@deadline - transit) - transit
       if now <= last_offer { return :safe_until(last_offer + 1) }

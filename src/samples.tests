@@ -10,6 +10,7 @@ const fleet = [Capability { minutes: 5, ml: 10, group_size: 1 }; 2]
 fn tried_once(ml: Milliliters) -> Sample {
   var sample = Sample.new(SampleId(0), ml, deadline: 60)
   sample.begin_attempt(0, first, 1, 10)
+  sample.confirm_draw(first, 1)
   sample
 }
 
@@ -47,8 +48,22 @@ test "it may go back to an instrument only once another is known to have had it"
   sample.begin_attempt(20, second, 1, 10)
   sample.pull_back(second, :silence)
   expect not sample.may_go_to(first, 10)
-  sample.confirm_draw(second)
+  sample.confirm_draw(second, 21)
   expect sample.may_go_to(first, 10)
+}
+
+test "the later draw counts as the last, and of two in one minute, the later offer's" {
+  var sample = Sample.new(SampleId(0), 30, deadline: 60)
+  sample.begin_attempt(0, first, 1, 10)
+  sample.pull_back(first, :silence)
+  sample.begin_attempt(20, second, 1, 10)
+  sample.confirm_draw(second, 22)
+  sample.pull_back(second, :failed_control)
+  drawn_at: Minute = each(21, 22, 23)
+  sample.confirm_draw(first, drawn_at)
+  sample.pull_back(first, :failed_control)
+  expect sample.may_go_to(first, 10) == (drawn_at < 23)
+  expect sample.may_go_to(second, 10) == (drawn_at == 23)
 }
 
 test "a sample is given up as soon as no rerun is possible, with the reason" {

@@ -9,7 +9,7 @@ import ./instruments { Instrument, Specimen, are_groups_within_gap }
 import ./lab { Control, InstrumentId, Level, Minute, SampleId }
 import ./messages { Envelope, ToDesk, ToInstrument }
 import ./network { Network }
-import ./samples { Attempt, Sample, is_here_by }
+import ./samples { Attempt, Sample, has_moved_on, is_here_by }
 import ./scenario { InstrumentSetup, Scenario }
 
 // The desk's records at the end, and each instrument's own log, which the desk may not have heard.
@@ -122,20 +122,6 @@ spec fn History.known_draw(self, attempt: Attempt) -> Minute? {
   (try (try @logs.get(Int(attempt.instrument))).get(attempt.entry_number)).at
 }
 
-// Each of this instrument's draws was followed by another instrument's, so it didn't have the
-// sample last. Of two draws in one minute, the later offer's counts.
-spec fn History.has_moved_on(self, attempts: [Attempt], instrument: InstrumentId) -> Bool {
-  every index, attempt in attempts {
-    if attempt.instrument == instrument and @known_draw(attempt) is some(minute) {
-      any other_index, other in attempts {
-        other.instrument != instrument
-          and @known_draw(other) is some(other_minute)
-          and (other_minute > minute or (other_minute == minute and other_index > index))
-      }
-    }
-  }
-}
-
 // What's really left of a sample. Every draw is charged, so its attempts include them all.
 spec fn History.ml_in_bottle(self, sample: Sample) -> Int {
   sample.collected_ml
@@ -201,7 +187,8 @@ pub fn run(scenario: Scenario, seed: Int) -> History {
   // last, or is given up early while any other has the volume and the time.
   claim every sample in result.samples {
     every index, attempt in sample.attempts {
-      result.has_moved_on(sample.attempts[..index], attempt.instrument)
+      attempt.drawn_at == result.known_draw(attempt)
+        and has_moved_on(sample.attempts[..index], attempt.instrument)
     }
   }
 
@@ -209,7 +196,7 @@ pub fn run(scenario: Scenario, seed: Int) -> History {
     every index, setup in scenario.instruments {
       if sample.outcome is some(:recollect(at, _))
           and at + 2 * scenario.network.max_delay + 2 * setup.minutes <= sample.deadline {
-        setup.ml > sample.left_ml or not result.has_moved_on(sample.attempts, InstrumentId(index))
+        setup.ml > sample.left_ml or not has_moved_on(sample.attempts, InstrumentId(index))
       }
     }
   }

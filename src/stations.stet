@@ -279,7 +279,7 @@ fn Station.follow_offer(edit self, entry: Entry, edit samples: [Sample]) {
     (old self).held(),
     old samples,
     samples,
-    (was, sample) => is_answered(was, sample, entry.instrument, entry.shows_draw(was.id)),
+    (was, sample) => is_answered(was, sample, entry.instrument, entry.draw_minute(was.id)),
   )
 
   edit group = @group else panic("only an offer is answered")
@@ -293,12 +293,12 @@ fn Station.follow_offer(edit self, entry: Entry, edit samples: [Sample]) {
       group.samples[..done],
       old samples,
       samples,
-      (was, sample) => is_answered(was, sample, entry.instrument, entry.shows_draw(was.id)),
+      (was, sample) => is_answered(was, sample, entry.instrument, entry.draw_minute(was.id)),
     )
 
     edit sample = samples[Int(id)]
     if drawn.has(id) {
-      sample.confirm_draw(entry.instrument)
+      sample.confirm_draw(entry.instrument, entry.at)
     } else {
       sample.hand_back(entry.instrument)
     }

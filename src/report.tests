@@ -742,3 +742,53 @@ test "a sample to collect again names the attempt that was drawn last" with scen
     settings: `, "network": {"max_delay": 5}, "patience": 0`,
   )
 }
+
+test "of two results that are cleared in one minute, the first instrument's is released"
+    with scenarios {
+  expect_report(
+    instruments: [
+      `{"name": "A", "minutes": 3, "ml": 10, "group_size": 1, `
+        + `"outages": [{"from": 7, "until": 29}], `
+        + `"drifts": [{"from": 8, "until": 9, "bias": 0.9}]}`,
+      `{"name": "B", "minutes": 3, "ml": 10, "group_size": 1}`,
+    ],
+    samples: [`{"name": "tap", "ml": 50, "deadline": 500, "level": 2.5}`],
+    """
+      Released: 1
+      sample  result  instrument  controls at  minute  deadline  ml left
+      tap     3.400   A           3 and 11     30      500       30
+
+      Reruns: 1
+      sample  minute  deadline  from  to  why
+      tap     22      500       A     B   report overdue
+
+      Collect again: 0
+      """,
+    options: "--seed {each(1, 5)}",
+  )
+}
+
+test "the first instrument's result wins that tie even if it's the rerun's, and the slower"
+    with scenarios {
+  expect_report(
+    instruments: [
+      `{"name": "B", "minutes": 4, "ml": 10, "group_size": 1}`,
+      `{"name": "A", "minutes": 3, "ml": 10, "group_size": 1, `
+        + `"outages": [{"from": 7, "until": 31}], `
+        + `"drifts": [{"from": 8, "until": 9, "bias": 0.9}]}`,
+    ],
+    samples: [`{"name": "tap", "ml": 50, "deadline": 500, "level": 2.5}`],
+    """
+      Released: 1
+      sample  result  instrument  controls at  minute  deadline  ml left
+      tap     2.500   B           4 and 31     32      500       30
+
+      Reruns: 1
+      sample  minute  deadline  from  to  why
+      tap     22      500       A     B   report overdue
+
+      Collect again: 0
+      """,
+    options: "--seed {each(1, 5)}",
+  )
+}

@@ -537,7 +537,14 @@ fn has_a_chance(lab: Scenario, now: Minute, history: History, sample: Sample) ->
   sample.attempts.any(attempt => attempt.stage is not :closed)
 }
 
-// Rule 5. An outcome is dated the minute that it was reached in, and never changes.
+// The instruments whose logs clear the sample, as far as the desk has read them, in input order.
+fn cleared_by(lab: Scenario, history: History, sample: SampleId) -> List<Int> {
+  List
+    .filled_by(lab.instruments.size, index => index)
+    .filter(index => draws(lab, history.log_read(index), sample).any(draw => draw.fate is :passed))
+}
+
+// Rules 5 and 12. An outcome is dated the minute that it was reached in, and never changes.
 fn audit_minute(lab: Scenario, now: Minute, before: [Sample], history: History) {
   for index, sample in history.samples {
     if before[index].outcome is not none {
@@ -551,7 +558,10 @@ fn audit_minute(lab: Scenario, now: Minute, before: [Sample], history: History) 
         expect now < lab.samples[index].deadline
         expect now < lab.samples[index].arrives or has_a_chance(lab, now, history, sample)
       }
-      some(:released(at, _)) => expect at == now
+      some(:released(at, cleared)) => {
+        expect at == now
+        expect cleared_by(lab, history, sample.id)[0] == Int(cleared.bracket.closing().instrument)
+      }
       some(:recollect(at, why)) => {
         expect at == now
         audit_giving_up(lab, now, history, sample, why)
@@ -753,6 +763,52 @@ test "the generated races reach offers that are drawn out of order, and in the s
   }
 
   expect out_of_order >= 10 and tied >= 10
+}
+
+fn expect_no_luck(take lab: Scenario, one_seed: Int, other_seed: Int) {
+  lab.network = Conditions { duplicate_percent: lab.network.duplicate_percent }
+  reports = [one_seed, other_seed].map(seed => {
+    history = simulation.run(lab, seed)
+    report.outcomes(lab, history.samples) + report.failed_controls(lab, history)
+  })
+
+  expect reports[0] == reports[1]
+}
+
+test "with no loss and a `max_delay` of 1, the seed never changes the report" (
+  lab_seed: Int,
+  one_seed: Int,
+  other_seed: Int,
+) {
+  lab = each(some_lab(lab_seed), some_paused_day(lab_seed), some_race(lab_seed))
+  expect_no_luck(lab, one_seed, other_seed)
+}
+
+test "whenever a late report comes, a tie goes to the first instrument, and not by the seed" {
+  var ties_if_sound = 0, ties_if_delayed = 0
+  for seed in 0..30 {
+    var lab = some_race(seed)
+    for edit setup in lab.instruments {
+      setup = InstrumentSetup { ..setup, drifts: [], outages: [], pauses: [] }
+    }
+
+    if seed % 2 == 0 { lab.instruments.reverse() }
+    fastest = lab.instruments.find_min_by(setup => setup.minutes) else panic("no instruments")
+    delay = lab.network.max_delay
+    for until in 5 + delay..25 + 4 * delay {
+      lab.instruments[fastest].outages = [Period { from: 3 + delay, until }]
+      audit_as_it_runs(lab, seed)
+      expect_no_luck(lab, seed, until)
+
+      // A run ends with its last outcome, so a lone sample that's cleared twice had a tie.
+      history = simulation.run(lab, seed)
+      if lab.samples.size == 1 and cleared_by(lab, history, SampleId(0)).size > 1 {
+        if delay == 1 { ties_if_sound += 1 } else { ties_if_delayed += 1 }
+      }
+    }
+  }
+
+  expect ties_if_sound >= 3 and ties_if_delayed >= 3
 }
 
 // Audits 300 labs, and returns the kinds of doubt and the endings that they reach.

@@ -117,6 +117,7 @@ pub fn Desk.step(
   claim are_as_of(now, old @samples, @samples)
   claim @has_learned_only(old self, inbox) and @has_lost_nothing(old self, inbox)
   claim every index, sample in @samples { @doubts_the_overdue(now, (old @samples)[index], sample) }
+  claim every index, sample in @samples { takes_first_cleared((old @samples)[index], sample) }
 
   // Every offer that goes out is in order, and is fair unless it repeats an earlier one.
   claim every envelope in result {

@@ -36,6 +36,16 @@ pub spec fn are_as_of(now: Minute, before: [Sample], after: [Sample]) -> Bool {
   }
 }
 
+// Rule 12. Of the results that were cleared since `before`, no earlier instrument's was passed over.
+spec fn takes_first_cleared(before: Sample, after: Sample) -> Bool {
+  some(:released(_, cleared)) = after.outcome else return true
+  before.outcome is not none or every attempt in after.attempts {
+    if attempt.has_passed() and not before.attempts.has(attempt) {
+      Int(cleared.bracket.closing().instrument) <= Int(attempt.instrument)
+    }
+  }
+}
+
 pub spec fn Desk.has_not_begun(self) -> Bool {
   every station in @stations { station.journal.next_number == 0 and station.group is none }
 }

@@ -15,6 +15,7 @@
 9. No result is released between controls that are more than `max_gap` apart, and no sample is drawn for a group that wouldn't fit.
 10. No sample is offered or drawn before it arrives. Nor is it given up, unless its deadline comes first.
 11. A pause is never reported as a restart or a failed control, and never makes an instrument lose or draw again what it has drawn. Whether the results are released is still up to rule 9.
+12. Of the results that the desk clears for a sample in one minute, the one released is from the instrument that comes first in the input. With no loss and a `max_delay` of 1, the seed never changes the report.
 
 ## Other rules
 - All nodes share one clock. The desk never fails, and instruments don't lie in their logs. If a log ever drew what wasn't offered or skipped a reading, the program would stop.

@@ -6,7 +6,7 @@ A simulation of a drinking water lab. Instruments measure samples in groups, wit
     tmp/main examples/morning.json
     tmp/main examples/morning.json --seed 7
 
-The first run prints [examples/morning.txt](examples/morning.txt). The seed chooses which messages are lost, repeated and delayed, and the same seed gives the same run. Give `-` as the file to read standard input. The exit code is 0 for a finished run, even if samples must be collected again, 1 for a mistake in the scenario, 2 for a wrong command line or a file that can't be read, and 3 if the output was lost.
+The first run prints [examples/morning.txt](examples/morning.txt). The seed chooses which messages are lost, repeated and delayed, and the same seed gives the same run. With no loss and a `max_delay` of 1, every seed gives the same report. Give `-` as the file to read standard input. The exit code is 0 for a finished run, even if samples must be collected again, 1 for a mistake in the scenario, 2 for a wrong command line or a file that can't be read, and 3 if the output was lost.
 
 ## A whole day
 In [examples/day.json](examples/day.json), bottles come in over eight hours, and the controls around a result may be at most 45 minutes apart.
@@ -97,6 +97,7 @@ The numbers are those of the rules in NOTES.md. The proofs hold for every scenar
 9. **The gap.** No result rests on controls that are more than `max_gap` apart, whatever the pauses. A group is offered and drawn only if it has time to close within `max_gap`, and an instrument says that it's ready only while one sample still fits.
 10. **Arrivals.** No sample is offered or drawn before it arrives. One that arrives after its deadline is given up at that deadline as not here, with nothing taken from it. No other is given up as not here, or before it arrives.
 11. **Pauses.** An instrument logs nothing in a paused minute. It logs a restart only after a power cut, and only a drift can fail a control. That it keeps its group through a pause, and finishes one minute later for each paused minute, is only tested.
+12. **Ties.** If the desk clears several results for a sample in one minute, the one that it releases is from the instrument that comes first in the input. That the seed never changes the report on a sound network is only tested.
 
 Time (4, 6 and 9) is judged as if each message took `max_delay`, and there were no pause or other fault. So a group that had time can still end too late, and a sample can be given up that quicker messages would have saved.
 
@@ -112,11 +113,11 @@ The desk stops the program if a log draws a sample that wasn't offered, closes a
 - Working out from the scenario which minutes are paused, which have power and what their drift is.
 - That a paused instrument sends and hears nothing, and that only a pause leaves a group's controls too far apart.
 - That entries and offers get through and are acknowledged, so that samples do get released when there's time and volume.
-- The minute that an instrument's silence is counted from, how full a group is, how ties are broken, that a hopeless sample is given up at once, and which reason is given when several stop a sample.
+- The minute that an instrument's silence is counted from, how full a group is, how ties between offers are broken, that a hopeless sample is given up at once, and which reason is given when several stop a sample.
 - The minute in which an idle instrument starts a fresh control.
 - Where a series of failed controls begins and ends, its other columns, and that the list stops where the desk's reading did.
 - The network's losses and delays, the reading and refusing of scenarios, and the four printed lists, with their reasons, ranges and marks, and which attempt a row names.
 
-src/audit.tests runs generated labs with every kind of fault, with and without arrivals, `max_gap` and pauses, and labs in which an overdue offer or report races with its rerun. It checks the eleven rules against the scenario and the instruments' own logs, minute by minute and at the end, and reads back every printed row.
+src/audit.tests runs generated labs with every kind of fault, with and without arrivals, `max_gap` and pauses, and labs in which an overdue offer or report races with its rerun. It checks the twelve rules against the scenario and the instruments' own logs, minute by minute and at the end, and reads back every printed row.
 
 A month in which 10,000 samples arrive one by one, on ten instruments, takes about 0.1 seconds, or about 2 if thousands are left waiting beside idle instruments (test/month.sh). If they're all there at once, 10,000 take about 0.2 seconds, and 100,000 take about 12. Waiting a million minutes for a deadline adds about a second, even with 20,000 samples (test/waiting.sh). It takes longer with thousands of faults, or if a huge `patience` keeps a very large offer repeating. Every control stays in its log, so a million minutes on ten instruments with a `max_gap` of 4 take about 260 MB.

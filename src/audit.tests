@@ -793,10 +793,12 @@ test "whenever a late report comes, a tie goes to the first instrument, and not 
     }
 
     if seed % 2 == 0 { lab.instruments.reverse() }
-    fastest = lab.instruments.find_min_by(setup => setup.minutes) else panic("no instruments")
+    undisturbed = simulation.run(lab, seed)
+    first = undisturbed.samples[0].attempts.first() else continue
+    drawn_at = known_draw(undisturbed, first) else continue
     delay = lab.network.max_delay
-    for until in 5 + delay..25 + 4 * delay {
-      lab.instruments[fastest].outages = [Period { from: 3 + delay, until }]
+    for until in drawn_at + 2..drawn_at + 20 + 4 * delay {
+      lab.instruments[Int(first.instrument)].outages = [Period { from: drawn_at + 1, until }]
       audit_as_it_runs(lab, seed)
       expect_no_luck(lab, seed, until)
 

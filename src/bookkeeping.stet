@@ -209,7 +209,8 @@ pub spec fn is_same_elsewhere(before: Sample, after: Sample, instrument: Instrum
     })
 }
 
-// Reading a log begins no attempt, calls none overdue, and reaches no outcome but a release.
+// Reading a log begins no attempt, calls none overdue, and reaches no outcome but a release. A
+// result that it clears in time leaves the sample with an outcome.
 pub spec fn is_after_reading(before: Sample, after: Sample, control: Control, now: Minute) -> Bool {
   if before.attempts.all(attempt => attempt.stage is :closed) { return identical(after, before) }
   is_same_sample(before, after)
@@ -218,6 +219,9 @@ pub spec fn is_after_reading(before: Sample, after: Sample, control: Control, no
         and after.outcome is some(:released(at, cleared))
         and at == now
         and cleared.bracket.control == control))
+    and (after.outcome is not none or now > before.deadline or every attempt in after.attempts {
+      if attempt.has_passed() { before.attempts.has(attempt) }
+    })
     and every attempt in after.attempts {
       any was in before.attempts {
         attempt == Attempt {

@@ -2,7 +2,7 @@
 // what's released, rerun or collected again. It knows only what its messages tell it.
 part desk_terms
 
-import ./bookkeeping { is_after_reading, is_same_sample }
+import ./bookkeeping { is_after_reading, is_same_elsewhere, is_same_sample }
 import ./entries { Entry, opening_control }
 import ./groups { Capability, Ticket }
 import ./intake { Intake }
@@ -144,9 +144,12 @@ pub fn Desk.step(
     outbox.push(Envelope { instrument, message: :acknowledge(next_number) })
   }
 
+  prove every index, sample in @samples { is_no_more_overdue((old @samples)[index], sample) }
   @pull_back_from_silent(now)
+  prove every index, sample in @samples { takes_first_cleared((old @samples)[index], sample) }
   prove every index, sample in @samples { @doubts_the_overdue(now, (old @samples)[index], sample) }
   @make_offers(now, inbox)
+  prove every index, sample in @samples { takes_first_cleared((old @samples)[index], sample) }
   outbox.append(@open_offers())
   @review_samples(now)
   outbox
@@ -159,7 +162,7 @@ fn Desk.take_in(edit self, now: Minute) {
   if @intake.advance(now) { @lull = Lull {} }
 }
 
-// Returns the instruments that sent entries.
+// Returns the instruments that sent entries, in the order in which they were heard from.
 fn Desk.read_entries(edit self, now: Minute, inbox: [Envelope<ToDesk>]) -> Set<InstrumentId> {
   claim every index, sample in @samples {
     is_after_reading((old @samples)[index], sample, @policy.control, now)
@@ -168,16 +171,32 @@ fn Desk.read_entries(edit self, now: Minute, inbox: [Envelope<ToDesk>]) -> Set<I
   claim every index, station in @stations { station.is_later_than((old @stations)[index]) }
 
   claim @has_learned_only(old self, inbox) and @has_lost_nothing(old self, inbox)
+  claim every index, sample in @samples { takes_first_cleared((old @samples)[index], sample) }
 
-  var senders = Set<InstrumentId>()
-  for done, envelope in inbox {
-    invariant @has_lost_nothing(old self, inbox[..done])
+  var arrivals =
+    inbox.filter_map(envelope => if envelope.message is :entry(entry) { some(entry) } else { none })
+  senders = Set.of(arrivals.map(entry => entry.instrument))
+
+  // The first result to be cleared stands, so the network mustn't choose whose log is read first.
+  arrivals.sort_by_int(entry => Int(entry.instrument))
+  for done, arrived in arrivals {
+    invariant @has_lost_nothing(old self, []) and every entry in arrivals[..done] {
+      @stations.get(Int(entry.instrument)) is some(station)
+        and station.journal.has_number(entry.number)
+    }
+
     invariant every index, sample in @samples {
       is_after_reading((old @samples)[index], sample, @policy.control, now)
     }
 
-    :entry(arrived) = envelope.message else continue
-    senders.add(arrived.instrument)
+    invariant every index, sample in @samples { takes_first_cleared((old @samples)[index], sample) }
+
+    invariant every index, sample in @samples {
+      if (old @samples)[index].outcome is none and sample.outcome is some(:released(_, cleared)) {
+        done > 0 and Int(cleared.bracket.closing().instrument) <= Int(arrivals[done - 1].instrument)
+      }
+    }
+
     @read_entry(now, arrived)
   }
 
@@ -190,6 +209,14 @@ fn Desk.read_entry(edit self, now: Minute, arrived: Entry) {
   }
 
   claim every index, station in @stations { station.is_later_than((old @stations)[index]) }
+  claim every index, sample in @samples {
+    is_same_elsewhere((old @samples)[index], sample, arrived.instrument)
+      and if (old @samples)[index].outcome is none
+          and sample.outcome is some(:released(_, cleared)) {
+            cleared.bracket.closing().instrument == arrived.instrument
+          }
+  }
+
   claim every entry: Entry {
     if @knows(entry) { entry == arrived or (old self).knows(entry) }
   }
@@ -418,13 +445,14 @@ fn Desk.offer_of(self, group: Group, instrument: InstrumentId) -> Offer {
 fn Desk.review_samples(edit self, now: Minute) {
   proved require @minute() == now
   claim identical(@stations, old @stations) and has_no_more_waiting(old @samples, @samples)
-  claim are_as_of(now, old @samples, @samples)
+  claim are_as_of(now, old @samples, @samples) and releases_no_more(old @samples, @samples)
   claim every index, sample in @samples { sample.attempts == (old @samples)[index].attempts }
 
   if now < (@lull.next_review else return) { return }
   var earliest: Int? = none, unfinished = List<SampleId>()
   for done, id in @intake.current {
     invariant has_no_more_waiting(old @samples, @samples)
+      and releases_no_more(old @samples, @samples)
     invariant every each in unfinished { @intake.current.has(each) }
     invariant every index, sample in @samples {
       if sample.outcome is some(outcome) {

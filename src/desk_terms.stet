@@ -36,7 +36,26 @@ pub spec fn are_as_of(now: Minute, before: [Sample], after: [Sample]) -> Bool {
   }
 }
 
-// Rule 12. Of the results that were cleared since `before`, no earlier instrument's was passed over.
+// Every result that's released was already released in `before`.
+spec fn releases_no_more(before: [Sample], after: [Sample]) -> Bool {
+  after.size == before.size and every index, sample in after {
+    if sample.outcome is some(:released(_, _)) { identical(sample.outcome, before[index].outcome) }
+  }
+}
+
+// Each attempt that has been overdue already had been in `before`.
+spec fn is_no_more_overdue(before: Sample, after: Sample) -> Bool {
+  every attempt in after.attempts {
+    not attempt.was_overdue() or any was in before.attempts {
+      was.instrument == attempt.instrument
+        and was.entry_number == attempt.entry_number
+        and was.was_overdue()
+    }
+  }
+}
+
+// Rule 12. Of the results that were cleared since `before`, no earlier instrument's was passed
+// over.
 spec fn takes_first_cleared(before: Sample, after: Sample) -> Bool {
   some(:released(_, cleared)) = after.outcome else return true
   before.outcome is not none or every attempt in after.attempts {
@@ -263,6 +282,7 @@ spec fn Desk.has_only_offered(self, now: Minute, before: Desk) -> Bool {
       sample.outcome == before.samples[index].outcome and every attempt in sample.attempts {
         before.samples[index].attempts.has(attempt)
           or (attempt.doubt is none
+            and attempt.stage is :offered
             and before.stations.get(Int(attempt.instrument)) is some(was)
             and was.group is none)
       }

@@ -49,7 +49,9 @@ pub spec fn Attempt.was_overdue(self) -> Bool {
 }
 
 // The desk has read that its group ended well, whether or not its result was the one released.
-pub spec fn Attempt.has_passed(self) -> Bool { @stage is :closed and @doubt is none | some(:silence) }
+pub spec fn Attempt.has_passed(self) -> Bool {
+  @stage is :closed and @doubt is none | some(:silence)
+}
 
 // Each of this instrument's draws was followed by another instrument's, so it didn't have the
 // sample last. Of two draws in one minute, the later offer's counts.

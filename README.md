@@ -77,7 +77,7 @@ A measurement that's under way ends one minute later for each paused minute, and
 - **The desk** (src/desk.stet) reads each log strictly in order (src/journal.stet), and follows it for the samples that are out at that instrument (src/stations.stet). A passing control releases the group before it. A failed control, a restart, a control that comes after `max_gap` or a long silence pulls that group back, to be offered elsewhere by deadline. It looks at a sample only from the minute that it arrives, or from its deadline if that's sooner (src/intake.stet).
 - **An offer** names the log entry that has to answer it (src/messages.stet), so a repeated or stale one draws nothing. The desk subtracts the volume when it offers a sample, and gives it back only if that entry shows no draw.
 
-src/simulation.stet runs them, and is the only part that sees the faults and the true levels. The list of failed controls is made at the end, from as much of each log as the desk has read (src/failures.stet).
+src/simulation.stet runs them, and plays the world around them, so no node sees the faults (src/faults.stet) or the true levels. The list of failed controls is made at the end, from as much of each log as the desk has read (src/failures.stet).
 
 ## What's proved
 The numbers are those of the rules in NOTES.md. The proofs hold for every scenario and seed, in runs that finish. They stop at the desk's records and the instruments' logs, before anything is printed.
@@ -96,7 +96,7 @@ The numbers are those of the rules in NOTES.md. The proofs hold for every scenar
 8. **What's in the bottle.** An attempt whose offer was answered was really drawn, by the instrument's own log. What's left after all the draws in the logs is within the sample's range, whose ends differ by just the milliliters of its unanswered offers.
 9. **The gap.** No result rests on controls that are more than `max_gap` apart, whatever the pauses. A group is offered and drawn only if it has time to close within `max_gap`, and an instrument says that it's ready only while one sample still fits.
 10. **Arrivals.** No sample is offered or drawn before it arrives. One that arrives after its deadline is given up at that deadline as not here, with nothing taken from it. No other is given up as not here, or before it arrives.
-11. **Pauses.** An instrument logs nothing in a paused minute. It logs a restart only after a power cut, and only a drift can fail a control. That it keeps its group through a pause, and finishes one minute later for each paused minute, is only tested.
+11. **Pauses.** An instrument logs nothing in a paused minute. It logs a restart only after a power cut, and only a drift can fail a control. That goes by the scenario's own faults, however they overlap or are ordered. That it keeps its group through a pause, and finishes one minute later for each paused minute, is only tested.
 12. **Ties.** If the desk clears several results for a sample in one minute, the one that it releases is from the instrument that comes first in the input. That the seed never changes the report on a sound network is only tested.
 
 Time (4, 6 and 9) is judged as if each message took `max_delay`, and there were no pause or other fault. So a group that had time can still end too late, and a sample can be given up that quicker messages would have saved.
@@ -110,8 +110,7 @@ The desk stops the program if a log draws a sample that wasn't offered, closes a
 
 ## What's only tested
 - That the logs say what happened in the lab: a power cut is logged as a restart, a sample's reading is its true level plus any drift, and measurements take as long as they should.
-- Working out from the scenario which minutes are paused, which have power and what their drift is.
-- That a paused instrument sends and hears nothing, and that only a pause leaves a group's controls too far apart.
+- That an instrument stops in a power cut, that an outage loses its messages, that a paused one sends and hears nothing, and that only a pause leaves a group's controls too far apart.
 - That entries and offers get through and are acknowledged, so that samples do get released when there's time and volume.
 - The minute that an instrument's silence is counted from, how full a group is, how ties between offers are broken, that a hopeless sample is given up at once, and which reason is given when several stop a sample.
 - The minute in which an idle instrument starts a fresh control.
@@ -120,4 +119,4 @@ The desk stops the program if a log draws a sample that wasn't offered, closes a
 
 src/audit.tests runs generated labs with every kind of fault, with and without arrivals, `max_gap` and pauses, and labs in which an overdue offer or report races with its rerun. It checks the twelve rules against the scenario and the instruments' own logs, minute by minute and at the end, and reads back every printed row.
 
-A month in which 10,000 samples arrive one by one, on ten instruments, takes about 0.1 seconds, or about 2 if thousands are left waiting beside idle instruments (test/month.sh). If they're all there at once, 10,000 take about 0.2 seconds, and 100,000 take about 12. Waiting a million minutes for a deadline adds about a second, even with 20,000 samples (test/waiting.sh). It takes longer with thousands of faults, or if a huge `patience` keeps a very large offer repeating. Every control stays in its log, so a million minutes on ten instruments with a `max_gap` of 4 take about 260 MB.
+A month in which 10,000 samples arrive one by one, on ten instruments, takes about 0.1 seconds, or about 2 if thousands are left waiting beside idle instruments (test/month.sh). If they're all there at once, 10,000 take about 0.2 seconds, and 100,000 take about 12. Waiting a million minutes for a deadline adds about a second, even with 20,000 samples (test/waiting.sh). A year with hourly faults on ten instruments takes about a second, and the time grows in step with the days, even if the faults overlap or are out of order (test/year.sh). It takes longer if a huge `patience` keeps a very large offer repeating, or if a sample is large enough to be rerun thousands of times: ten that are each rerun every hour for a year take about 11 seconds. Every control stays in its log, so a million minutes on ten instruments with a `max_gap` of 4 take about 260 MB.

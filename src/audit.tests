@@ -124,6 +124,12 @@ fn is_in(periods: [Period], minute: Int) -> Bool {
   periods.any(period => period.from <= minute < (period.until else (minute + 1)))
 }
 
+fn bias(setup: InstrumentSetup, minute: Int) -> Level {
+  setup.drifts
+    .filter(drift => is_in([Period { from: drift.from, until: drift.until }], minute))
+    .sum(drift => drift.bias)
+}
+
 // The minutes from `first` to `last` in which the instrument has power and isn't paused.
 fn working_minutes(setup: InstrumentSetup, first: Int, last: Int) -> List<Int> {
   List
@@ -206,10 +212,10 @@ fn audit_outcome(lab: Scenario, history: History, sample: Sample) {
       expect draws(lab, history.logs[index], sample.id)
         .any(draw => draw.fate is :passed and draw.entries == cleared.bracket.entries)
       expect not setup.power_cuts.any(cut => opened <= cut.from <= closed)
-      expect setup.bias(opened).abs() <= 1 and setup.bias(closed).abs() <= 1
+      expect bias(setup, opened).abs() <= 1 and bias(setup, closed).abs() <= 1
       expect cleared.bracket.entries.any(
         entry => entry.event == :reading(sample.id, cleared.level)
-          and cleared.level == given.level + setup.bias(entry.at)
+          and cleared.level == given.level + bias(setup, entry.at)
       )
     }
   }
@@ -322,9 +328,9 @@ fn audit_work(lab: Scenario, setup: InstrumentSetup, log: [Entry]) {
         rack = group
       }
       :reading(id, level) => {
-        expect rack.remove(0) == id and level == lab.samples[Int(id)].level + setup.bias(entry.at)
+        expect rack.remove(0) == id and level == lab.samples[Int(id)].level + bias(setup, entry.at)
       }
-      :control(level) => expect rack.is_empty() and level == 10 + setup.bias(entry.at)
+      :control(level) => expect rack.is_empty() and level == 10 + bias(setup, entry.at)
     }
 
     is_idle = is_good(entry) or entry.event == :drew([])

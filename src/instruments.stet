@@ -124,6 +124,8 @@ pub fn Instrument.step(
   if @busy_until is some(end) and end <= now { @finish_measuring(now, measure) }
   @keep_control_fresh(now)
   for message in inbox {
+    invariant @busy_until is not none or @capability.has_room(now, @close_by)
+
     match message {
       :offer(offer) => @consider(now, offer)
       :acknowledge(next_number) => @acknowledged = max(@acknowledged, next_number)
@@ -188,6 +190,8 @@ fn Instrument.write(edit self, now: Minute, take event: Event) {
 }
 
 fn Instrument.outbox(edit self) -> List<ToDesk> {
+  claim if result.any(message => message is :ready(_)) { @busy_until is none }
+
   repeated = @log[@acknowledged..@sent].first_items(resend_window)
   var outbox = repeated.map(entry => ToDesk.entry(entry))
   for entry in @log[@sent..] { outbox.push(:entry(entry)) }

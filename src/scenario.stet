@@ -17,7 +17,7 @@ pub data Drift { from: Minute, until: Minute? = none, bias: Bias }
 
 fn ends_after(from: Minute, until: Minute?) -> Bool { (until else return true) > from }
 
-fn is_during(now: Minute, from: Minute, until: Minute?) -> Bool {
+spec fn is_during(now: Minute, from: Minute, until: Minute?) -> Bool {
   from <= now and ends_after(now, until)
 }
 
@@ -103,38 +103,27 @@ pub fn InstrumentSetup.capability(self) -> Capability {
   Capability { minutes: @minutes, ml: @ml, group_size: @group_size }
 }
 
-pub fn InstrumentSetup.has_power(self, now: Minute) -> Bool {
+// What the faults mean, in the words that claims use. A run follows them in faults.stet.
+pub spec fn InstrumentSetup.has_power(self, now: Minute) -> Bool {
   not @power_cuts.any(cut => is_during(now, cut.from, cut.until))
 }
 
-pub fn InstrumentSetup.is_paused(self, now: Minute) -> Bool {
+pub spec fn InstrumentSetup.is_paused(self, now: Minute) -> Bool {
   @pauses.any(pause => is_during(now, pause.from, pause.until))
 }
 
 // It has been without power since the last minute in which it worked.
-pub fn InstrumentSetup.needs_restart(self, now: Minute) -> Bool {
-  claim result == any cut in 0..now {
+pub spec fn InstrumentSetup.needs_restart(self, now: Minute) -> Bool {
+  any cut in 0..now {
     not @has_power(cut) and every minute in cut + 1..now { @is_paused(minute) }
   }
-
-  for minute in reverse 0..now {
-    if not @has_power(minute) { return true }
-    if not @is_paused(minute) { return false }
-  }
-
-  false
 }
 
-pub fn InstrumentSetup.is_reachable(self, now: Minute) -> Bool {
+pub spec fn InstrumentSetup.is_reachable(self, now: Minute) -> Bool {
   not @outages.any(outage => is_during(now, outage.from, outage.until))
 }
 
-// Drifts that overlap add up.
-pub fn InstrumentSetup.bias(self, now: Minute) -> Level {
-  var total: Level = 0
-  for drift in @drifts {
-    if is_during(now, drift.from, drift.until) { total += drift.bias }
-  }
-
-  total
+// In thousandths. Drifts that overlap add up.
+pub spec fn InstrumentSetup.bias_units(self, now: Minute) -> Int {
+  @drifts.sum(drift => if is_during(now, drift.from, drift.until) { drift.bias.units } else { 0 })
 }

@@ -4,6 +4,7 @@ import random
 import ./bookkeeping { matches_log }
 import ./desk { Desk, Policy, are_as_of, keeps_policy }
 import ./entries { Entry }
+import ./faults { Faults }
 import ./groups { Capability }
 import ./instruments { Instrument, Specimen, are_groups_within_gap }
 import ./lab { Control, InstrumentId, Level, Minute, SampleId }
@@ -21,6 +22,7 @@ pub fn History.log_read(self, index: Int) -> [Entry] { @logs[index][..@read_coun
 pub type World {
   desk: Desk,
   instruments: List<Instrument>,
+  faults: List<Faults>,
   to_desk: Network<Envelope<ToDesk>>,
   to_instruments: Network<Envelope<ToInstrument>>,
 }
@@ -134,10 +136,19 @@ spec fn is_true_to_faults(log: [Entry], setup: InstrumentSetup, control: Control
   every entry in log {
     not setup.is_paused(entry.at) and match entry.event {
       :restarted => setup.needs_restart(entry.at)
-      :control(level) => level == control.known + setup.bias(entry.at)
+      :control(level) => level.units == control.known.units + setup.bias_units(entry.at)
       :drew(_) | :reading(_, _) => true
     }
   }
+}
+
+spec fn World.is_true_to(self, scenario: Scenario) -> Bool {
+  are_true_to_faults(@instruments, scenario) and are_faults_of(@faults, scenario)
+}
+
+spec fn are_faults_of(faults: [Faults], scenario: Scenario) -> Bool {
+  faults.size == scenario.instruments.size
+    and every index, each in faults { each.are_those_of(scenario.instruments[index]) }
 }
 
 spec fn are_true_to_faults(instruments: [Instrument], scenario: Scenario) -> Bool {
@@ -237,7 +248,7 @@ pub fn run(scenario: Scenario, seed: Int) -> History {
 
   var world = World.new(scenario, seed), now: Minute = 0
   loop {
-    invariant are_true_to_faults(world.instruments, scenario)
+    invariant world.is_true_to(scenario)
     invariant world.desk.minute() <= now
     invariant every sample in world.desk.samples {
       if sample.outcome is some(outcome) {
@@ -259,7 +270,7 @@ pub fn World.new(scenario: Scenario, seed: Int) -> World {
   claim result.desk.policy == policy_of(scenario) and result.desk.fleet == fleet_of(scenario)
   claim are_from(scenario, result.desk.samples) and result.desk.minute() == 0
   claim every sample in result.desk.samples { sample.outcome is none }
-  claim are_true_to_faults(result.instruments, scenario)
+  claim result.is_true_to(scenario)
 
   control = scenario.control
   fleet = scenario.instruments.map(setup => setup.capability())
@@ -272,6 +283,7 @@ pub fn World.new(scenario: Scenario, seed: Int) -> World {
       fleet.size,
       index => Instrument.new(InstrumentId(index), fleet[index], control),
     ),
+    faults: scenario.instruments.map(setup => Faults.new(setup)),
     to_desk: Network.new<Envelope<ToDesk>>(scenario.network, random.stream(seed, 0)),
     to_instruments: Network.new<Envelope<ToInstrument>>(scenario.network, random.stream(seed, 1)),
   }
@@ -308,20 +320,17 @@ pub fn World.step(
   claim @desk.minute() == now
   claim @desk.policy == old @desk.policy and @desk.fleet == old @desk.fleet
   claim are_as_of(now, old @desk.samples, @desk.samples)
-  claim if are_true_to_faults(old @instruments, scenario) {
-    are_true_to_faults(@instruments, scenario)
-  }
+  claim if (old self).is_true_to(scenario) { @is_true_to(scenario) }
 
+  for edit faults in @faults { faults.advance(now) }
   @step_instruments(scenario, now)
-  @step_desk(scenario, now)
+  @step_desk(now)
 }
 
 fn World.step_instruments(edit self, scenario: Scenario, now: Minute) {
-  proved require now >= @desk.minute()
+  proved require now >= @desk.minute() and every faults in @faults { faults.minute == now }
   claim identical(@desk, old @desk)
-  claim if are_true_to_faults(old @instruments, scenario) {
-    are_true_to_faults(@instruments, scenario)
-  }
+  claim if (old self).is_true_to(scenario) { @is_true_to(scenario) }
 
   var inboxes = List.filled(@instruments.size, List<ToInstrument>())
   for envelope in take @to_instruments.deliver(now) {
@@ -331,12 +340,12 @@ fn World.step_instruments(edit self, scenario: Scenario, now: Minute) {
       }
     }
 
-    if is_reachable(scenario, envelope.instrument, now) {
+    if @faults[Int(envelope.instrument)].is_reachable() {
       inboxes[Int(envelope.instrument)].push(envelope.message)
     }
   }
 
-  for index, setup in scenario.instruments {
+  for index, faults in @faults {
     invariant every each in @instruments { are_draws_covered(each, @desk) }
     invariant every each in @instruments { draws_what_is_here(each.log, @desk.samples) }
     invariant @instruments.size == old @instruments.size and every at, each in @instruments {
@@ -347,24 +356,22 @@ fn World.step_instruments(edit self, scenario: Scenario, now: Minute) {
     }
 
     invariant @to_desk.carries_only(envelope => is_truthful(envelope.message, @instruments))
-    invariant if are_true_to_faults(old @instruments, scenario) {
-      are_true_to_faults(@instruments, scenario)
-    }
+    invariant if (old self).is_true_to(scenario) { are_true_to_faults(@instruments, scenario) }
 
-    if not setup.has_power(now) { continue }
+    if not faults.has_power() { continue }
     edit instrument = @instruments[index]
-    if setup.is_paused(now) {
+    if faults.is_paused() {
       instrument.pause()
       continue
     }
 
-    if setup.needs_restart(now) { instrument.restart(now) }
+    if faults.needs_restart { instrument.restart(now) }
     outbox = instrument.step(
       now,
       inboxes[index],
-      specimen => true_level(scenario, specimen) + setup.bias(now),
+      specimen => true_level(scenario, specimen) + faults.bias(),
     )
-    if not setup.is_reachable(now) { continue }
+    if not faults.is_reachable() { continue }
     for message in outbox {
       invariant @to_desk.carries_only(envelope => is_truthful(envelope.message, @instruments))
 
@@ -373,22 +380,18 @@ fn World.step_instruments(edit self, scenario: Scenario, now: Minute) {
   }
 }
 
-fn World.step_desk(edit self, scenario: Scenario, now: Minute) -> List<Envelope<ToInstrument>> {
+fn World.step_desk(edit self, now: Minute) -> List<Envelope<ToInstrument>> {
   var inbox = @to_desk.deliver(now)
-  inbox.retain(envelope => is_reachable(scenario, envelope.instrument, now))
+  inbox.retain(envelope => @faults[Int(envelope.instrument)].is_reachable())
   outbox = @desk.step(now, inbox)
   for envelope in outbox {
     invariant @to_instruments.carries_only(each => is_covered(each.instrument, each.message, @desk))
     invariant @to_instruments.carries_only(each => offers_what_is_here(each.message, @desk))
 
-    if is_reachable(scenario, envelope.instrument, now) { @to_instruments.send(now, envelope) }
+    if @faults[Int(envelope.instrument)].is_reachable() { @to_instruments.send(now, envelope) }
   }
 
   outbox
-}
-
-fn is_reachable(scenario: Scenario, instrument: InstrumentId, now: Minute) -> Bool {
-  scenario.instruments[Int(instrument)].is_reachable(now)
 }
 
 fn true_level(scenario: Scenario, specimen: Specimen) -> Level {

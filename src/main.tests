@@ -80,6 +80,20 @@ test "a pause that doesn't end after it begins exits with 1" with scenarios {
   })
 }
 
+test "a sample or an instrument whose name prints as nothing exits with 1" with scenarios {
+  (instrument, sample) = each(("A", `\u3164`), (`\u00ad \u00ad`, "tap"))
+  input = `{"control": {"known": 10, "tolerance": 1}, "instruments": [{"name": "`
+    + instrument
+    + `", "minutes": 3, "ml": 10, "group_size": 1}], "samples": [{"name": "`
+    + sample
+    + `", "ml": 50, "deadline": 500, "level": 2.5}]}`
+  with_tool(() => {
+    refused = run_command("-", input: input)
+    expect refused.exit_code == 1 and refused.stdout == ""
+    expect refused.stderr.contains("can't be blank")
+  })
+}
+
 test "a damaged scenario is refused or runs to its end" (position: u16, new_byte: u8?) {
   var source = copy morning
   index = Int(position) % source.size

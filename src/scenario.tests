@@ -113,3 +113,28 @@ test "two samples or two instruments are refused just if their names look the sa
     }
   }
 }
+
+fn adds_nothing_to_a_name(text: Str) -> Bool {
+  check_unique(["tap", "tap{text}"]) catch _ { return true }
+  false
+}
+
+test "any one character is a blank name just if it's white space, or is ignored in comparing names" {
+  set_time_limit(120s)
+  for code in u32(0)..=0x10ffff {
+    text = "{Char.of(code) else continue}"
+    expect (Name.of(text) is none) == (text.is_blank() or adds_nothing_to_a_name(text))
+  }
+}
+
+const unseen = ["", " ", "\u{a0}", "\u{ad}", "\u{200b}", "\u{200e}", "\u{3164}", "\u{e0041}"]
+
+test "any mix of spaces and invisible marks is blank, until it has one other sign" {
+  padding = each(unseen) + each(unseen)
+  for given in ["tap", "A"] {
+    expect refusal(valid.replace("\"{given}\"", "\"{padding}\"")).contains("can't be blank")
+    for sign in ["x", "\u{2800}", "\u{301}", "\u{202e}"] {
+      expect refusal(valid.replace("\"{given}\"", "\"{padding}{sign}{padding}\"")) == "accepted"
+    }
+  }
+}

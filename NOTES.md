@@ -43,3 +43,4 @@
 - Series of failed controls are listed by `failed at`, and then in the order of the input. `pulled back` counts a sample that already had an outcome, and is 0 if a restart ended the group first.
 - When `max_gap` is too short, the refusal names the first instrument that it's too short for.
 - A scenario needs at least one instrument. It's refused if it has an unknown field or a blank name, or if two samples or two instruments share a name. Names are compared as the report prints them, ignoring extra or unusual spaces, invisible marks and how an accent was typed. Case counts, and so does a letter's alphabet.
+- A tab or a line break in a name is printed as U+FFFD, and compared as that. A name of nothing but white space is blank even so.

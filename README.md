@@ -61,6 +61,8 @@ A scenario is a JSON object, as in [examples/morning.json](examples/morning.json
 | `network` | Optional: `loss_percent` (0), `duplicate_percent` (0), and the `max_delay` of a message (1). |
 | `patience` | Optional: how overdue an instrument's next report may be before its work is pulled back (10). |
 
+A name is refused as blank if it has only spaces and invisible marks, such as a soft hyphen or U+3164, which are ignored when names are compared. Any other sign counts as visible, even U+2800, the blank Braille pattern.
+
 An instrument may also have lists of faults. Each lasts `from` a minute `until` another, or for good if there's no `until`.
 
 | Fault | Meaning |

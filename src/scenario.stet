@@ -5,7 +5,8 @@ import ./groups { Capability }
 import ./lab { Concentration, Control, Level, Milliliters, Minute, Positive }
 import ./network { Conditions }
 
-pub type Name = Text where not it.is_blank(), "can't be blank"
+// A name of just tabs or line breaks is blank too, though the report would print a sign for each.
+pub type Name = Text where not it.is_blank() and not appearance(it).is_empty(), "can't be blank"
 pub type Bias = Level where -1_000_000 <= it <= 1_000_000
 
 // A fault lasts from the minute `from` to the one before `until`, or else for good.
@@ -90,7 +91,7 @@ fn check_unique(names: [Name]) {
 }
 
 // What a reader sees of a name in the report's tables.
-fn appearance(name: Name) -> Text {
+fn appearance(name: Str) -> Text {
   var visible = ""
   for char in unicode.format_table([[name]], []).chars {
     if not unicode.is_default_ignorable(char) { visible.push_char(char) }

@@ -42,7 +42,7 @@ Alder drifts while it's idle, and a fresh control catches that at minute 145. So
 ## Reading the report
 A rerun's `from` and `why` name the attempt that was drawn last, of those offered before it, and say why it was pulled back. A sample to collect again has the same in parentheses for the last drawn of all, if that was pulled back. In both places, if the latest of those offers is unanswered, it's the one named. The reason is `failed control`, `restart`, `controls too far apart` or `report overdue`. The third means that both controls passed, but a pause left them more than `max_gap` apart. If the desk later reads that an overdue attempt ended in one of the first three, it gives both, as in `report overdue, then failed control`.
 
-A rerun never goes straight back to the instrument that had the sample last. That's the one that drew from it latest, by the logs that the desk has read, and of two draws in one minute, the later offer's counts. An overdue offer can be drawn after the rerun that replaced it, so two reruns in a row can both be from A to B.
+A rerun never goes straight back to the instrument that had the sample last. That's the one that drew from it latest, by the logs that the desk has read, and of two draws in one minute, the later offer's counts. An overdue offer can be drawn after the rerun that replaced it, so two reruns in a row can both be from A to B. A rerun doesn't go straight back even if the other instruments never answer, so such a sample may be listed to collect again only at or near its deadline.
 
 The run ends as soon as every sample has an outcome, and the report goes by all that the desk has read by then. A failed control that it hasn't read isn't shown, so `report overdue` alone doesn't mean that the instrument is sound.
 
@@ -73,6 +73,8 @@ An instrument may also have lists of faults. Each lasts `from` a minute `until` 
 | `pauses` | It does nothing, and messages that reach it are lost. Then it carries on with its group, with no restart. |
 
 A measurement that's under way ends one minute later for each paused minute, and has the drift of the minute in which it really ends. Where pauses overlap, each minute counts once. The desk just hears nothing, so a long pause can lead to `report overdue`, and neither deadlines nor `max_gap` move. A power cut during a pause still loses the group, and the restart comes in the first minute when the instrument has power and isn't paused.
+
+Paused minutes count toward `max_gap`, and a group that's stretched past it is pulled back and rerun like any other. Groups are filled right up to `max_gap`, so a smaller `group_size` leaves room for pauses. Take 100 samples of 50 ml that are due in a day, a `max_gap` of 45, and two instruments that take 3 minutes and 10 ml, and pause for 2 minutes in every 30. With groups of up to 20, reruns drain 53 of the samples. With groups of 12, all 100 are released.
 
 ## How the nodes work
 - **An instrument** (src/instruments.stet) writes each control, draw, reading and restart in a numbered log, and repeats entries until the desk acknowledges them. It asks for work only after a passing control. From an offer, it forms a group of the samples that it can still finish, within any `max_gap` (src/groups.stet). If it stands idle until not even one would fit, it starts a fresh control.
@@ -121,4 +123,4 @@ The desk stops the program if a log draws a sample that wasn't offered, closes a
 
 src/audit.tests runs generated labs with every kind of fault, with and without arrivals, `max_gap` and pauses, and labs in which an overdue offer or report races with its rerun. It checks the twelve rules against the scenario and the instruments' own logs, minute by minute and at the end, and reads back every printed row.
 
-A month in which 10,000 samples arrive one by one, on ten instruments, takes about 0.1 seconds, or about 2 if thousands are left waiting beside idle instruments (test/month.sh). If they're all there at once, 10,000 take about 0.2 seconds, and 100,000 take about 12. Waiting a million minutes for a deadline adds about a second, even with 20,000 samples (test/waiting.sh). A year with hourly faults on ten instruments takes about a second, and the time grows in step with the days, even if the faults overlap or are out of order (test/year.sh). It takes longer if a huge `patience` keeps a very large offer repeating, or if a sample is large enough to be rerun thousands of times: ten that are each rerun every hour for a year take about 11 seconds. Every control stays in its log, so a million minutes on ten instruments with a `max_gap` of 4 take about 260 MB.
+A month in which 10,000 samples arrive one by one, on ten instruments, takes about 0.1 seconds, or about 2 if thousands are left waiting beside idle instruments (test/month.sh). If they're all there at once, 10,000 take about 0.2 seconds, and 100,000 take about 12. A backlog of tens of thousands of samples that lasts for months takes minutes to simulate. Waiting a million minutes for a deadline adds about a second, even with 20,000 samples (test/waiting.sh). A year with hourly faults on ten instruments takes about a second, and the time grows in step with the days, even if the faults overlap or are out of order (test/year.sh). It takes longer if a huge `patience` keeps a very large offer repeating, or if a sample is large enough to be rerun thousands of times: ten that are each rerun every hour for a year take about 11 seconds. Every control stays in its log, so a million minutes on ten instruments with a `max_gap` of 4 take about 260 MB.

@@ -792,3 +792,32 @@ test "the first instrument's result wins that tie even if it's the rerun's, and 
     options: "--seed {each(1, 5)}",
   )
 }
+
+test "a sample that pauses stretch twice goes back to its first instrument, like any rerun"
+    with scenarios {
+  expect_report(
+    instruments: [
+      `{"name": "A", "minutes": 3, "ml": 10, "group_size": 1, `
+        + `"pauses": [{"from": 9, "until": 14}]}`,
+      `{"name": "B", "minutes": 3, "ml": 10, "group_size": 1, `
+        + `"pauses": [{"from": 19, "until": 24}]}`,
+    ],
+    samples: [`{"name": "tap", "ml": 50, "deadline": 500, "level": 2.5}`],
+    """
+      Released: 1
+      sample  result  instrument  controls at  minute  deadline  ml left
+      tap     2.500   A           26 and 37    38      500       20
+
+      Reruns: 2
+      sample  minute  deadline  from  to  why
+      tap     17      500       A     B   controls too far apart
+      tap     30      500       B     A   controls too far apart
+
+      Collect again: 0
+
+      Failed controls: 0
+      """,
+    max_gap: 12,
+    options: "--failed-controls",
+  )
+}

@@ -101,6 +101,31 @@ test "a pause may stretch a group to `max_gap`, and no further" {
   expect ending(scenario) == "4.000 from 1 at 20, 0 ml"
 }
 
+test "smaller groups leave room for pauses that would drain the samples of full ones" {
+  var scenario = one_sample(ml: 50, deadline: 1440)
+  scenario.control.max_gap = 45
+  scenario.samples = List.filled(100, scenario.samples[0])
+  pauses = List.filled_by(48, index => Period { from: 20 + 30 * index, until: 22 + 30 * index })
+  scenario.instruments =
+    List.filled(2, InstrumentSetup { name: "meter", minutes: 3, ml: 10, group_size: 20, pauses })
+  expect run(scenario, 1).samples
+      .count(sample => sample.outcome is some(:recollect(_, _)) and sample.left_ml == 0)
+    == 53
+
+  for edit setup in scenario.instruments { setup.group_size = 12 }
+  expect run(scenario, 1).samples
+    .all(sample => sample.outcome is some(:released(_, _)) and sample.left_ml == 40)
+}
+
+test "a rerun doesn't go straight back, even if the other instrument never answers" {
+  var scenario = one_sample(ml: 50)
+  scenario.instruments[0].drifts = [Drift { from: 7, until: 9, bias: 5 }]
+  scenario.instruments[1].outages = [Period { from: 0 }]
+  expect ending(scenario) == "too_late at 95, 40 ml"
+  scenario.instruments[1].outages = [Period { from: 10 }]  // It's been offered the rerun.
+  expect ending(scenario) == "no_result at 100, 30 ml"
+}
+
 test "an idle instrument that's paused past `max_gap` passes a fresh control before it draws" {
   var scenario = one_sample()
   scenario.control.max_gap = 10

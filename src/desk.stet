@@ -144,7 +144,10 @@ pub fn Desk.step(
     outbox.push(Envelope { instrument, message: :acknowledge(next_number) })
   }
 
-  prove every index, sample in @samples { is_no_more_overdue((old @samples)[index], sample) }
+  prove every index, sample in @samples {
+    every attempt in sample.attempts { not is_newly_overdue((old @samples)[index], attempt) }
+  }
+
   @pull_back_from_silent(now)
   prove every index, sample in @samples { takes_first_cleared((old @samples)[index], sample) }
   prove every index, sample in @samples { @doubts_the_overdue(now, (old @samples)[index], sample) }

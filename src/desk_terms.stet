@@ -43,17 +43,6 @@ spec fn releases_no_more(before: [Sample], after: [Sample]) -> Bool {
   }
 }
 
-// Each attempt that has been overdue already had been in `before`.
-spec fn is_no_more_overdue(before: Sample, after: Sample) -> Bool {
-  every attempt in after.attempts {
-    not attempt.was_overdue() or any was in before.attempts {
-      was.instrument == attempt.instrument
-        and was.entry_number == attempt.entry_number
-        and was.was_overdue()
-    }
-  }
-}
-
 // Rule 12. Of the results that were cleared since `before`, no earlier instrument's was passed
 // over.
 spec fn takes_first_cleared(before: Sample, after: Sample) -> Bool {
@@ -143,12 +132,16 @@ spec fn Desk.doubts_the_overdue(self, now: Minute, before: Sample, after: Sample
     if attempt.stage is not :closed and @is_overdue(now, Int(attempt.instrument)) {
       attempt.doubt == :silence
     } else {
-      not attempt.was_overdue() or any was in before.attempts {
-        was.instrument == attempt.instrument
-          and was.entry_number == attempt.entry_number
-          and was.was_overdue()
-      }
+      not is_newly_overdue(before, attempt)
     }
+  }
+}
+
+spec fn is_newly_overdue(before: Sample, attempt: Attempt) -> Bool {
+  attempt.was_overdue() and not any was in before.attempts {
+    was.instrument == attempt.instrument
+      and was.entry_number == attempt.entry_number
+      and was.was_overdue()
   }
 }
 

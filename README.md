@@ -6,7 +6,7 @@ A simulation of a drinking water lab. Instruments measure samples in groups, wit
     tmp/main examples/morning.json
     tmp/main examples/morning.json --seed 7
 
-The first run prints [examples/morning.txt](examples/morning.txt). The seed chooses which messages are lost, repeated and delayed, and the same seed gives the same run. With no loss and a `max_delay` of 1, every seed gives the same report. Give `-` as the file to read standard input. The exit code is 0 for a finished run, even if samples must be collected again, 1 for a mistake in the scenario, 2 for a wrong command line or a file that can't be read, and 3 if the output was lost.
+The first run prints [examples/morning.txt](examples/morning.txt). The seed chooses which messages are lost, repeated and delayed, and the same seed gives the same run. Give `-` as the file to read standard input. The exit code is 0 for a finished run, even if samples must be collected again, 1 for a mistake in the scenario, 2 for a wrong command line or a file that can't be read, and 3 if the output was lost.
 
 ## A whole day
 In [examples/day.json](examples/day.json), bottles come in over eight hours, and the controls around a result may be at most 45 minutes apart.
@@ -40,15 +40,15 @@ In [examples/day.json](examples/day.json), bottles come in over eight hours, and
 Alder drifts while it's idle, and a fresh control catches that at minute 145. So "well 1", which has enough for one attempt, goes to Birch. Birch drifts in the middle of a group, and its two samples are rerun once Alder has passed again. The bottle from the farm would come at 420, after its deadline.
 
 ## Reading the report
-A rerun's `from` and `why` name the attempt that was drawn last, of those offered before it, and say why it was pulled back. A sample to collect again has the same in parentheses for the last drawn of all, if that was pulled back. In both places, if the latest of those offers is unanswered, it's the one named. The reason is `failed control`, `restart`, `controls too far apart` or `report overdue`. The third means that both controls passed, but a pause left them more than `max_gap` apart. If the desk later reads that an overdue attempt ended in one of the first three, it gives both, as in `report overdue, then failed control`.
+A rerun's `from` and `why` name the attempt that it replaces, and say why that was pulled back. A sample to collect again has the same in parentheses, if its last attempt was pulled back. The reason is `failed control`, `restart`, `controls too far apart` or `report overdue`. The third means that both controls passed, but a pause left them more than `max_gap` apart. If the desk later reads that an overdue attempt ended in one of the first three, it gives both, as in `report overdue, then failed control`.
 
-A rerun never goes straight back to the instrument that had the sample last. That's the one that drew from it latest, by the logs that the desk has read, and of two draws in one minute, the later offer's counts. An overdue offer can be drawn after the rerun that replaced it, so two reruns in a row can both be from A to B. A rerun doesn't go straight back even if the other instruments never answer, so such a sample may be listed to collect again only at or near its deadline.
+An overdue offer can be drawn after the rerun that replaced it, so two reruns in a row can both be from A to B.
 
 The run ends as soon as every sample has an outcome, and the report goes by all that the desk has read by then. A failed control that it hasn't read isn't shown, so `report overdue` alone doesn't mean that the instrument is sound.
 
 An offer is unanswered if the desk hasn't read its answer when the run ends, and the desk can't know whether it was drawn. If a sample has any such offers, first attempts included, its `ml left` is a range such as `30 to 40`: what's left if all of them were drawn, and then if none was. A rerun whose own offer is unanswered has `(offer unanswered)` at the end of its `why`, and may never have happened.
 
-`--failed-controls` adds a fourth list, with a row for each series of failed controls on an instrument. Only a passing control ends a series, and a restart doesn't. `failed at` and `result` are those of its first control, and `times` is how many failed. `last passed` and `passed again` are the passing controls on either side, or `none` and `not yet`. `pulled back` is how many samples were drawn in the group that its first control ended, even if they were already overdue.
+`--failed-controls` adds a fourth list, with a row for each series of failed controls on an instrument. Only a passing control ends a series, and a restart doesn't. `failed at` and `result` are those of its first control, and `times` is how many failed. `last passed` and `passed again` are the passing controls on either side, or `none` and `not yet`. `pulled back` is how many samples were drawn in the group that its first control ended.
 
 ## A scenario
 A scenario is a JSON object, as in [examples/morning.json](examples/morning.json). Times are whole minutes from 0, volumes are whole milliliters, and concentrations have up to three decimal places. No number may be over 1,000,000.
@@ -61,7 +61,7 @@ A scenario is a JSON object, as in [examples/morning.json](examples/morning.json
 | `network` | Optional: `loss_percent` (0), `duplicate_percent` (0), and the `max_delay` of a message (1). |
 | `patience` | Optional: how overdue an instrument's next report may be before its work is pulled back (10). |
 
-A name is refused as blank if it has only spaces and invisible marks, such as a soft hyphen or U+3164, which are ignored when names are compared. Any other sign counts as visible, even U+2800, the blank Braille pattern.
+A scenario is refused if it has no instrument, an unknown field or a blank name, or if two samples or two instruments have names that look the same. A deadline is for the release at the desk, so the closing control has to reach the desk in or before that minute. A sample that arrives after its deadline is listed at that deadline as `not here by the deadline`, with all its volume.
 
 An instrument may also have lists of faults. Each lasts `from` a minute `until` another, or for good if there's no `until`.
 
@@ -72,9 +72,9 @@ An instrument may also have lists of faults. Each lasts `from` a minute `until` 
 | `outages` | It keeps working, but its messages are lost, both ways. |
 | `pauses` | It does nothing, and messages that reach it are lost. Then it carries on with its group, with no restart. |
 
-A measurement that's under way ends one minute later for each paused minute, and has the drift of the minute in which it really ends. Where pauses overlap, each minute counts once. The desk just hears nothing, so a long pause can lead to `report overdue`, and neither deadlines nor `max_gap` move. A power cut during a pause still loses the group, and the restart comes in the first minute when the instrument has power and isn't paused.
+A measurement that's under way ends one minute later for each paused minute, and has the drift of the minute in which it really ends. Where pauses overlap, each minute counts once. The desk just hears nothing, so a long pause can lead to `report overdue`. A power cut during a pause still loses the group, and the restart comes in the first minute when the instrument has power and isn't paused.
 
-Paused minutes count toward `max_gap`, and a group that's stretched past it is pulled back and rerun like any other. Groups are filled right up to `max_gap`, so a smaller `group_size` leaves room for pauses. Take 100 samples of 50 ml that are due in a day, a `max_gap` of 45, and two instruments that take 3 minutes and 10 ml, and pause for 2 minutes in every 30. With groups of up to 20, reruns drain 53 of the samples. With groups of 12, all 100 are released.
+If a lab has both pauses and a `max_gap`, a smaller `group_size` leaves room for the pauses (rule 9 of NOTES.md). Take 100 samples of 50 ml that are due in a day, a `max_gap` of 45, and two instruments that take 3 minutes and 10 ml, and pause for 2 minutes in every 30. With groups of up to 20, reruns drain 53 of the samples. With groups of 12, all 100 are released.
 
 ## How the nodes work
 - **An instrument** (src/instruments.stet) writes each control, draw, reading and restart in a numbered log, and repeats entries until the desk acknowledges them. It asks for work only after a passing control. From an offer, it forms a group of the samples that it can still finish, within any `max_gap` (src/groups.stet). If it stands idle until not even one would fit, it starts a fresh control.

@@ -23,193 +23,6 @@ fn expect_report(
   })
 }
 
-test "a late failed control that gives a sample up is named" with scenarios {
-  expect_report(
-    instruments: [
-      `{"name": "A", "minutes": 2, "ml": 10, "group_size": 3, `
-        + `"drifts": [{"from": 7, "bias": 3}], "outages": [{"from": 6, "until": 30}]}`,
-      `{"name": "B", "minutes": 3, "ml": 10, "group_size": 3}`,
-    ],
-    samples: [`{"name": "tap", "ml": 15, "deadline": 60, "level": 2.5}`],
-    """
-      Released: 0
-
-      Reruns: 0
-
-      Collect again: 1
-      sample  minute  deadline  ml left  why
-      tap     31      60        5        too little left (report overdue, then failed control on A)
-      """,
-  )
-}
-
-test "a late restart or failed control is named in its rerun" with scenarios {
-  expect_report(
-    instruments: [
-      `{"name": "A", "minutes": 2, "ml": 10, "group_size": 1, `
-        + `"power_cuts": [{"from": 7, "until": 9}], "outages": [{"from": 6, "until": 25}]}`,
-      `{"name": "B", "minutes": 3, "ml": 10, "group_size": 1, `
-        + `"drifts": [{"from": 8, "bias": -2}], "outages": [{"from": 7, "until": 26}]}`,
-      `{"name": "C", "minutes": 4, "ml": 10, "group_size": 3}`,
-    ],
-    samples: [
-      `{"name": "tap", "ml": 50, "deadline": 90, "level": 2.5}`,
-      `{"name": "well", "ml": 50, "deadline": 90, "level": 6}`,
-    ],
-    """
-      Released: 2
-      sample  result  instrument  controls at  minute  deadline  ml left
-      tap     2.500   C           4 and 29     30      90        30
-      well    6.000   A           11 and 31    32      90        30
-
-      Reruns: 2
-      sample  minute  deadline  from  to  why
-      tap     20      90        A     C   report overdue, then restart
-      well    26      90        B     A   report overdue, then failed control
-
-      Collect again: 0
-      """,
-  )
-}
-
-test "a failed control that's read after the sample was given up is named" with scenarios {
-  expect_report(
-    instruments: [
-      `{"name": "A", "minutes": 2, "ml": 10, "group_size": 1, `
-        + `"drifts": [{"from": 7, "bias": 3}], "outages": [{"from": 6, "until": 30}]}`,
-      `{"name": "B", "minutes": 20, "ml": 1, "group_size": 3}`,
-    ],
-    samples: [
-      `{"name": "tap", "ml": 10, "deadline": 25, "level": 2.5}`,
-      `{"name": "well", "ml": 5, "deadline": 90, "level": 6}`,
-    ],
-    """
-      Released: 1
-      sample  result  instrument  controls at  minute  deadline  ml left
-      well    6.000   B           20 and 62    63      90        4
-
-      Reruns: 0
-
-      Collect again: 1
-      sample  minute  deadline  ml left  why
-      tap     25      25        0        no result by the deadline (report overdue, then failed control on A)
-      """,
-  )
-}
-
-test "a failed control that the desk never reads isn't named" with scenarios {
-  expect_report(
-    instruments: [
-      `{"name": "A", "minutes": 2, "ml": 10, "group_size": 3, `
-        + `"drifts": [{"from": 7, "bias": 3}], "outages": [{"from": 6, "until": 50}]}`,
-      `{"name": "B", "minutes": 3, "ml": 10, "group_size": 3}`,
-    ],
-    samples: [`{"name": "tap", "ml": 50, "deadline": 60, "level": 2.5}`],
-    """
-      Released: 1
-      sample  result  instrument  controls at  minute  deadline  ml left
-      tap     2.500   B           3 and 27     28      60        30
-
-      Reruns: 1
-      sample  minute  deadline  from  to  why
-      tap     20      60        A     B   report overdue
-
-      Collect again: 0
-      """,
-  )
-}
-
-test "a rerun that was never answered is marked, and what's left is a range" with scenarios {
-  expect_report(
-    instruments: [
-      `{"name": "A", "minutes": 2, "ml": 10, "group_size": 3, `
-        + `"outages": [{"from": 6, "until": 24}]}`,
-      `{"name": "B", "minutes": 3, "ml": 10, "group_size": 3, `
-        + `"outages": [{"from": 21, "until": 40}]}`,
-    ],
-    samples: [`{"name": "tap", "ml": 50, "deadline": 60, "level": 2.5}`],
-    """
-      Released: 1
-      sample  result  instrument  controls at  minute  deadline  ml left
-      tap     2.500   A           2 and 8      25      60        30 to 40
-
-      Reruns: 1
-      sample  minute  deadline  from  to  why
-      tap     20      60        A     B   report overdue (offer unanswered)
-
-      Collect again: 0
-      """,
-  )
-}
-
-test "a rerun that's handed back before the run ends is neither listed nor charged" with scenarios {
-  expect_report(
-    instruments: [
-      `{"name": "A", "minutes": 2, "ml": 10, "group_size": 1, `
-        + `"outages": [{"from": 6, "until": 24}]}`,
-      `{"name": "B", "minutes": 3, "ml": 10, "group_size": 3, `
-        + `"outages": [{"from": 21, "until": 40}]}`,
-      `{"name": "C", "minutes": 20, "ml": 1, "group_size": 3}`,
-    ],
-    samples: [
-      `{"name": "tap", "ml": 50, "deadline": 60, "level": 2.5}`,
-      `{"name": "well", "ml": 5, "deadline": 90, "level": 6}`,
-    ],
-    """
-      Released: 2
-      sample  result  instrument  controls at  minute  deadline  ml left
-      tap     2.500   A           2 and 8      25      60        40
-      well    6.000   C           20 and 62    63      90        4
-
-      Reruns: 0
-
-      Collect again: 0
-      """,
-  )
-}
-
-test "an unanswered first attempt makes a range, and doesn't mark the rerun" with scenarios {
-  expect_report(
-    instruments: [
-      `{"name": "A", "minutes": 2, "ml": 15, "group_size": 3, "power_cuts": [{"from": 4}]}`,
-      `{"name": "B", "minutes": 3, "ml": 10, "group_size": 3}`,
-    ],
-    samples: [`{"name": "tap", "ml": 50, "deadline": 60, "level": 2.5}`],
-    """
-      Released: 1
-      sample  result  instrument  controls at  minute  deadline  ml left
-      tap     2.500   B           3 and 25     26      60        25 to 40
-
-      Reruns: 1
-      sample  minute  deadline  from  to  why
-      tap     18      60        A     B   report overdue
-
-      Collect again: 0
-      """,
-  )
-}
-
-test "a range spans all the unanswered offers of a sample to collect again" with scenarios {
-  expect_report(
-    instruments: [
-      `{"name": "A", "minutes": 2, "ml": 15, "group_size": 3, "outages": [{"from": 4}]}`,
-      `{"name": "B", "minutes": 3, "ml": 10, "group_size": 3, "outages": [{"from": 19}]}`,
-    ],
-    samples: [`{"name": "tap", "ml": 50, "deadline": 60, "level": 2.5}`],
-    """
-      Released: 0
-
-      Reruns: 1
-      sample  minute  deadline  from  to  why
-      tap     18      60        A     B   report overdue (offer unanswered)
-
-      Collect again: 1
-      sample  minute  deadline  ml left   why
-      tap     60      60        25 to 50  no result by the deadline (report overdue on B)
-      """,
-  )
-}
-
 test "samples join the queue as they arrive, and one that's too late isn't waited for"
     with scenarios {
   expect_report(

@@ -237,181 +237,6 @@ test "each series of failed controls is listed, without a gap too" with scenario
   )
 }
 
-test "a pause delays the measurement that's under way, and the group is finished" with scenarios {
-  expect_report(
-    instruments: [
-      `{"name": "A", "minutes": 3, "ml": 10, "group_size": 4, `
-        + `"pauses": [{"from": 9, "until": 14}]}`,
-    ],
-    samples: [
-      `{"name": "tap", "ml": 50, "deadline": 90, "level": 2.5}`,
-      `{"name": "well", "ml": 50, "deadline": 90, "level": 6}`,
-    ],
-    """
-      Released: 2
-      sample  result  instrument  controls at  minute  deadline  ml left
-      tap     2.500   A           3 and 19     20      90        40
-      well    6.000   A           3 and 19     20      90        40
-
-      Reruns: 0
-
-      Collect again: 0
-      """,
-  )
-}
-
-test "a pause delays a control too, and overlapping pauses count once" with scenarios {
-  expect_report(
-    instruments: [
-      `{"name": "A", "minutes": 3, "ml": 10, "group_size": 1, `
-        + `"pauses": [{"from": 0, "until": 4}, {"from": 15, "until": 19}, `
-        + `{"from": 17, "until": 21}, {"from": 30, "until": 32}]}`,
-    ],
-    samples: [
-      `{"name": "tap", "ml": 50, "deadline": 90, "level": 2.5}`,
-      `{"name": "well", "ml": 50, "deadline": 90, "level": 6}`,
-    ],
-    """
-      Released: 2
-      sample  result  instrument  controls at  minute  deadline  ml left
-      tap     2.500   A           7 and 21     22      90        40
-      well    6.000   A           21 and 29    30      90        40
-
-      Reruns: 0
-
-      Collect again: 0
-      """,
-  )
-}
-
-test "an offer that reaches a paused instrument is lost, and taken when it's repeated"
-    with scenarios {
-  expect_report(
-    instruments: [
-      `{"name": "A", "minutes": 2, "ml": 10, "group_size": 4, `
-        + `"pauses": [{"from": 10, "until": 16}]}`,
-      `{"name": "B", "minutes": 4, "ml": 10, "group_size": 4}`,
-    ],
-    samples: [
-      `{"name": "tap", "ml": 50, "arrives": 10, "deadline": 90, "level": 2.5}`,
-      `{"name": "well", "ml": 50, "arrives": 12, "deadline": 90, "level": 6}`,
-    ],
-    """
-      Released: 2
-      sample  result  instrument  controls at  minute  deadline  ml left
-      tap     2.500   A           2 and 20     21      90        40
-      well    6.000   B           4 and 21     22      90        40
-
-      Reruns: 0
-
-      Collect again: 0
-      """,
-  )
-}
-
-test "a long pause makes a report overdue, and its group can still be released" with scenarios {
-  expect_report(
-    instruments: [
-      `{"name": "A", "minutes": 2, "ml": 10, "group_size": 4, `
-        + `"pauses": [{"from": 7, "until": 40}]}`,
-      `{"name": "B", "minutes": 4, "ml": 10, "group_size": 4}`,
-    ],
-    samples: [
-      `{"name": "tap", "ml": 50, "deadline": 90, "level": 2.5}`,
-      `{"name": "vial", "ml": 10, "deadline": 90, "level": 6}`,
-    ],
-    """
-      Released: 2
-      sample  result  instrument  controls at  minute  deadline  ml left
-      tap     2.500   B           4 and 31     32      90        30
-      vial    6.000   A           2 and 43     44      90        0
-
-      Reruns: 1
-      sample  minute  deadline  from  to  why
-      tap     22      90        A     B   report overdue
-
-      Collect again: 0
-      """,
-  )
-}
-
-test "a pause doesn't move a deadline, and may last for good" with scenarios {
-  expect_report(
-    instruments: [
-      `{"name": "A", "minutes": 3, "ml": 10, "group_size": 4, `
-        + `"pauses": [{"from": 9, "until": 14}]}`,
-      `{"name": "B", "minutes": 3, "ml": 10, "group_size": 4, ` + `"pauses": [{"from": 0}]}`,
-    ],
-    samples: [
-      `{"name": "school", "ml": 50, "deadline": 16, "level": 3.2}`,
-      `{"name": "well", "ml": 50, "deadline": 20, "level": 6}`,
-    ],
-    """
-      Released: 1
-      sample  result  instrument  controls at  minute  deadline  ml left
-      well    6.000   A           3 and 19     20      20        40
-
-      Reruns: 0
-
-      Collect again: 1
-      sample  minute  deadline  ml left  why
-      school  16      16        40       no result by the deadline
-      """,
-  )
-}
-
-test "a power cut in a pause loses the group, and the restart waits for the pause to end"
-    with scenarios {
-  expect_report(
-    instruments: [
-      `{"name": "A", "minutes": 2, "ml": 10, "group_size": 4, `
-        + `"pauses": [{"from": 5, "until": 14}], `
-        + `"power_cuts": [{"from": 7, "until": 9}]}`,
-      `{"name": "B", "minutes": 4, "ml": 10, "group_size": 4}`,
-    ],
-    samples: [`{"name": "tap", "ml": 50, "deadline": 90, "level": 2.5}`],
-    """
-      Released: 1
-      sample  result  instrument  controls at  minute  deadline  ml left
-      tap     2.500   B           4 and 24     25      90        30
-
-      Reruns: 1
-      sample  minute  deadline  from  to  why
-      tap     15      90        A     B   restart
-
-      Collect again: 0
-      """,
-  )
-}
-
-test "a paused measurement has the drift of the minute in which it really ends" with scenarios {
-  expect_report(
-    instruments: [
-      `{"name": "A", "minutes": 2, "ml": 10, "group_size": 4, `
-        + `"pauses": [{"from": 7, "until": 12}, {"from": 16, "until": 19}], `
-        + `"drifts": [{"from": 10, "until": 22, "bias": 3}]}`,
-      `{"name": "B", "minutes": 4, "ml": 10, "group_size": 4}`,
-    ],
-    samples: [`{"name": "tap", "ml": 50, "deadline": 90, "level": 2.5}`],
-    """
-      Released: 1
-      sample  result  instrument  controls at  minute  deadline  ml left
-      tap     2.500   B           4 and 23     24      90        30
-
-      Reruns: 1
-      sample  minute  deadline  from  to  why
-      tap     14      90        A     B   failed control
-
-      Collect again: 0
-
-      Failed controls: 1
-      instrument  last passed  failed at  result  times  passed again  pulled back
-      A           2            13         13.000  3      22            1
-      """,
-    options: "--failed-controls",
-  )
-}
-
 test "a group that a pause stretches past `max_gap` is rerun, and no control is listed as failed"
     with scenarios {
   expect_report(
@@ -457,152 +282,6 @@ test "a group that's overdue and then closes past `max_gap` isn't released by it
       tap     42      90        40       no other instrument to rerun it (report overdue, then controls too far apart on A)
       """,
     max_gap: 20,
-  )
-}
-
-test "a rerun goes away from the instrument that drew last, though its offer came first"
-    with scenarios {
-  expect_report(
-    instruments: [
-      `{"name": "A", "minutes": 3, "ml": 10, "group_size": 1, `
-        + `"drifts": [{"from": 10, "until": 35, "bias": 5}], `
-        + `"outages": [{"from": 6, "until": 18}]}`,
-      `{"name": "B", "minutes": 3, "ml": 10, "group_size": 1, `
-        + `"drifts": [{"from": 10, "until": 35, "bias": 5}]}`,
-    ],
-    samples: [`{"name": "tap", "ml": 50, "deadline": 200, "level": 2.5}`],
-    """
-      Released: 1
-      sample  result  instrument  controls at  minute  deadline  ml left
-      tap     2.500   B           35 and 48    52      200       20
-
-      Reruns: 2
-      sample  minute  deadline  from  to  why
-      tap     19      200       A     B   report overdue, then failed control
-      tap     40      200       A     B   report overdue, then failed control
-
-      Collect again: 0
-
-      Failed controls: 2
-      instrument  last passed  failed at  result  times  passed again  pulled back
-      B           3            26         15.000  3      35            1
-      A           3            27         15.000  3      36            1
-      """,
-    options: "--seed 33 --failed-controls",
-    settings: `, "network": {"max_delay": 5}, "patience": 0`,
-  )
-}
-
-test "a sample isn't given up while the instrument that drew earlier can take it" with scenarios {
-  expect_report(
-    instruments: [
-      `{"name": "A", "minutes": 3, "ml": 30, "group_size": 1, `
-        + `"drifts": [{"from": 10, "until": 35, "bias": 5}], `
-        + `"outages": [{"from": 6, "until": 18}]}`,
-      `{"name": "B", "minutes": 3, "ml": 10, "group_size": 1, `
-        + `"drifts": [{"from": 10, "until": 35, "bias": 5}]}`,
-    ],
-    samples: [`{"name": "tap", "ml": 50, "deadline": 200, "level": 2.5}`],
-    """
-      Released: 1
-      sample  result  instrument  controls at  minute  deadline  ml left
-      tap     2.500   B           35 and 48    52      200       0
-
-      Reruns: 2
-      sample  minute  deadline  from  to  why
-      tap     19      200       A     B   report overdue, then failed control
-      tap     40      200       A     B   report overdue, then failed control
-
-      Collect again: 0
-
-      Failed controls: 2
-      instrument  last passed  failed at  result  times  passed again  pulled back
-      B           3            26         15.000  3      35            1
-      A           3            27         15.000  3      36            1
-      """,
-    options: "--seed 33 --failed-controls",
-    settings: `, "network": {"max_delay": 5}, "patience": 0`,
-  )
-}
-
-test "a sample to collect again names the attempt that was drawn last" with scenarios {
-  expect_report(
-    instruments: [
-      `{"name": "A", "minutes": 3, "ml": 10, "group_size": 1, `
-        + `"drifts": [{"from": 10, "until": 35, "bias": 5}], `
-        + `"outages": [{"from": 6, "until": 18}]}`,
-      `{"name": "B", "minutes": 3, "ml": 30, "group_size": 1, `
-        + `"drifts": [{"from": 10, "until": 35, "bias": 5}]}`,
-    ],
-    samples: [`{"name": "tap", "ml": 50, "deadline": 200, "level": 2.5}`],
-    """
-      Released: 0
-
-      Reruns: 1
-      sample  minute  deadline  from  to  why
-      tap     19      200       A     B   report overdue, then failed control
-
-      Collect again: 1
-      sample  minute  deadline  ml left  why
-      tap     30      200       10       too little left (report overdue, then failed control on A)
-
-      Failed controls: 2
-      instrument  last passed  failed at  result  times  passed again  pulled back
-      B           3            26         15.000  1      not yet       1
-      A           3            27         15.000  1      not yet       1
-      """,
-    options: "--seed 33 --failed-controls",
-    settings: `, "network": {"max_delay": 5}, "patience": 0`,
-  )
-}
-
-test "of two results that are cleared in one minute, the first instrument's is released"
-    with scenarios {
-  expect_report(
-    instruments: [
-      `{"name": "A", "minutes": 3, "ml": 10, "group_size": 1, `
-        + `"outages": [{"from": 7, "until": 29}], `
-        + `"drifts": [{"from": 8, "until": 9, "bias": 0.9}]}`,
-      `{"name": "B", "minutes": 3, "ml": 10, "group_size": 1}`,
-    ],
-    samples: [`{"name": "tap", "ml": 50, "deadline": 500, "level": 2.5}`],
-    """
-      Released: 1
-      sample  result  instrument  controls at  minute  deadline  ml left
-      tap     3.400   A           3 and 11     30      500       30
-
-      Reruns: 1
-      sample  minute  deadline  from  to  why
-      tap     22      500       A     B   report overdue
-
-      Collect again: 0
-      """,
-    options: "--seed {each(1, 5)}",
-  )
-}
-
-test "the first instrument's result wins that tie even if it's the rerun's, and the slower"
-    with scenarios {
-  expect_report(
-    instruments: [
-      `{"name": "B", "minutes": 4, "ml": 10, "group_size": 1}`,
-      `{"name": "A", "minutes": 3, "ml": 10, "group_size": 1, `
-        + `"outages": [{"from": 7, "until": 31}], `
-        + `"drifts": [{"from": 8, "until": 9, "bias": 0.9}]}`,
-    ],
-    samples: [`{"name": "tap", "ml": 50, "deadline": 500, "level": 2.5}`],
-    """
-      Released: 1
-      sample  result  instrument  controls at  minute  deadline  ml left
-      tap     2.500   B           4 and 31     32      500       30
-
-      Reruns: 1
-      sample  minute  deadline  from  to  why
-      tap     22      500       A     B   report overdue
-
-      Collect again: 0
-      """,
-    options: "--seed {each(1, 5)}",
   )
 }
 

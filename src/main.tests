@@ -1,5 +1,6 @@
 // These tests run the real main on a simulated machine.
 import server/scenarios { CommandResult, run_command, start_command }
+import ./whole_labs/labs { Control, Instrument, Lab }
 
 const morning: [u8] = embed "../examples/morning.json"
 const morning_report: [u8] = embed "../examples/morning.txt"
@@ -30,12 +31,13 @@ test "the example of a day, which lists failed controls only if it's asked to" w
 }
 
 test "a lab with no samples reports nothing" with scenarios {
-  input = `{"control": {"known": 1, "tolerance": 0}, "samples": [], `
-    + `"instruments": [{"name": "A", "minutes": 1, "ml": 1, "group_size": 1}]}`
-  with_tool(() => {
-    expect run_command("-", input: input)
-      == CommandResult { stdout: "Released: 0\n\nReruns: 0\n\nCollect again: 0\n" }
-  })
+  lab = Lab {
+    control: Control { known: 1, tolerance: 0 },
+    instruments: [Instrument { name: "A", minutes: 1, ml: 1 }],
+    samples: [],
+  }
+
+  lab.expect_report("Released: 0\n\nReruns: 0\n\nCollect again: 0")
 }
 
 test "a name can't add a line to the report" with scenarios {
@@ -53,44 +55,6 @@ test "a bad scenario exits with 1, and a bad command line or a missing file with
     expect run_command("x")
       == CommandResult { exit_code: 2, stderr: "reruns: \"x\": no such file or folder\n" }
     expect run_command("").exit_code == 2
-  })
-}
-
-test "a gap that's too short for an instrument exits with 1" with scenarios {
-  input = `{"control": {"known": 10, "tolerance": 1, "max_gap": 9}, "network": {"max_delay": 2}, `
-    + `"instruments": [{"name": "Alder", "minutes": 2, "ml": 10, "group_size": 3}, `
-    + `{"name": "Birch", "minutes": 3, "ml": 10, "group_size": 3}], `
-    + `"samples": [{"name": "tap", "ml": 50, "deadline": 90, "level": 2.5}]}`
-  with_tool(() => {
-    expect run_command("-", input: input) == CommandResult {
-      exit_code: 1,
-      stderr: "reruns: `max_gap` must be at least 10 for the instrument Birch\n",
-    }
-  })
-}
-
-test "a pause that doesn't end after it begins exits with 1" with scenarios {
-  input = `{"control": {"known": 10, "tolerance": 1}, "instruments": [{"name": "A", "minutes": 3, `
-    + `"ml": 10, "group_size": 4, "pauses": [{"from": 9, "until": 9}]}], `
-    + `"samples": [{"name": "tap", "ml": 50, "deadline": 90, "level": 2.5}]}`
-  with_tool(() => {
-    refused = run_command("-", input: input)
-    expect refused.exit_code == 1 and refused.stdout == ""
-    expect refused.stderr.contains("`until` must be after `from`")
-  })
-}
-
-test "a sample or an instrument whose name prints as nothing exits with 1" with scenarios {
-  (instrument, sample) = each(("A", `\u3164`), (`\u00ad \u00ad`, "tap"))
-  input = `{"control": {"known": 10, "tolerance": 1}, "instruments": [{"name": "`
-    + instrument
-    + `", "minutes": 3, "ml": 10, "group_size": 1}], "samples": [{"name": "`
-    + sample
-    + `", "ml": 50, "deadline": 500, "level": 2.5}]}`
-  with_tool(() => {
-    refused = run_command("-", input: input)
-    expect refused.exit_code == 1 and refused.stdout == ""
-    expect refused.stderr.contains("can't be blank")
   })
 }
 

@@ -49,3 +49,15 @@ pub fn Lab.expect_report(self, report: Str, options: Str = "") {
       == CommandResult { stdout: "{report}\n" }
   })
 }
+
+// The tool exits with 1 and prints no report. Returns what it says on standard error.
+pub fn Lab.refusal(self) -> Text {
+  var message = ""
+  scenarios.run(main.main, autostart: false, () => {
+    refused = run_command("-", input: json.encode(self))
+    expect refused.exit_code == 1 and refused.stdout == ""
+    message = refused.stderr
+  })
+
+  message
+}

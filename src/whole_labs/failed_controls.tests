@@ -2,6 +2,39 @@
 import server/scenarios
 import ./labs { Control, Drift, Instrument, Lab, Period, Sample, park, tap, well }
 
+test "drifts that add up to just the tolerance pass, and one just over it fails" with scenarios {
+  // The drifts are 1 on A and -1 on B, so their results are off by that much.
+  lab = Lab {
+    instruments: [
+      Instrument {
+        name: "A",
+        drifts: [Drift { from: 0, bias: 0.4 }, Drift { from: 0, bias: 0.6 }],
+      },
+      Instrument { name: "B", drifts: [Drift { from: 0, bias: -1 }] },
+      Instrument { name: "C", drifts: [Drift { from: 0, bias: 1.001 }] },
+    ],
+    samples: [tap, Sample { name: "well", level: 0.3 }],
+  }
+
+  lab.expect_report(
+    """
+      Released: 2
+      sample  result  instrument  controls at  minute  deadline  ml left
+      tap     3.500   A           3 and 11     12      90        40
+      well    -0.700  B           3 and 11     12      90        40
+
+      Reruns: 0
+
+      Collect again: 0
+
+      Failed controls: 1
+      instrument  last passed  failed at  result  times  passed again  pulled back
+      C           none         3          11.001  3      not yet       0
+      """,
+    options: "--failed-controls",
+  )
+}
+
 test "an instrument that drifts while idle is caught before it uses up a sample" with scenarios {
   // A's drift begins after it has finished tap, and well has enough for only one attempt.
   lab = Lab {
@@ -71,6 +104,43 @@ test "a fresh control that fails hands back its offer, and is no sample's reason
       Failed controls: 1
       instrument  last passed  failed at  result  times  passed again  pulled back
       A           2            13         8.000   1      15            0
+      """,
+    options: "--failed-controls",
+  )
+}
+
+test "a failed control after a restart pulls nothing back" with scenarios {
+  // A's drift begins as its power comes back, so the restart has already ended the group.
+  lab = Lab {
+    instruments: [
+      Instrument {
+        name: "A",
+        group_size: 2,
+        power_cuts: [Period { from: 9, until: 12 }],
+        drifts: [Drift { from: 12, until: 17, bias: -2 }],
+      },
+      Instrument { name: "B", minutes: 5, group_size: 2 },
+    ],
+    samples: [tap, Sample { name: "vial", ml: 15, level: 6 }],
+  }
+
+  lab.expect_report(
+    """
+      Released: 1
+      sample  result  instrument  controls at  minute  deadline  ml left
+      tap     2.500   B           5 and 24     25      90        30
+
+      Reruns: 1
+      sample  minute  deadline  from  to  why
+      tap     13      90        A     B   restart
+
+      Collect again: 1
+      sample  minute  deadline  ml left  why
+      vial    13      90        5        too little left (restart on A)
+
+      Failed controls: 1
+      instrument  last passed  failed at  result  times  passed again  pulled back
+      A           3            15         8.000   1      18            0
       """,
     options: "--failed-controls",
   )

@@ -1,6 +1,6 @@
 // The limit of `max_gap` between two controls, and groups that a pause stretches past it.
 import server/scenarios
-import ./labs { Control, Instrument, Lab, Period, Sample, park, school, tap, well }
+import ./labs { Control, Drift, Instrument, Lab, Period, Sample, park, school, tap, well }
 
 test "a group is cut to fit between its controls" with scenarios {
   // A could take all six at once, but only four fit in the gap.
@@ -89,6 +89,97 @@ test "an idle instrument keeps its control fresh" with scenarios {
   )
 }
 
+test "a fresh control that falls due in a pause starts after it, and pulls nothing back"
+    with scenarios {
+  // The fresh control is due at minute 10.
+  lab = Lab {
+    control: Control { max_gap: 12 },
+    instruments: [Instrument { name: "A", pauses: [Period { from: 4, until: 20 }] }],
+    samples: [Sample { ..tap, arrives: 10 }],
+  }
+
+  lab.expect_report(
+    """
+      Released: 1
+      sample  result  instrument  controls at  minute  deadline  ml left
+      tap     2.500   A           23 and 31    32      90        40
+
+      Reruns: 0
+
+      Collect again: 0
+
+      Failed controls: 0
+      """,
+    options: "--failed-controls",
+  )
+}
+
+test "a closing control at just `max_gap` releases its group, and a later one only opens the next"
+    with scenarios {
+  // B's pause is one minute longer than A's.
+  lab = Lab {
+    control: Control { max_gap: 12 },
+    instruments: [
+      Instrument { name: "A", pauses: [Period { from: 6, until: 10 }] },
+      Instrument { name: "B", pauses: [Period { from: 6, until: 11 }] },
+    ],
+    samples: [tap, well, Sample { ..park, arrives: 17, deadline: 120 }],
+  }
+
+  lab.expect_report(
+    """
+      Released: 3
+      sample  result  instrument  controls at  minute  deadline  ml left
+      tap     2.500   A           3 and 15     16      90        40
+      well    6.000   A           15 and 24    25      90        30
+      park    1.000   B           16 and 24    25      120       40
+
+      Reruns: 1
+      sample  minute  deadline  from  to  why
+      well    17      90        B     A   controls too far apart
+
+      Collect again: 0
+
+      Failed controls: 0
+      """,
+    options: "--failed-controls",
+  )
+}
+
+test "a control that's both late and failed is given as a failed control" with scenarios {
+  // A's pause stretches its group, and its drift covers just the closing control.
+  lab = Lab {
+    control: Control { max_gap: 12 },
+    instruments: [
+      Instrument {
+        name: "A",
+        pauses: [Period { from: 6, until: 11 }],
+        drifts: [Drift { from: 15, until: 18, bias: 2 }],
+      },
+      Instrument { name: "B", minutes: 4 },
+    ],
+  }
+
+  lab.expect_report(
+    """
+      Released: 1
+      sample  result  instrument  controls at  minute  deadline  ml left
+      tap     2.500   B           22 and 32    33      90        30
+
+      Reruns: 1
+      sample  minute  deadline  from  to  why
+      tap     23      90        A     B   failed control
+
+      Collect again: 0
+
+      Failed controls: 1
+      instrument  last passed  failed at  result  times  passed again  pulled back
+      A           3            16         12.000  1      19            1
+      """,
+    options: "--failed-controls",
+  )
+}
+
 test "a group that a pause stretches past `max_gap` is rerun, and no control is listed as failed"
     with scenarios {
   // Neither pause is long enough to make A's report overdue.
@@ -140,6 +231,24 @@ test "a group that's overdue and then closes past `max_gap` isn't released by it
     Collect again: 1
     sample  minute  deadline  ml left  why
     tap     42      90        40       no other instrument to rerun it (report overdue, then controls too far apart on A)
+    """)
+}
+
+test "an overdue group that then closes too late has both reasons, with no other instrument"
+    with scenarios {
+  lab = Lab {
+    control: Control { max_gap: 20 },
+    instruments: [Instrument { name: "A", pauses: [Period { from: 9, until: 40 }] }],
+  }
+
+  lab.expect_report("""
+    Released: 0
+
+    Reruns: 0
+
+    Collect again: 1
+    sample  minute  deadline  ml left  why
+    tap     43      90        40       no other instrument to rerun it (report overdue, then controls too far apart on A)
     """)
 }
 

@@ -1,6 +1,34 @@
 // When a report is overdue, and the reason that's given once the desk hears what happened.
 import server/scenarios
-import ./labs { Drift, Instrument, Lab, Period, Sample, tap, well }
+import ./labs { Drift, Instrument, Lab, Period, Sample, park, tap, well }
+
+test "a report at the very end of `patience` is in time, and one a minute later is overdue"
+    with scenarios {
+  // B's pause is one minute longer than A's. The arrival of park keeps the run going.
+  lab = Lab {
+    patience: 2,
+    instruments: [
+      Instrument { name: "A", pauses: [Period { from: 6, until: 11 }] },
+      Instrument { name: "B", pauses: [Period { from: 6, until: 12 }] },
+      Instrument { name: "C", minutes: 4 },
+    ],
+    samples: [tap, well, Sample { ..park, arrives: 40 }],
+  }
+
+  lab.expect_report("""
+    Released: 3
+    sample  result  instrument  controls at  minute  deadline  ml left
+    tap     2.500   A           3 and 16     17      90        40
+    well    6.000   B           3 and 17     18      90        30
+    park    1.000   A           16 and 47    48      90        40
+
+    Reruns: 1
+    sample  minute  deadline  from  to  why
+    well    14      90        B     C   report overdue
+
+    Collect again: 0
+    """)
+}
 
 test "a late failed control that gives a sample up is named" with scenarios {
   // A's closing control fails in an outage, and there's too little left for a rerun.

@@ -1,6 +1,6 @@
 // Scenarios that have a mistake.
 import server/scenarios
-import ./labs { Control, Instrument, Lab, Network, Period, Sample, tap }
+import ./labs { Control, Instrument, Lab, Network, Period, Sample, tap, well }
 
 test "a gap that's too short for an instrument exits with 1" with scenarios {
   // The gap is long enough for Alder, and one minute too short for Birch.
@@ -32,4 +32,14 @@ test "a sample or an instrument whose name prints as nothing exits with 1" with 
   }
 
   expect lab.refusal().contains("can't be blank")
+}
+
+test "two samples whose names look alike exit with 1" with scenarios {
+  // They differ in how the accent was typed, and by a second space.
+  lab = Lab {
+    instruments: [Instrument { name: "A" }],
+    samples: [Sample { ..tap, name: "caf\u{e9} 1" }, Sample { ..well, name: "cafe\u{301}  1" }],
+  }
+
+  expect lab.refusal().contains("twice")
 }

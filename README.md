@@ -78,7 +78,7 @@ If a lab has both pauses and a `max_gap`, a smaller `group_size` leaves room for
 
 ## How the nodes work
 - **An instrument** (src/instruments.stet) writes each control, draw, reading and restart in a numbered log, and repeats entries until the desk acknowledges them. It asks for work only after a passing control. From an offer, it forms a group of the samples that it can still finish, within any `max_gap` (src/groups.stet). If it stands idle until not even one would fit, it starts a fresh control.
-- **The desk** (src/desk.stet) reads each log strictly in order (src/journal.stet), and follows it for the samples that are out at that instrument (src/stations.stet). A passing control releases the group before it. A failed control, a restart, a control that comes after `max_gap` or a long silence pulls that group back, to be offered elsewhere by deadline. It looks at a sample only from the minute that it arrives, or from its deadline if that's sooner (src/intake.stet).
+- **The desk** (src/desk.stet) reads each log strictly in order (src/journal.stet), and follows it for the samples that are out at that instrument (src/stations.stet). A passing control releases the group before it. A failed control, a restart, a control that comes after `max_gap` or an overdue report pulls that group back, to be offered elsewhere by deadline. It looks at a sample only from the minute that it arrives, or from its deadline if that's sooner (src/intake.stet).
 - **An offer** names the log entry that has to answer it (src/messages.stet), so a repeated or stale one draws nothing. The desk subtracts the volume when it offers a sample, and gives it back only if that entry shows no draw.
 
 src/simulation.stet runs them, and plays the world around them, so no node sees the faults (src/faults.stet) or the true levels. The list of failed controls is made at the end, from as much of each log as the desk has read (src/failures.stet).
@@ -116,7 +116,7 @@ The desk stops the program if a log draws a sample that wasn't offered, closes a
 - That the logs say what happened in the lab: a power cut is logged as a restart, a sample's reading is its true level plus any drift, and measurements take as long as they should.
 - That an instrument stops in a power cut, that an outage loses its messages, that a paused one sends and hears nothing, and that only a pause leaves a group's controls too far apart.
 - That entries and offers get through and are acknowledged, so that samples do get released when there's time and volume.
-- The minute that an instrument's silence is counted from, how full a group is, how ties between offers are broken, that a hopeless sample is given up at once, and which reason is given when several stop a sample.
+- The minute from which an instrument's report is due, how full a group is, how ties between offers are broken, that a hopeless sample is given up at once, and which reason is given when several stop a sample.
 - The minute in which an idle instrument starts a fresh control.
 - Where a series of failed controls begins and ends, its other columns, and that the list stops where the desk's reading did.
 - The network's losses and delays, the reading and refusing of scenarios, and the four printed lists, with their reasons, ranges and marks, and which attempt a row names.

@@ -6,7 +6,7 @@ import ./lab { Control, InstrumentId, Level, Minute, SampleId }
 import ./messages { Offer }
 import ./network { Conditions }
 import ./report
-import ./samples { Attempt, Doubt, Obstacle, Sample }
+import ./samples { Attempt, Flaw, Obstacle, Sample }
 import ./scenario { Drift, InstrumentSetup, Period, SampleSetup, Scenario }
 import ./simulation { History, World }
 
@@ -198,6 +198,8 @@ fn attempt_to_name(history: History, attempts: [Attempt]) -> Attempt? {
   if known_draw(history, last) is none { last } else { latest_draw(history, attempts) }
 }
 
+fn is_pulled_back(attempt: Attempt) -> Bool { attempt.was_overdue or attempt.flaw is not none }
+
 fn audit_outcome(lab: Scenario, history: History, sample: Sample) {
   given = lab.samples[Int(sample.id)]
   match sample.outcome else panic("a sample has no outcome") {
@@ -239,7 +241,7 @@ fn audit_attempts(lab: Scenario, history: History, sample: Sample) {
   for index in 1..sample.attempts.size {
     before = sample.attempts[..index]
     instrument = sample.attempts[index].instrument
-    expect before[index - 1].doubt is not none and last_holder(history, before) != Int(instrument)
+    expect is_pulled_back(before[index - 1]) and last_holder(history, before) != Int(instrument)
     expect attempt_to_name(history, before)?.instrument != instrument
   }
 
@@ -260,14 +262,14 @@ fn audit_attempts(lab: Scenario, history: History, sample: Sample) {
         }
       }
 
-      match attempt.doubt {
-        some(:failed_control | :silence_then_failed_control) => expect draw.fate is :failed
-        some(:restart | :silence_then_restart) => expect draw.fate is :restarted
-        some(:long_gap | :silence_then_long_gap) => expect draw.fate is :stretched
-        some(:silence) | none => expect draw.fate is :passed or attempt.stage is not :closed
+      match attempt.flaw {
+        some(:failed_control) => expect draw.fate is :failed
+        some(:restart) => expect draw.fate is :restarted
+        some(:long_gap) => expect draw.fate is :stretched
+        none => expect draw.fate is :passed or attempt.stage is not :closed
       }
 
-      if attempt.doubt is some(doubt) and doubt.name.starts_with("silence") {
+      if attempt.was_overdue {
         expect lab.network.loss_percent > 0
           or setup.outages.size + setup.power_cuts.size + setup.pauses.size > 0
       }
@@ -337,15 +339,16 @@ fn audit_work(lab: Scenario, setup: InstrumentSetup, log: [Entry]) {
   }
 }
 
-const doubt_words = [
-  "failed control",
-  "restart",
-  "controls too far apart",
-  "report overdue",
-  "report overdue, then failed control",
-  "report overdue, then restart",
-  "report overdue, then controls too far apart",
-]
+table reason_words(was_overdue: Bool, flaw: Flaw?) -> Str? {
+  false | none                  => none
+  false | some(:failed_control) => "failed control"
+  false | some(:restart)        => "restart"
+  false | some(:long_gap)       => "controls too far apart"
+  true  | none                  => "report overdue"
+  true  | some(:failed_control) => "report overdue, then failed control"
+  true  | some(:restart)        => "report overdue, then restart"
+  true  | some(:long_gap)       => "report overdue, then controls too far apart"
+}
 
 const unanswered_mark = " (offer unanswered)"
 
@@ -379,9 +382,10 @@ fn expected_reruns(lab: Scenario, history: History) -> List<Text> {
       before = attempt_to_name(history, attempts[..turn]) else panic("a rerun of nothing")
       from = lab.instruments[Int(before.instrument)].name
       to = lab.instruments[Int(attempts[turn].instrument)].name
-      doubt = before.doubt else panic("a trusted attempt was rerun")
+      reason =
+        reason_words(before.was_overdue, before.flaw) else panic("a trusted attempt was rerun")
       mark = if attempts[turn].stage is :offered { unanswered_mark } else { "" }
-      why = doubt_words[Int(doubt)] + mark
+      why = reason + mark
       rows.push((at, given.deadline, index, "{given.name}|{at}|{given.deadline}|{from}|{to}|{why}"))
     }
   }
@@ -409,8 +413,9 @@ fn audit_report(lab: Scenario, history: History) {
       }
       :recollect(at, obstacle) => {
         var row = "{given.name}|{at}|{ending}|{obstacle_words[Int(obstacle)]}"
-        if attempt_to_name(history, sample.attempts) is some(last) and last.doubt is some(doubt) {
-          row += " ({doubt_words[Int(doubt)]} on {lab.instruments[Int(last.instrument)].name})"
+        if attempt_to_name(history, sample.attempts) is some(last)
+            and reason_words(last.was_overdue, last.flaw) is some(reason) {
+          row += " ({reason} on {lab.instruments[Int(last.instrument)].name})"
         }
 
         recollect.push(row)
@@ -478,7 +483,7 @@ fn audit_new_offer(lab: Scenario, now: Minute, history: History, index: Int, off
   // What's left waiting is later in the queue than all of these, and there was no room for it.
   last = offer.tickets[offer.tickets.size - 1].sample
   for sample in samples {
-    is_waiting = sample.outcome is none and sample.attempts.all(each => each.doubt is not none)
+    is_waiting = sample.outcome is none and sample.attempts.all(is_pulled_back)
     if not (is_waiting and could_take(lab, now, history, index, sample)) { continue }
     expect (lab.samples[Int(last)].deadline, Int(last))
       < (lab.samples[Int(sample.id)].deadline, Int(sample.id))
@@ -493,13 +498,13 @@ fn audit_acknowledgment(lab: Scenario, history: History, index: Int, next_number
   for sample in history.samples {
     attempts = sample.attempts.filter(attempt => Int(attempt.instrument) == index)
     for turn, draw in draws(lab, history.logs[index][..next_number], sample.id) {
-      doubt = attempts[turn].doubt
+      flaw = attempts[turn].flaw
       match draw.fate {
-        :passed => expect sample.outcome is not none and (doubt is none or doubt == :silence)
-        :stretched => expect doubt is some(:long_gap | :silence_then_long_gap)
-        :failed => expect doubt is some(:failed_control | :silence_then_failed_control)
-        :restarted => expect doubt is some(:restart | :silence_then_restart)
-        :unfinished => expect doubt is none or doubt == :silence
+        :passed => expect sample.outcome is not none and flaw is none
+        :stretched => expect flaw == :long_gap
+        :failed => expect flaw == :failed_control
+        :restarted => expect flaw == :restart
+        :unfinished => expect flaw is none
       }
     }
   }
@@ -667,7 +672,7 @@ fn pulled_back_by(history: History, log: [Entry], ending: Entry) -> Int {
   history.samples.count(
     sample => sample.attempts.any(
       attempt => attempt.instrument == ending.instrument
-        and attempt.doubt is some(:failed_control | :silence_then_failed_control)
+        and attempt.flaw == :failed_control
         and log[attempt.entry_number..].first_where(ends_group) == ending
     )
   )
@@ -819,7 +824,7 @@ test "whenever a late report comes, a tie goes to the first instrument, and not 
   expect ties_if_sound >= 3 and ties_if_delayed >= 3
 }
 
-// Audits 300 labs, and returns the kinds of doubt and the endings that they reach.
+// Audits 300 labs, and returns the reasons for a pull-back and the endings that they reach.
 fn kinds_reached(generate: fn(Int) -> Scenario) -> Set<Text> {
   var seen = Set<Text>()
   for seed in 0..300 {
@@ -827,7 +832,7 @@ fn kinds_reached(generate: fn(Int) -> Scenario) -> Set<Text> {
     for sample in audit(generate(seed), seed).samples {
       seen.add(if sample.outcome is some(:recollect(_, why)) { why.name } else { "released" })
       for attempt in sample.attempts {
-        if attempt.doubt is some(doubt) { seen.add(doubt.name) }
+        if reason_words(attempt.was_overdue, attempt.flaw) is some(reason) { seen.add(reason) }
       }
     }
   }
@@ -835,15 +840,15 @@ fn kinds_reached(generate: fn(Int) -> Scenario) -> Set<Text> {
   seen
 }
 
-test "the generated labs reach every doubt that needs no pause, and every ending of a sample that's here" {
+test "the generated labs reach every reason that needs no pause, and every ending of a sample that's here" {
   expect kinds_reached(some_lab).size == 10
 }
 
-test "the generated days reach every doubt that needs no pause, and every ending" {
+test "the generated days reach every reason that needs no pause, and every ending" {
   expect kinds_reached(some_day).size == 11
 }
 
-test "the generated days with pauses reach every kind of doubt and every ending" {
+test "the generated days with pauses reach every reason and every ending" {
   expect kinds_reached(some_paused_day).size == 13
 }
 

@@ -2,7 +2,7 @@
 // rules 2, 3 and 7 of NOTES.md, in the words that claims use. None of this runs.
 import ./entries { Entry, is_passing_control, opening_control }
 import ./lab { Control, InstrumentId, Minute, SampleId }
-import ./samples { Attempt, Doubt, Sample, combined_doubt }
+import ./samples { Attempt, Flaw, Sample }
 
 // Every draw in the log is charged as an attempt, and the log bears out every attempt.
 pub spec fn matches_log(
@@ -20,7 +20,7 @@ pub spec fn matches_log(
 }
 
 // An attempt is either unanswered or drawn. A draw is closed by the first control or restart after
-// it. Its doubt names that entry just if it's a failed control, a restart or a passing control
+// it. Its flaw names that entry just if it's a failed control, a restart or a passing control
 // that's too far from the one before the draw, overdue or not.
 pub spec fn is_borne_out(
   attempt: Attempt,
@@ -30,28 +30,17 @@ pub spec fn is_borne_out(
 ) -> Bool {
   answer = attempt.entry_number
   if answer >= log.size {
-    answer == log.size and attempt.stage is :offered and named_ending(attempt) is none
+    answer == log.size and attempt.stage is :offered and attempt.flaw is none
   } else if ending(log, answer) is some(end) {
     log[answer].shows_draw(sample)
       and attempt.drawn_at == log[answer].at
       and attempt.stage is :closed
-      and named_ending(attempt)
-        == doubt_cast_by(opening_control(log[..answer], control), end, control)
+      and attempt.flaw == flaw_shown_by(opening_control(log[..answer], control), end, control)
   } else {
     log[answer].shows_draw(sample)
       and attempt.drawn_at == log[answer].at
       and attempt.stage is :drawn
-      and named_ending(attempt) is none
-  }
-}
-
-// The failed control, restart or long gap that an attempt's doubt names, if any.
-spec fn named_ending(attempt: Attempt) -> Doubt? {
-  match attempt.doubt {
-    some(:failed_control | :silence_then_failed_control) => :failed_control
-    some(:restart | :silence_then_restart) => :restart
-    some(:long_gap | :silence_then_long_gap) => :long_gap
-    some(:silence) | none => none
+      and attempt.flaw is none
   }
 }
 
@@ -61,7 +50,7 @@ pub spec fn ending(log: [Entry], number: Size) -> Entry? {
   log[number..].first_where(entry => entry.ends_group())
 }
 
-pub spec fn doubt_cast_by(opening: Entry?, end: Entry, control: Control) -> Doubt? {
+pub spec fn flaw_shown_by(opening: Entry?, end: Entry, control: Control) -> Flaw? {
   if is_passing_control(end, control) {
     if opening is some(first) and not control.allows_gap(first.at, end.at) { return :long_gap }
     return none
@@ -125,21 +114,29 @@ pub spec fn is_answered(
       }
 }
 
-// The open attempt is put in doubt, and no other.
-pub spec fn is_pulled_back(
+// The open attempt is marked as overdue and stays open, and no other changes.
+pub spec fn is_marked_overdue(before: Sample, after: Sample, instrument: InstrumentId) -> Bool {
+  open = open_index(before, instrument) else return false
+  is_same_sample(before, after)
+    and after.outcome == before.outcome
+    and after.attempts
+      == before.attempts.with_item_at(open, Attempt { ..before.attempts[open], was_overdue: true })
+}
+
+// The open attempt is closed with this flaw, and no other changes.
+pub spec fn is_spoiled(
   before: Sample,
   after: Sample,
   instrument: InstrumentId,
-  doubt: Doubt,
+  flaw: Flaw,
 ) -> Bool {
   open = open_index(before, instrument) else return false
-  was = before.attempts[open]
   is_same_sample(before, after)
     and after.outcome == before.outcome
     and after.attempts == before.attempts.with_item_at(open, Attempt {
-      ..was,
-      stage: if doubt is :silence { was.stage } else { :closed },
-      doubt: combined_doubt(was.doubt, doubt),
+      ..before.attempts[open],
+      stage: :closed,
+      flaw,
     })
 }
 
@@ -178,8 +175,8 @@ pub spec fn follows(
     is_answered(before, after, instrument, entry.draw_minute(before.id))
   } else if not (before.is_open_on(instrument) and entry.ends_group()) {
     identical(after, before) and not entry.shows_draw(before.id)
-  } else if doubt_cast_by(opening_control(log, control), entry, control) is some(doubt) {
-    is_pulled_back(before, after, instrument, doubt)
+  } else if flaw_shown_by(opening_control(log, control), entry, control) is some(flaw) {
+    is_spoiled(before, after, instrument, flaw)
   } else {
     is_cleared(before, after, instrument, control, now)
   }
@@ -224,12 +221,8 @@ pub spec fn is_after_reading(before: Sample, after: Sample, control: Control, no
     })
     and every attempt in after.attempts {
       any was in before.attempts {
-        attempt == Attempt {
-          ..was,
-          stage: attempt.stage,
-          drawn_at: attempt.drawn_at,
-          doubt: attempt.doubt,
-        } and attempt.was_overdue() == was.was_overdue()
+        attempt
+          == Attempt { ..was, stage: attempt.stage, drawn_at: attempt.drawn_at, flaw: attempt.flaw }
       }
     }
 }

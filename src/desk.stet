@@ -116,7 +116,7 @@ pub fn Desk.step(
   claim @minute() == now and now >= (old self).minute()
   claim are_as_of(now, old @samples, @samples)
   claim @has_learned_only(old self, inbox) and @has_lost_nothing(old self, inbox)
-  claim every index, sample in @samples { @doubts_the_overdue(now, (old @samples)[index], sample) }
+  claim every index, sample in @samples { @marks_the_overdue(now, (old @samples)[index], sample) }
   claim every index, sample in @samples { takes_first_cleared((old @samples)[index], sample) }
 
   // Every offer that goes out is in order, and is fair unless it repeats an earlier one.
@@ -148,9 +148,9 @@ pub fn Desk.step(
     every attempt in sample.attempts { not is_newly_overdue((old @samples)[index], attempt) }
   }
 
-  @pull_back_from_silent(now)
+  @pull_back_overdue(now)
   prove every index, sample in @samples { takes_first_cleared((old @samples)[index], sample) }
-  prove every index, sample in @samples { @doubts_the_overdue(now, (old @samples)[index], sample) }
+  prove every index, sample in @samples { @marks_the_overdue(now, (old @samples)[index], sample) }
   @make_offers(now, inbox)
   prove every index, sample in @samples { takes_first_cleared((old @samples)[index], sample) }
   outbox.append(@open_offers())
@@ -233,22 +233,25 @@ fn Desk.read_entry(edit self, now: Minute, arrived: Entry) {
   if ends_lull { @lull = Lull {} }
 }
 
-fn Desk.pull_back_from_silent(edit self, now: Minute) {
-  // It doubts the open attempts on overdue instruments, and leaves all others as they were.
+fn Desk.pull_back_overdue(edit self, now: Minute) {
+  // It marks the open attempts on overdue instruments, and leaves all others as they were.
   claim every index, sample in @samples {
-    is_after_silence((old @samples)[index], sample, each => (old self).is_overdue(now, each))
+    is_after_marking((old @samples)[index], sample, each => (old self).is_overdue(now, each))
   }
 
-  claim every index, station in @stations { station.differs_only_in_doubt((old @stations)[index]) }
+  claim every index, station in @stations {
+    station.differs_only_in_overdue_mark((old @stations)[index])
+  }
+
   claim every index, sample in @samples { sample.outcome == (old @samples)[index].outcome }
 
   for index in 0..@stations.size {
     invariant @stations.size == old @stations.size and every at, station in @stations {
-      station.differs_only_in_doubt((old @stations)[at]) and station.accounts_for(@samples)
+      station.differs_only_in_overdue_mark((old @stations)[at]) and station.accounts_for(@samples)
     }
 
     invariant @samples.size == old @samples.size and every at, sample in @samples {
-      is_after_silence(
+      is_after_marking(
         (old @samples)[at],
         sample,
         each => each < index and (old self).is_overdue(now, each),
@@ -257,8 +260,8 @@ fn Desk.pull_back_from_silent(edit self, now: Minute) {
 
     group = @stations[index].group else continue
     due = group.moved_at + 2 * @policy.transit + @fleet[index].minutes
-    if now > due + @policy.patience and not group.is_doubted {
-      @stations[index].doubt_group(edit @samples)
+    if now > due + @policy.patience and not group.was_overdue {
+      @stations[index].mark_overdue(edit @samples)
       @lull = Lull {}
     }
   }
@@ -437,7 +440,7 @@ fn Desk.offer_of(self, group: Group, instrument: InstrumentId) -> Offer {
     if @samples[Int(id)].is_due_an_offer(instrument) { result.sample_ids().has(id) }
   }
 
-  if group.is_doubted {
+  if group.was_overdue {
     return Offer { entry_number: group.entry_number, tickets: [] }
   }
 

@@ -113,7 +113,9 @@ test "a group that closes after `max_gap` is pulled back, and its control opens 
   expect in_time.states() == "RRWW"
 
   too_late.hear(11, 0, measured([0, 1], good))
-  expect too_late.states() == "WWWW" and too_late.samples[0].attempts[0].doubt == :long_gap
+  expect too_late.states() == "WWWW"
+  expect too_late.samples[0].attempts[0]
+    is Attempt { was_overdue: false, flaw: some(:long_gap), .. }
   expect too_late.ask(12, 0) == [2, 3]
   too_late.hear(19, 0, measured([2, 3], good))
   expect too_late.states() == "WWRR"
@@ -125,10 +127,12 @@ test "a group that closes after `max_gap` was overdue first, or has a failed con
   var failed = copy overdue
   overdue.hear(16, 0, [])
   overdue.hear(17, 0, measured([0], good))
-  expect overdue.states() == "W" and overdue.samples[0].attempts[0].doubt == :silence_then_long_gap
+  expect overdue.states() == "W"
+  expect overdue.samples[0].attempts[0] is Attempt { was_overdue: true, flaw: some(:long_gap), .. }
 
   failed.hear(11, 0, measured([0], bad))
-  expect failed.samples[0].attempts[0].doubt == :failed_control
+  expect failed.samples[0].attempts[0]
+    is Attempt { was_overdue: false, flaw: some(:failed_control), .. }
 }
 
 test "a fresh control after `max_gap` pulls nothing back, and hands an offer back at no cost" {
@@ -173,7 +177,7 @@ test "the faster of two ready instruments gets the more urgent samples" {
   expect desk.samples.map(sample => Int(sample.attempts[0].instrument)) == [0, 1, 1]
 }
 
-test "a silent instrument's work goes elsewhere, and its offer is withdrawn" {
+test "an overdue instrument's work goes elsewhere, and its offer is withdrawn" {
   var desk = desk_with([99])
   desk.ask(1, 0)
   expect desk.ask(15, 1) == []

@@ -126,11 +126,11 @@ spec fn Desk.is_overdue(self, now: Minute, index: Int) -> Bool {
     and now - group.moved_at > capability.minutes + 2 * @policy.transit + @policy.patience
 }
 
-// An attempt is newly doubted for silence just if it's open on an instrument that's overdue.
-spec fn Desk.doubts_the_overdue(self, now: Minute, before: Sample, after: Sample) -> Bool {
+// An attempt is newly marked as overdue just if it's open on an instrument that's overdue.
+spec fn Desk.marks_the_overdue(self, now: Minute, before: Sample, after: Sample) -> Bool {
   every attempt in after.attempts {
     if attempt.stage is not :closed and @is_overdue(now, Int(attempt.instrument)) {
-      attempt.doubt == :silence
+      attempt.was_overdue and attempt.flaw is none
     } else {
       not is_newly_overdue(before, attempt)
     }
@@ -138,17 +138,17 @@ spec fn Desk.doubts_the_overdue(self, now: Minute, before: Sample, after: Sample
 }
 
 spec fn is_newly_overdue(before: Sample, attempt: Attempt) -> Bool {
-  attempt.was_overdue() and not any was in before.attempts {
+  attempt.was_overdue and not any was in before.attempts {
     was.instrument == attempt.instrument
       and was.entry_number == attempt.entry_number
-      and was.was_overdue()
+      and was.was_overdue
   }
 }
 
-spec fn is_after_silence(before: Sample, after: Sample, overdue: fn(Int) -> Bool) -> Bool {
+spec fn is_after_marking(before: Sample, after: Sample, overdue: fn(Int) -> Bool) -> Bool {
   after.attempts.size == before.attempts.size and every index, was in before.attempts {
-    is_doubted = was.stage is not :closed and was.doubt is none and overdue(Int(was.instrument))
-    after.attempts[index] == if is_doubted { Attempt { ..was, doubt: :silence } } else { was }
+    is_marked = was.stage is not :closed and was.is_trusted() and overdue(Int(was.instrument))
+    after.attempts[index] == if is_marked { Attempt { ..was, was_overdue: true } } else { was }
   }
 }
 
@@ -228,7 +228,7 @@ spec fn Desk.stands_by(self, instrument: InstrumentId, offer: Offer) -> Bool {
       and any attempt in sample.attempts {
         attempt.instrument == instrument
           and attempt.entry_number == offer.entry_number
-          and attempt.doubt is none
+          and attempt.is_trusted()
       }
   }
 }
@@ -274,7 +274,7 @@ spec fn Desk.has_only_offered(self, now: Minute, before: Desk) -> Bool {
     and every index, sample in @samples {
       sample.outcome == before.samples[index].outcome and every attempt in sample.attempts {
         before.samples[index].attempts.has(attempt)
-          or (attempt.doubt is none
+          or (attempt.is_trusted()
             and attempt.stage is :offered
             and before.stations.get(Int(attempt.instrument)) is some(was)
             and was.group is none)

@@ -2,18 +2,24 @@
 import unicode
 import ./failures { Series, series_in }
 import ./lab { InstrumentId, Minute }
-import ./samples { Attempt, Doubt, Obstacle, Sample, last_drawn }
+import ./samples { Attempt, Flaw, Obstacle, Sample, last_drawn }
 import ./scenario { Scenario }
 import ./simulation { History }
 
-table describe_doubt(doubt: Doubt) -> Str {
-  :failed_control              => "failed control"
-  :restart                     => "restart"
-  :long_gap                    => "controls too far apart"
-  :silence                     => "report overdue"
-  :silence_then_failed_control => "report overdue, then failed control"
-  :silence_then_restart        => "report overdue, then restart"
-  :silence_then_long_gap       => "report overdue, then controls too far apart"
+table describe_flaw(flaw: Flaw) -> Str {
+  :failed_control => "failed control"
+  :restart        => "restart"
+  :long_gap       => "controls too far apart"
+}
+
+// Why the attempt was pulled back, if it was.
+fn describe_pull_back(attempt: Attempt) -> Text? {
+  match (attempt.was_overdue, attempt.flaw) {
+    (false, none) => none
+    (false, some(flaw)) => describe_flaw(flaw)
+    (true, none) => "report overdue"
+    (true, some(flaw)) => "report overdue, then {describe_flaw(flaw)}"
+  }
 }
 
 table describe_obstacle(obstacle: Obstacle) -> Str {
@@ -95,7 +101,7 @@ fn reruns(scenario: Scenario, samples: [Sample]) -> List<List<Text>> {
 }
 
 fn Rerun.row(self, scenario: Scenario) -> List<Text> {
-  why = describe_doubt(@before.doubt else panic("only an attempt that was pulled back is rerun"))
+  why = describe_pull_back(@before) else panic("only an attempt that was pulled back is rerun")
   [
     scenario.samples[Int(@sample.id)].name,
     "{@attempt.offered_at}",
@@ -109,8 +115,8 @@ fn Rerun.row(self, scenario: Scenario) -> List<Text> {
 fn explain(scenario: Scenario, sample: Sample, obstacle: Obstacle) -> Text {
   reason = describe_obstacle(obstacle)
   last = named_attempt(sample.attempts) else return reason
-  doubt = last.doubt else return reason
-  "{reason} ({describe_doubt(doubt)} on {instrument_name(scenario, last.instrument)})"
+  why = describe_pull_back(last) else return reason
+  "{reason} ({why} on {instrument_name(scenario, last.instrument)})"
 }
 
 pub fn failed_controls(scenario: Scenario, history: History) -> Text {

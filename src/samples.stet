@@ -1,29 +1,16 @@
 // The desk's record of one sample: what's left of it, each attempt, and how it ended.
-import ./bookkeeping { is_answered, is_cleared, is_pulled_back }
+import ./bookkeeping { is_answered, is_cleared, is_marked_overdue, is_spoiled }
 import ./entries { Cleared, Entry }
 import ./groups { Capability }
 import ./lab { InstrumentId, Milliliters, Minute, Positive, SampleId }
 
-// Why an attempt was pulled back.
-pub type Doubt =
+// How a group can end badly, by the instrument's log.
+pub type Flaw =
   | failed_control
   | restart
   | long_gap  // Both of its controls passed, but a pause left them more than `max_gap` apart.
-  | silence
-  | silence_then_failed_control
-  | silence_then_restart
-  | silence_then_long_gap
 
-// An attempt that's pulled back for silence stays open, so its log may yet cast a second doubt.
-pub table combined_doubt(earlier: Doubt?, latest: Doubt) -> Doubt {
-  some(:silence) | :failed_control => :silence_then_failed_control
-  some(:silence) | :restart        => :silence_then_restart
-  some(:silence) | :long_gap       => :silence_then_long_gap
-  _              | _               => latest
-}
-
-// How far the instrument's log has been seen to take an attempt. One that's pulled back for silence
-// isn't closed, since its report may only be late.
+// How far the instrument's log has been seen to take an attempt.
 pub type Stage = offered | drawn | closed
 
 pub data Attempt {
@@ -33,7 +20,10 @@ pub data Attempt {
   ml: Positive,
   stage: Stage = :offered,
   drawn_at: Minute? = none,  // The minute of that entry, once the desk has read it
-  doubt: Doubt? = none,
+  // Either of these pulls it back. An overdue attempt stays open, since its report may only be
+  // late, so it can get a flaw as well.
+  was_overdue: Bool = false,
+  flaw: Flaw? = none,
 }
 
 pub fn Attempt.is_open_on(self, instrument: InstrumentId) -> Bool {
@@ -42,16 +32,11 @@ pub fn Attempt.is_open_on(self, instrument: InstrumentId) -> Bool {
   @instrument == instrument and @stage is not :closed
 }
 
-pub spec fn Attempt.was_overdue(self) -> Bool {
-  @doubt is some(
-    :silence | :silence_then_failed_control | :silence_then_restart | :silence_then_long_gap
-  )
-}
+// It hasn't been pulled back.
+pub spec fn Attempt.is_trusted(self) -> Bool { not @was_overdue and @flaw is none }
 
 // The desk has read that its group ended well, whether or not its result was the one released.
-pub spec fn Attempt.has_passed(self) -> Bool {
-  @stage is :closed and @doubt is none | some(:silence)
-}
+pub spec fn Attempt.has_passed(self) -> Bool { @stage is :closed and @flaw is none }
 
 // Each of this instrument's draws was followed by another instrument's, so it didn't have the
 // sample last. Of two draws in one minute, the later offer's counts.
@@ -138,7 +123,7 @@ pub type Sample {
 spec fn are_reruns(attempts: [Attempt]) -> Bool {
   every later in 0..attempts.size {
     has_moved_on(attempts[..later], attempts[later].instrument) and every earlier in 0..later {
-      attempts[earlier].doubt is not none
+      not attempts[earlier].is_trusted()
         and if attempts[earlier].instrument == attempts[later].instrument {
           attempts[earlier].stage is :closed
             and attempts[earlier].entry_number < attempts[later].entry_number
@@ -173,7 +158,7 @@ pub spec fn Sample.is_offered_to(self, instrument: InstrumentId) -> Bool {
 
 pub spec fn Sample.is_due_an_offer(self, instrument: InstrumentId) -> Bool {
   @outcome is none and any attempt in @attempts {
-    attempt.instrument == instrument and attempt.stage is :offered and attempt.doubt is none
+    attempt.instrument == instrument and attempt.stage is :offered and attempt.is_trusted()
   }
 }
 
@@ -200,14 +185,14 @@ pub fn Sample.most_left_ml(self) -> Int {
 
 // It has no outcome, and no attempt that's still trusted.
 pub fn Sample.is_waiting(self) -> Bool {
-  @outcome is none and @attempts.all(attempt => attempt.doubt is not none)
+  @outcome is none and @attempts.all(attempt => attempt.was_overdue or attempt.flaw is not none)
 }
 
 pub fn Sample.may_go_to(self, instrument: InstrumentId, ml: Positive) -> Bool {
   // No sample is overdrawn, or measured again while an attempt is trusted or once it has an
   // outcome.
   claim if result {
-    ml <= @left_ml and @outcome is none and every attempt in @attempts { attempt.doubt is not none }
+    ml <= @left_ml and @outcome is none and every attempt in @attempts { not attempt.is_trusted() }
   }
 
   // Nor does it go straight back to the instrument that drew from it last.
@@ -215,13 +200,13 @@ pub fn Sample.may_go_to(self, instrument: InstrumentId, ml: Positive) -> Bool {
 
   // Nothing else keeps it from an instrument that hasn't had it.
   claim if ml <= @left_ml and @outcome is none {
-    result or @attempts.any(attempt => attempt.doubt is none or attempt.instrument == instrument)
+    result or @attempts.any(attempt => attempt.is_trusted() or attempt.instrument == instrument)
   }
 
   // It may go back to one that has, just if another has drawn from it since.
   claim if ml <= @left_ml
       and @outcome is none
-      and @attempts.all(attempt => attempt.doubt is not none) {
+      and @attempts.all(attempt => not attempt.is_trusted()) {
     result == has_moved_on(@attempts, instrument)
   }
 
@@ -273,15 +258,21 @@ pub fn Sample.hand_back(edit self, instrument: InstrumentId) {
   @left_ml += @attempts.remove(@open_attempt(instrument)).ml
 }
 
-pub fn Sample.pull_back(edit self, instrument: InstrumentId, doubt: Doubt) {
-  claim @left_ml == old @left_ml and is_pulled_back(old self, self, instrument, doubt)
+pub fn Sample.mark_overdue(edit self, instrument: InstrumentId) {
+  claim @left_ml == old @left_ml and is_marked_overdue(old self, self, instrument)
 
-  edit attempt = @attempts[@open_attempt(instrument)]
-  if doubt is not :silence { attempt.stage = :closed }
-  attempt.doubt = combined_doubt(attempt.doubt, doubt)
+  @attempts[@open_attempt(instrument)].was_overdue = true
 }
 
-// The first result to be cleared is the one released, even if its attempt was given up as silent.
+pub fn Sample.spoil(edit self, instrument: InstrumentId, flaw: Flaw) {
+  claim @left_ml == old @left_ml and is_spoiled(old self, self, instrument, flaw)
+
+  edit attempt = @attempts[@open_attempt(instrument)]
+  attempt.stage = :closed
+  attempt.flaw = flaw
+}
+
+// The first result to be cleared is the one released, even if its attempt was overdue.
 pub fn Sample.release(edit self, now: Minute, cleared: Cleared) {
   require cleared.sample == @id
   claim is_cleared(

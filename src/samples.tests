@@ -27,7 +27,7 @@ fn Sample.outcome_at(take self, now: Minute) -> Outcome? {
 
 test "an attempt costs its volume even if it's pulled back, and an offer that's handed back doesn't" {
   var sample = tried_once(25)
-  sample.pull_back(first, :failed_control)
+  sample.spoil(first, :failed_control)
   sample.begin_attempt(20, second, 1, 10)
   expect sample.left_ml == 5
   sample.hand_back(second)
@@ -37,16 +37,16 @@ test "an attempt costs its volume even if it's pulled back, and an offer that's 
 test "a doubtful sample goes elsewhere, if there's enough of it" {
   var sample = tried_once(20)
   expect not sample.may_go_to(second, 10)
-  sample.pull_back(first, :restart)
+  sample.spoil(first, :restart)
   expect sample.may_go_to(second, 10)
   expect not sample.may_go_to(second, 11) and not sample.may_go_to(first, 10)
 }
 
 test "it may go back to an instrument only once another is known to have had it" {
   var sample = tried_once(30)
-  sample.pull_back(first, :failed_control)
+  sample.spoil(first, :failed_control)
   sample.begin_attempt(20, second, 1, 10)
-  sample.pull_back(second, :silence)
+  sample.mark_overdue(second)
   expect not sample.may_go_to(first, 10)
   sample.confirm_draw(second, 21)
   expect sample.may_go_to(first, 10)
@@ -55,21 +55,21 @@ test "it may go back to an instrument only once another is known to have had it"
 test "the later draw counts as the last, and of two in one minute, the later offer's" {
   var sample = Sample.new(SampleId(0), 30, deadline: 60)
   sample.begin_attempt(0, first, 1, 10)
-  sample.pull_back(first, :silence)
+  sample.mark_overdue(first)
   sample.begin_attempt(20, second, 1, 10)
   sample.confirm_draw(second, 22)
-  sample.pull_back(second, :failed_control)
+  sample.spoil(second, :failed_control)
   drawn_at: Minute = each(21, 22, 23)
   sample.confirm_draw(first, drawn_at)
-  sample.pull_back(first, :failed_control)
+  sample.spoil(first, :failed_control)
   expect sample.may_go_to(first, 10) == (drawn_at < 23)
   expect sample.may_go_to(second, 10) == (drawn_at == 23)
 }
 
 test "a sample is given up as soon as no rerun is possible, with the reason" {
   var small = tried_once(19), large = tried_once(20)
-  small.pull_back(first, :failed_control)
-  large.pull_back(first, :failed_control)
+  small.spoil(first, :failed_control)
+  large.spoil(first, :failed_control)
   expect small.outcome_at(20) is some(:recollect(20, :too_little_left))
   expect large.outcome_at(48) is none
   expect large.outcome_at(49) is some(:recollect(49, :too_late))
@@ -88,9 +88,9 @@ test "a sample isn't given up before it arrives, unless its deadline comes first
   expect late.outcome_at(60) is some(:recollect(60, :not_here))
 }
 
-test "a silent instrument has until the deadline to report" {
+test "an overdue instrument has until the deadline to report" {
   var sample = tried_once(10)
-  sample.pull_back(first, :silence)
+  sample.mark_overdue(first)
   expect sample.outcome_at(59) is none
   expect sample.outcome_at(60) is some(:recollect(60, :no_result))
   sample.release(60, cleared_on(first))
@@ -105,7 +105,7 @@ test "a result after the deadline isn't released" {
 
 test "the first result to be cleared stands" {
   var sample = tried_once(20)
-  sample.pull_back(first, :silence)
+  sample.mark_overdue(first)
   sample.begin_attempt(20, second, 1, 10)
   sample.release(30, cleared_on(second))
   sample.release(31, cleared_on(first))

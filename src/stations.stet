@@ -2,12 +2,12 @@
 // The panics here check that the instrument has kept its own rules, which the claims rely on.
 import ./bookkeeping {
   changes_just, following_keeps_matching, follows, is_after_reading, is_answered, is_cleared,
-  is_offered, is_pulled_back, is_same_elsewhere, matches_log,
+  is_marked_overdue, is_offered, is_same_elsewhere, is_spoiled, matches_log,
 }
 import ./entries { Bracket, Entry }
 import ./journal { Journal, Verdict }
 import ./lab { Control, InstrumentId, Minute, Positive, SampleId }
-import ./samples { Attempt, Doubt, Sample }
+import ./samples { Attempt, Flaw, Sample }
 
 // The work that's out at one instrument.
 pub data Group {
@@ -15,7 +15,7 @@ pub data Group {
   samples: List<SampleId>,
   moved_at: Minute,  // When it was offered, or the instrument's log last advanced
   is_drawn: Bool = false,
-  is_doubted: Bool = false,  // It's been pulled back for silence.
+  was_overdue: Bool = false,
 }
 
 pub type Station { pub readonly journal: Journal, pub readonly group: Group? = none }
@@ -41,10 +41,11 @@ pub spec fn Station.is_later_than(self, before: Station) -> Bool {
     and (group.is_drawn or identical(group, was))
 }
 
-pub spec fn Station.differs_only_in_doubt(self, before: Station) -> Bool {
+pub spec fn Station.differs_only_in_overdue_mark(self, before: Station) -> Bool {
   identical(@journal, before.journal)
     and if @group is some(group) {
-      before.group is some(was) and identical(group, Group { ..was, is_doubted: group.is_doubted })
+      before.group is some(was)
+        and identical(group, Group { ..was, was_overdue: group.was_overdue })
     } else {
       before.group is none
     }
@@ -83,7 +84,8 @@ spec fn Station.lists(self, sample: Sample) -> Bool {
       if attempt.is_open_on(@journal.instrument) and @group is some(group) {
         attempt.entry_number == group.entry_number
           and (attempt.stage is :drawn) == group.is_drawn
-          and (attempt.doubt is not none) == group.is_doubted
+          and attempt.was_overdue == group.was_overdue
+          and attempt.flaw is none
       }
     }
 }
@@ -272,7 +274,7 @@ fn Station.follow_offer(edit self, entry: Entry, edit samples: [Sample]) {
     old @group is some(was)
       and group.is_drawn
       and group.entry_number == was.entry_number
-      and group.is_doubted == was.is_doubted
+      and group.was_overdue == was.was_overdue
   }
 
   claim changes_just(
@@ -330,9 +332,9 @@ inline fn Station.follow_verdict(
       return
     }
     :cleared(bracket) => @release(now, bracket, edit samples)
-    :failed_control => @pull_back(:failed_control, edit samples)
-    :restart => @pull_back(:restart, edit samples)
-    :long_gap => @pull_back(:long_gap, edit samples)
+    :failed_control => @spoil(:failed_control, edit samples)
+    :restart => @spoil(:restart, edit samples)
+    :long_gap => @spoil(:long_gap, edit samples)
   }
 
   @group = none
@@ -372,28 +374,38 @@ fn Station.release(self, now: Minute, take bracket: Bracket, edit samples: [Samp
 }
 
 // The group stays here, so that a report that's only late can still release it.
-pub fn Station.doubt_group(edit self, edit samples: [Sample]) {
+pub fn Station.mark_overdue(edit self, edit samples: [Sample]) {
   proved require @group is not none and @accounts_for(samples)
-  claim @accounts_for(samples) and @differs_only_in_doubt(old self)
+  claim @accounts_for(samples) and @differs_only_in_overdue_mark(old self)
   claim changes_just(
     @held(),
     old samples,
     samples,
-    (was, sample) => is_pulled_back(was, sample, @journal.instrument, :silence),
+    (was, sample) => is_marked_overdue(was, sample, @journal.instrument),
   )
 
-  @pull_back(:silence, edit samples)
-  if edit @group is some(group) { group.is_doubted = true }
+  edit group = @group else panic("only work that's out can be overdue")
+  for done, id in group.samples {
+    invariant changes_just(
+      group.samples[..done],
+      old samples,
+      samples,
+      (was, sample) => is_marked_overdue(was, sample, @journal.instrument),
+    )
+
+    samples[Int(id)].mark_overdue(@journal.instrument)
+  }
+
+  group.was_overdue = true
 }
 
-fn Station.pull_back(self, doubt: Doubt, edit samples: [Sample]) {
-  // It puts the open attempt of each sample in this instrument's group in doubt, and touches no
-  // other.
+fn Station.spoil(self, flaw: Flaw, edit samples: [Sample]) {
+  // It spoils the open attempt of each sample in this instrument's group, and touches no other.
   claim changes_just(
     @held(),
     old samples,
     samples,
-    (was, sample) => is_pulled_back(was, sample, @journal.instrument, doubt),
+    (was, sample) => is_spoiled(was, sample, @journal.instrument, flaw),
   )
 
   group = @group else return
@@ -402,9 +414,9 @@ fn Station.pull_back(self, doubt: Doubt, edit samples: [Sample]) {
       group.samples[..done],
       old samples,
       samples,
-      (was, sample) => is_pulled_back(was, sample, @journal.instrument, doubt),
+      (was, sample) => is_spoiled(was, sample, @journal.instrument, flaw),
     )
 
-    samples[Int(id)].pull_back(@journal.instrument, doubt)
+    samples[Int(id)].spoil(@journal.instrument, flaw)
   }
 }

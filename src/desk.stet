@@ -24,6 +24,9 @@ data Lull {
   idle: Set<InstrumentId> = Set(),  // There was none to offer these instruments.
 }
 
+// Forgets what was found, so that the desk goes through the samples again in this minute.
+fn Lull.end(edit self) { self = Lull {} }
+
 pub type Desk {
   pub readonly policy: Policy,
   pub readonly fleet: List<Capability>,
@@ -95,7 +98,7 @@ pub fn Desk.add_sample(edit self, ml: Milliliters, deadline: Minute, arrives: Mi
   sample = Sample.new(SampleId(@samples.size), ml, deadline, arrives)
   @intake.add(sample.id, sample.due())
   @samples.push(sample)
-  @lull = Lull {}
+  @lull.end()
 }
 
 pub fn Desk.is_done(self) -> Bool { @lull.next_review is none and @intake.is_complete() }
@@ -162,7 +165,7 @@ fn Desk.take_in(edit self, now: Minute) {
   claim @minute() == now and now >= (old self).minute()
   claim identical(@stations, old @stations) and identical(@samples, old @samples)
 
-  if @intake.advance(now) { @lull = Lull {} }
+  if @intake.advance(now) { @lull.end() }
 }
 
 // Returns the instruments that sent entries, in the order in which they were heard from.
@@ -176,14 +179,14 @@ fn Desk.read_entries(edit self, now: Minute, inbox: [Envelope<ToDesk>]) -> Set<I
   claim @has_learned_only(old self, inbox) and @has_lost_nothing(old self, inbox)
   claim every index, sample in @samples { takes_first_cleared((old @samples)[index], sample) }
 
-  var arrivals =
+  var received =
     inbox.filter_map(envelope => if envelope.message is :entry(entry) { some(entry) } else { none })
-  senders = Set.of(arrivals.map(entry => entry.instrument))
+  senders = Set.of(received.map(entry => entry.instrument))
 
   // The first result to be cleared stands, so the network mustn't choose whose log is read first.
-  arrivals.sort_by_int(entry => Int(entry.instrument))
-  for done, arrived in arrivals {
-    invariant @has_lost_nothing(old self, []) and every entry in arrivals[..done] {
+  received.sort_by_int(entry => Int(entry.instrument))
+  for done, next in received {
+    invariant @has_lost_nothing(old self, []) and every entry in received[..done] {
       @stations.get(Int(entry.instrument)) is some(station)
         and station.journal.has_number(entry.number)
     }
@@ -196,41 +199,41 @@ fn Desk.read_entries(edit self, now: Minute, inbox: [Envelope<ToDesk>]) -> Set<I
 
     invariant every index, sample in @samples {
       if (old @samples)[index].outcome is none and sample.outcome is some(:released(_, cleared)) {
-        done > 0 and Int(cleared.bracket.closing().instrument) <= Int(arrivals[done - 1].instrument)
+        done > 0 and Int(cleared.bracket.closing().instrument) <= Int(received[done - 1].instrument)
       }
     }
 
-    @read_entry(now, arrived)
+    @read_entry(now, next)
   }
 
   senders
 }
 
-fn Desk.read_entry(edit self, now: Minute, arrived: Entry) {
+fn Desk.read_entry(edit self, now: Minute, received: Entry) {
   claim every index, sample in @samples {
     is_after_reading((old @samples)[index], sample, @policy.control, now)
   }
 
   claim every index, station in @stations { station.is_later_than((old @stations)[index]) }
   claim every index, sample in @samples {
-    is_same_elsewhere((old @samples)[index], sample, arrived.instrument)
+    is_same_elsewhere((old @samples)[index], sample, received.instrument)
       and if (old @samples)[index].outcome is none
           and sample.outcome is some(:released(_, cleared)) {
-            cleared.bracket.closing().instrument == arrived.instrument
+            cleared.bracket.closing().instrument == received.instrument
           }
   }
 
   claim every entry: Entry {
-    if @knows(entry) { entry == arrived or (old self).knows(entry) }
+    if @knows(entry) { entry == received or (old self).knows(entry) }
   }
 
   claim @has_lost_nothing(old self, [])
-    and @stations[Int(arrived.instrument)].journal.has_number(arrived.number)
+    and @stations[Int(received.instrument)].journal.has_number(received.number)
 
-  ends_lull = @stations[Int(arrived.instrument)].may_change_samples(arrived)
-  @stations[Int(arrived.instrument)].hear(now, arrived, edit @samples)
+  ends_lull = @stations[Int(received.instrument)].may_change_samples(received)
+  @stations[Int(received.instrument)].hear(now, received, edit @samples)
   prove every station in @stations { station.accounts_for(@samples) }
-  if ends_lull { @lull = Lull {} }
+  if ends_lull { @lull.end() }
 }
 
 fn Desk.pull_back_overdue(edit self, now: Minute) {
@@ -262,7 +265,7 @@ fn Desk.pull_back_overdue(edit self, now: Minute) {
     due = group.moved_at + 2 * @policy.transit + @fleet[index].minutes
     if now > due + @policy.patience and not group.was_overdue {
       @stations[index].mark_overdue(edit @samples)
-      @lull = Lull {}
+      @lull.end()
     }
   }
 }
@@ -363,9 +366,7 @@ fn Desk.choose(self, now: Minute, instrument: InstrumentId) -> List<Ticket> {
 
   // A sample that this instrument could finish is left out only for others at least as urgent.
   claim every index, sample in @samples {
-    if sample.may_go_to(instrument, ml)
-        and sample.arrives <= now
-        and now + 2 * @policy.transit + 2 * minutes <= sample.deadline {
+    if @could_offer(now, Int(instrument), sample) {
       result.any(ticket => ticket.sample == SampleId(index))
         or (result.size > 0
           and result.all(ticket => @samples[Int(ticket.sample)].deadline <= sample.deadline))

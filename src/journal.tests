@@ -7,11 +7,11 @@ const bad = Event.control(12)
 fn reading(sample: Size) -> Event { :reading(SampleId(sample), 1) }
 
 // Delivers a log's entries in the given order, and returns the samples that are cleared.
-fn cleared(log: [Event], arrivals: [Size]) -> List<Int> {
+fn cleared(log: [Event], order: [Size]) -> List<Int> {
   instrument = InstrumentId(0)
   var journal = Journal.new(instrument, Control { known: 10, tolerance: 1 })
   var samples = List<Int>()
-  for number in arrivals {
+  for number in order {
     journal.receive(Entry { instrument, number, at: 0, event: log[number] })
     while journal.read_next() is some((_, verdict)) {
       if verdict is :cleared(bracket) {

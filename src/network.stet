@@ -13,12 +13,12 @@ pub data Conditions {
 pub type Network<Message> {
   conditions: Conditions,
   rng: random.Rng,
-  arrivals: Map<Int, List<Message>> = Map(),
+  in_transit: Map<Int, List<Message>> = Map(),  // By the minute of delivery
 }
 
 // This is true of every message that's on its way.
 pub spec fn Network.carries_only(self, test: fn(Message) -> Bool) -> Bool {
-  every _, messages in @arrivals {
+  every _, messages in @in_transit {
     every message in messages { test(message) }
   }
 }
@@ -33,14 +33,14 @@ pub fn Network.send<Message: Copy + Owned>(edit self, now: Minute, message: Mess
   copies = if @rng.below(100) < @conditions.duplicate_percent { 2 } else { 1 }
   for _ in 0..copies {
     if @rng.below(100) < @conditions.loss_percent { continue }
-    arrival = now + 1 + @rng.below(@conditions.max_delay)
-    @arrivals.get_or_insert(arrival, []).push(message)
+    due = now + 1 + @rng.below(@conditions.max_delay)
+    @in_transit.get_or_insert(due, []).push(message)
   }
 }
 
 // Returns the messages that arrive in this minute. It has to be called for every minute.
 pub fn Network.deliver(edit self, now: Minute) -> List<Message> {
-  var arrived = @arrivals.swap_remove(now) else []
-  @rng.shuffle(edit arrived)
-  arrived
+  var delivered = @in_transit.swap_remove(now) else []
+  @rng.shuffle(edit delivered)
+  delivered
 }

@@ -195,15 +195,7 @@ pub fn Sample.may_go_to(self, instrument: InstrumentId, ml: Positive) -> Bool {
     ml <= @left_ml and @outcome is none and every attempt in @attempts { not attempt.is_trusted() }
   }
 
-  // Nor does it go straight back to the instrument that drew from it last.
-  claim if result { has_moved_on(@attempts, instrument) }
-
-  // Nothing else keeps it from an instrument that hasn't had it.
-  claim if ml <= @left_ml and @outcome is none {
-    result or @attempts.any(attempt => attempt.is_trusted() or attempt.instrument == instrument)
-  }
-
-  // It may go back to one that has, just if another has drawn from it since.
+  // Beyond that, it's kept from just the instrument that drew from it last.
   claim if ml <= @left_ml
       and @outcome is none
       and @attempts.all(attempt => not attempt.is_trusted()) {

@@ -137,22 +137,22 @@ pub fn Station.begin_group(
 }
 
 // An entry can change samples only if it's the next one, and some are out at this instrument.
-pub fn Station.may_change_samples(self, arrived: Entry) -> Bool {
-  @group is not none and arrived.number == @journal.next_number
+pub fn Station.may_change_samples(self, received: Entry) -> Bool {
+  @group is not none and received.number == @journal.next_number
 }
 
-// Acts on the entry that has arrived, and on any later ones that were waiting for it.
-pub fn Station.hear(edit self, now: Minute, arrived: Entry, edit samples: [Sample]) {
+// Acts on the entry that was received, and on any later ones that were waiting for it.
+pub fn Station.hear(edit self, now: Minute, received: Entry, edit samples: [Sample]) {
   proved require @accounts_for(samples) and not @journal.has_number(@journal.next_number)
   claim @accounts_for(samples) and @is_later_than(old self)
-  claim (old self).may_change_samples(arrived) or identical(samples, old samples)
+  claim (old self).may_change_samples(received) or identical(samples, old samples)
   claim every index, sample in samples {
     is_same_elsewhere((old samples)[index], sample, @journal.instrument)
       and is_after_reading((old samples)[index], sample, @journal.control, now)
   }
 
   claim every entry: Entry {
-    if @journal.knows(entry) { entry == arrived or (old @journal).knows(entry) }
+    if @journal.knows(entry) { entry == received or (old @journal).knows(entry) }
   }
 
   claim (old @journal.history).is_prefix_of(@journal.history)
@@ -167,22 +167,24 @@ pub fn Station.hear(edit self, now: Minute, arrived: Entry, edit samples: [Sampl
 
   // It loses no entry, and reads as far as the first that's missing.
   claim every number: Size {
-    if number == arrived.number or (old @journal).has_number(number) { @journal.has_number(number) }
+    if number == received.number or (old @journal).has_number(number) {
+      @journal.has_number(number)
+    }
   }
 
   claim not @journal.has_number(@journal.next_number)
 
-  @journal.receive(arrived)
+  @journal.receive(received)
   while @follow_next(now, edit samples) {
     invariant @accounts_for(samples) and @is_later_than(old self)
     invariant every number: Size {
-      if number == arrived.number or (old @journal).has_number(number) {
+      if number == received.number or (old @journal).has_number(number) {
         @journal.has_number(number)
       }
     }
 
     invariant if old @group is none { identical(samples, old samples) }
-    invariant if arrived.number != old @journal.next_number {
+    invariant if received.number != old @journal.next_number {
       @journal.next_number == old @journal.next_number
         and not @journal.has_number(@journal.next_number)
     }
@@ -192,7 +194,7 @@ pub fn Station.hear(edit self, now: Minute, arrived: Entry, edit samples: [Sampl
     }
 
     invariant every entry: Entry {
-      if @journal.knows(entry) { entry == arrived or (old @journal).knows(entry) }
+      if @journal.knows(entry) { entry == received or (old @journal).knows(entry) }
     }
 
     invariant (old @journal.history).is_prefix_of(@journal.history)

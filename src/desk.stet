@@ -147,16 +147,34 @@ pub fn Desk.step(
     outbox.push(Envelope { instrument, message: :acknowledge(next_number) })
   }
 
+  // Some claims above compare the minute's start with its end, but each call below only says what
+  // it changed itself. The `prove` steps carry those claims from one call to the next, which the
+  // prover doesn't always manage alone. So far, reading has marked nothing as overdue.
   prove every index, sample in @samples {
     every attempt in sample.attempts { not is_newly_overdue((old @samples)[index], attempt) }
   }
 
   @pull_back_overdue(now)
-  prove every index, sample in @samples { takes_first_cleared((old @samples)[index], sample) }
+
+  // So all the new marks are that call's, and it cleared no result.
   prove every index, sample in @samples { @marks_the_overdue(now, (old @samples)[index], sample) }
-  @make_offers(now, inbox)
   prove every index, sample in @samples { takes_first_cleared((old @samples)[index], sample) }
+
+  @make_offers(now, inbox)
+
+  // Nor does an offer clear one.
+  prove every index, sample in @samples { takes_first_cleared((old @samples)[index], sample) }
+
   outbox.append(@open_offers())
+
+  // The new offers are fair now, and giving samples up only shortens the queue that they came from.
+  prove every envelope in outbox {
+    index = Int(envelope.instrument)
+    if envelope.message is :offer(offer) {
+      (old @stations)[index].awaits(offer.entry_number) or @is_fair(now, index, offer.sample_ids())
+    }
+  }
+
   @review_samples(now)
   outbox
 }

@@ -314,7 +314,7 @@ fn Station.follow_offer(edit self, entry: Entry, edit samples: [Sample]) {
 }
 
 // Any other entry draws nothing, and may end the group.
-inline fn Station.follow_verdict(
+fn Station.follow_verdict(
   edit self,
   now: Minute,
   entry: Entry,

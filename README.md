@@ -107,7 +107,7 @@ Time (4, 6 and 9) is judged as if each message took `max_delay`, and there were 
 
 For the list of failed controls, it's proved that an instrument's `times` add up to the failed controls in the log that they're counted from, and that each `failed at` and `result` are those of a control that failed.
 
-The main claims are on `run` in src/simulation.stet, and on `Desk` and `Desk.step` in src/desk.stet. Their words are defined in src/bookkeeping.stet, src/desk_terms.stet and src/samples.stet, and those for faults in src/scenario.stet.
+The main claims are on `run` in src/simulation.stet, and on `Desk` and `Desk.step` in src/desk.stet. Their words are defined in src/simulation_terms.stet, src/bookkeeping.stet, src/desk_terms.stet and src/samples.stet, and those for faults in src/scenario.stet.
 
 ## What's checked at run time
 The desk stops the program if a log draws a sample that wasn't offered, closes a group that no passing control opened, or would release a group without one reading for each sample drawn. The proofs of rules 1 to 3 rely on those checks. Ranges, and the desk's other assumptions about its own records, are checked as it runs too. That none of these checks fails, and that every run ends, is only tested.

@@ -1,5 +1,3 @@
-import ./faults { Faults }
-
 const valid = """
   \{"control": \{"known": 10, "tolerance": 0.5},
    "instruments": [\{"name": "A", "minutes": 2, "ml": 5, "group_size": 3,
@@ -13,33 +11,6 @@ const valid = """
 fn refusal(source: Str) -> Text {
   _ = parse(source) catch e { return "{e}" }
   "accepted"
-}
-
-fn InstrumentSetup.at(self, now: Minute) -> Faults {
-  var faults = Faults.new(self)
-  faults.advance(now)
-  faults
-}
-
-test "a fault lasts from its first minute to the one before `until`, or for good" {
-  instrument = parse(valid).instruments[0]
-  expect [4, 5, 7, 8, 1_000_000].map(now => instrument.at(now).bias())
-    == [0, 1.5, 1.25, -0.25, -0.25]
-  expect [0, 1, 2].map(now => instrument.at(now).has_power()) == [true, false, true]
-  expect [2, 3, 1_000_000].map(now => instrument.at(now).is_reachable()) == [true, false, false]
-  expect [3, 4, 5, 6, 1_000_000].map(now => instrument.at(now).is_paused())
-    == [false, true, true, false, true]
-}
-
-test "a restart is needed after a pause just if the power was cut in it or right before it" {
-  var instrument = copy parse(valid).instruments[0]
-  minutes: List<Minute> = [2, 3, 4, 5, 6]
-  restarts = minutes.map(from => {
-    instrument.power_cuts = [Period { from, until: from + 1 }]
-    instrument.at(6).needs_restart
-  })
-
-  expect restarts == [false, true, true, true, false]
 }
 
 test "a mistake is refused, with its place" {

@@ -1,5 +1,7 @@
 // Runs the nodes a minute at a time, and plays the world around them: the water, the power and the
-// network. Only this module sees the faults and the true levels.
+// network. The nodes never see the true levels, or the faults that faults.stet follows for it.
+part simulation_terms
+
 import random
 import ./bookkeeping { matches_log }
 import ./desk { Desk, Policy, are_as_of, keeps_policy }
@@ -18,170 +20,6 @@ pub data History { samples: List<Sample>, logs: List<List<Entry>>, read_counts: 
 
 // As much of an instrument's log as the desk had read when the run ended.
 pub fn History.log_read(self, index: Int) -> [Entry] { @logs[index][..@read_counts[index]] }
-
-pub type World {
-  desk: Desk,
-  instruments: List<Instrument>,
-  faults: List<Faults>,
-  to_desk: Network<Envelope<ToDesk>>,
-  to_instruments: Network<Envelope<ToInstrument>>,
-}
-  claim @instruments.size == @desk.fleet.size
-  claim every index, instrument in @instruments {
-    instrument.id == InstrumentId(index)
-      and instrument.capability == @desk.fleet[index]
-      and instrument.control == @desk.policy.control
-  }
-
-  // Every entry that has reached the desk, or is on its way there, is in its instrument's own log.
-  claim @to_desk.carries_only(envelope => is_truthful(envelope.message, @instruments))
-  claim every entry: Entry {
-    if @desk.knows(entry) { is_logged(entry, @instruments) }
-  }
-
-  // Every draw has been charged for, and so has every offer that could still lead to one.
-  claim @to_instruments.carries_only(
-    envelope => is_covered(envelope.instrument, envelope.message, @desk)
-  )
-  claim every instrument in @instruments { are_draws_covered(instrument, @desk) }
-
-  // No sample is on offer, or has been drawn, before it arrived.
-  claim @to_instruments.carries_only(envelope => offers_what_is_here(envelope.message, @desk))
-  claim every instrument in @instruments { draws_what_is_here(instrument.log, @desk.samples) }
-
-spec fn offers_what_is_here(message: ToInstrument, desk: Desk) -> Bool {
-  :offer(offer) = message else return true
-  every ticket in offer.tickets { is_here_by(desk.samples, ticket.sample, desk.minute()) }
-}
-
-spec fn draws_what_is_here(log: [Entry], samples: [Sample]) -> Bool {
-  every entry in log {
-    if entry.event is :drew(ids) {
-      every id in ids { is_here_by(samples, id, entry.at) }
-    }
-  }
-}
-
-spec fn is_covered(instrument: InstrumentId, message: ToInstrument, desk: Desk) -> Bool {
-  :offer(offer) = message else return true
-  every ticket in offer.tickets { desk.covers(instrument, offer.entry_number, ticket.sample) }
-}
-
-spec fn are_draws_covered(instrument: Instrument, desk: Desk) -> Bool {
-  every entry in instrument.log {
-    if entry.event is :drew(ids) {
-      every id in ids { desk.covers(instrument.id, entry.number, id) }
-    }
-  }
-}
-
-spec fn is_logged(entry: Entry, instruments: [Instrument]) -> Bool {
-  instruments.get(Int(entry.instrument)) is some(instrument) and entry.is_in(instrument.log)
-}
-
-spec fn is_truthful(message: ToDesk, instruments: [Instrument]) -> Bool {
-  if message is :entry(entry) { is_logged(entry, instruments) } else { true }
-}
-
-// Each result rests on its instrument's own log, and the attempts are just what that log says, as
-// far as the desk has read it.
-spec fn History.agrees_with_logs(self, control: Control) -> Bool {
-  (every sample in @samples {
-    every entry in sample.evidence() {
-      @logs.get(Int(entry.instrument)) is some(log) and entry.is_in(log)
-    }
-  })
-    and every index, log in @logs {
-      @read_counts.get(index) is some(read_count)
-        and read_count <= log.size
-        and every sample in @samples {
-          matches_log(sample, InstrumentId(index), control, log[..read_count])
-        }
-    }
-}
-
-// No instrument drew from a sample without its being charged, even if the desk never heard of it.
-spec fn History.charges_every_draw(self) -> Bool {
-  every index, log in @logs {
-    every number, entry in log {
-      every sample in @samples {
-        if entry.shows_draw(sample.id) { sample.is_charged(InstrumentId(index), number) }
-      }
-    }
-  }
-}
-
-// The instrument's own log shows the draw, whether or not the desk has heard of it.
-spec fn History.was_drawn(self, sample: SampleId, attempt: Attempt) -> Bool {
-  @logs.get(Int(attempt.instrument)) is some(log)
-    and log.get(attempt.entry_number) is some(entry)
-    and entry.shows_draw(sample)
-}
-
-// When an attempt was drawn, by the instrument's own log, if the desk has read its answer.
-spec fn History.known_draw(self, attempt: Attempt) -> Minute? {
-  if attempt.stage is :offered { return none }
-  (try (try @logs.get(Int(attempt.instrument))).get(attempt.entry_number)).at
-}
-
-// What's really left of a sample. Every draw is charged, so its attempts include them all.
-spec fn History.ml_in_bottle(self, sample: Sample) -> Int {
-  sample.collected_ml
-    - sample.attempts.sum(attempt => if @was_drawn(sample.id, attempt) { attempt.ml } else { 0 })
-}
-
-// Rule 11. Nothing is logged in a pause. A restart follows a power cut, and a control is off by
-// just the drift of its minute, so a pause can't pass for either.
-spec fn is_true_to_faults(log: [Entry], setup: InstrumentSetup, control: Control) -> Bool {
-  every entry in log {
-    not setup.is_paused(entry.at) and match entry.event {
-      :restarted => setup.needs_restart(entry.at)
-      :control(level) => level.units == control.known.units + setup.bias_units(entry.at)
-      :drew(_) | :reading(_, _) => true
-    }
-  }
-}
-
-spec fn World.is_true_to(self, scenario: Scenario) -> Bool {
-  are_true_to_faults(@instruments, scenario) and are_faults_of(@faults, scenario)
-}
-
-spec fn are_faults_of(faults: [Faults], scenario: Scenario) -> Bool {
-  faults.size == scenario.instruments.size
-    and every index, each in faults { each.are_those_of(scenario.instruments[index]) }
-}
-
-spec fn are_true_to_faults(instruments: [Instrument], scenario: Scenario) -> Bool {
-  instruments.size == scenario.instruments.size and every index, instrument in instruments {
-    is_true_to_faults(instrument.log, scenario.instruments[index], scenario.control)
-  }
-}
-
-// These are the scenario's samples, in its order.
-spec fn are_from(scenario: Scenario, samples: [Sample]) -> Bool {
-  samples.size == scenario.samples.size and every index, given in scenario.samples {
-    samples[index].id == SampleId(index)
-      and samples[index].collected_ml == given.ml
-      and samples[index].arrives == given.arrives
-      and samples[index].deadline == given.deadline
-  }
-}
-
-spec fn policy_of(scenario: Scenario) -> Policy {
-  Policy {
-    control: scenario.control,
-    transit: scenario.network.max_delay,
-    patience: scenario.patience,
-  }
-}
-
-spec fn fleet_of(scenario: Scenario) -> [Capability] {
-  scenario.instruments.map(setup => Capability {
-    minutes: setup.minutes,
-    ml: setup.ml,
-    group_size: setup.group_size,
-  })
-}
 
 pub fn run(scenario: Scenario, seed: Int) -> History {
   claim are_from(scenario, result.samples) and result.logs.size == scenario.instruments.size
@@ -242,13 +80,14 @@ pub fn run(scenario: Scenario, seed: Int) -> History {
     }
   }
 
+  // Rule 11: a pause never passes for a restart or a failed control.
   claim every index, log in result.logs {
-    is_true_to_faults(log, scenario.instruments[index], scenario.control)
+    faults_explain_log(log, scenario.instruments[index], scenario.control)
   }
 
   var world = World.new(scenario, seed), now: Minute = 0
   loop {
-    invariant world.is_true_to(scenario)
+    invariant world.plays_out(scenario)
     invariant world.desk.minute() <= now
     invariant every sample in world.desk.samples {
       if sample.outcome is some(outcome) {
@@ -266,11 +105,41 @@ pub fn run(scenario: Scenario, seed: Int) -> History {
   world.history()
 }
 
+pub type World {
+  desk: Desk,
+  instruments: List<Instrument>,
+  faults: List<Faults>,
+  to_desk: Network<Envelope<ToDesk>>,
+  to_instruments: Network<Envelope<ToInstrument>>,
+}
+  claim @instruments.size == @desk.fleet.size
+  claim every index, instrument in @instruments {
+    instrument.id == InstrumentId(index)
+      and instrument.capability == @desk.fleet[index]
+      and instrument.control == @desk.policy.control
+  }
+
+  // Every entry that has reached the desk, or is on its way there, is in its instrument's own log.
+  claim @to_desk.carries_only(envelope => quotes_own_log(envelope.message, @instruments))
+  claim every entry: Entry {
+    if @desk.knows(entry) { is_logged(entry, @instruments) }
+  }
+
+  // Every draw has been charged for, and so has every offer that could still lead to one.
+  claim @to_instruments.carries_only(
+    envelope => is_covered(envelope.instrument, envelope.message, @desk)
+  )
+  claim every instrument in @instruments { are_draws_covered(instrument, @desk) }
+
+  // No sample is on offer, or has been drawn, before it arrived.
+  claim @to_instruments.carries_only(envelope => offers_what_is_here(envelope.message, @desk))
+  claim every instrument in @instruments { draws_what_is_here(instrument.log, @desk.samples) }
+
 pub fn World.new(scenario: Scenario, seed: Int) -> World {
   claim result.desk.policy == policy_of(scenario) and result.desk.fleet == fleet_of(scenario)
   claim are_from(scenario, result.desk.samples) and result.desk.minute() == 0
   claim every sample in result.desk.samples { sample.outcome is none }
-  claim result.is_true_to(scenario)
+  claim result.plays_out(scenario)
 
   control = scenario.control
   fleet = scenario.instruments.map(setup => setup.capability())
@@ -320,7 +189,7 @@ pub fn World.step(
   claim @desk.minute() == now
   claim @desk.policy == old @desk.policy and @desk.fleet == old @desk.fleet
   claim are_as_of(now, old @desk.samples, @desk.samples)
-  claim if (old self).is_true_to(scenario) { @is_true_to(scenario) }
+  claim if (old self).plays_out(scenario) { @plays_out(scenario) }
 
   for edit faults in @faults { faults.advance(now) }
   @step_instruments(scenario, now)
@@ -330,7 +199,7 @@ pub fn World.step(
 fn World.step_instruments(edit self, scenario: Scenario, now: Minute) {
   proved require now >= @desk.minute() and every faults in @faults { faults.minute == now }
   claim identical(@desk, old @desk)
-  claim if (old self).is_true_to(scenario) { @is_true_to(scenario) }
+  claim if (old self).plays_out(scenario) { @plays_out(scenario) }
 
   var inboxes = List.filled(@instruments.size, List<ToInstrument>())
   for envelope in take @to_instruments.deliver(now) {
@@ -355,8 +224,8 @@ fn World.step_instruments(edit self, scenario: Scenario, now: Minute) {
         and (old @instruments)[at].log.is_prefix_of(each.log)
     }
 
-    invariant @to_desk.carries_only(envelope => is_truthful(envelope.message, @instruments))
-    invariant if (old self).is_true_to(scenario) { are_true_to_faults(@instruments, scenario) }
+    invariant @to_desk.carries_only(envelope => quotes_own_log(envelope.message, @instruments))
+    invariant if (old self).plays_out(scenario) { faults_explain_every_log(@instruments, scenario) }
 
     if not faults.has_power() { continue }
     edit instrument = @instruments[index]
@@ -373,7 +242,7 @@ fn World.step_instruments(edit self, scenario: Scenario, now: Minute) {
     )
     if not faults.is_reachable() { continue }
     for message in outbox {
-      invariant @to_desk.carries_only(envelope => is_truthful(envelope.message, @instruments))
+      invariant @to_desk.carries_only(envelope => quotes_own_log(envelope.message, @instruments))
 
       @to_desk.send(now, Envelope { instrument: InstrumentId(index), message })
     }

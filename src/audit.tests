@@ -6,57 +6,39 @@ import ./report
 import ./scenario { Drift, InstrumentSetup, Period, SampleSetup, Scenario }
 import ./simulation { History }
 import ./audit/labs { some_day, some_lab, some_paused_day, some_race }
-import ./audit/minutes { audit_as_it_runs }
-import ./audit/printed { audit_report, reason_words }
+import ./audit/minutes { audit_minutes }
+import ./audit/printed { audit_printed, reason_words }
 import ./audit/reckoning { cleared_by, draws, known_draw }
-import ./audit/records { audit_attempts, audit_gaps, audit_outcome, audit_volume, audit_work }
+import ./audit/records { audit_records }
 
+// Between them, its three parts check all twelve rules of NOTES.md.
 fn audit(lab: Scenario, seed: Int) -> ignorable History {
-  history = simulation.run(lab, seed)
-  expect history.samples.size == lab.samples.size
-  for sample in history.samples {
-    audit_outcome(lab, history, sample)
-    audit_volume(lab, history, sample)
-    audit_attempts(lab, history, sample)
-  }
-
-  for index, log in history.logs {
-    audit_gaps(lab, index, log)
-    audit_work(lab, lab.instruments[index], log)
-  }
-
-  audit_report(lab, history)
-
+  history = audit_minutes(lab, seed)  // Rules 3 to 6, 9, 10 and 12, as the desk decides
+  expect history == simulation.run(lab, seed)
+  audit_records(lab, history)  // Rules 1 to 5 and 9 to 11, by what the run leaves behind
+  audit_printed(lab, history)  // Rules 7 and 8, and every row of the four lists
   history
-}
-
-test "any lab passes the audit in every minute" (lab_seed: Int, network_seed: Int) {
-  audit_as_it_runs(some_lab(lab_seed), network_seed)
 }
 
 test "any lab passes the audit" (lab_seed: Int, network_seed: Int) {
   audit(some_lab(lab_seed), network_seed)
 }
 
-test "any day passes both audits" (lab_seed: Int, network_seed: Int) {
-  audit_as_it_runs(some_day(lab_seed), network_seed)
+test "any day passes the audit" (lab_seed: Int, network_seed: Int) {
   audit(some_day(lab_seed), network_seed)
 }
 
-test "any day with pauses passes both audits" (lab_seed: Int, network_seed: Int) {
-  audit_as_it_runs(some_paused_day(lab_seed), network_seed)
+test "any day with pauses passes the audit" (lab_seed: Int, network_seed: Int) {
   audit(some_paused_day(lab_seed), network_seed)
 }
 
-test "any race passes both audits" (lab_seed: Int, network_seed: Int) {
-  audit_as_it_runs(some_race(lab_seed), network_seed)
+test "any race passes the audit" (lab_seed: Int, network_seed: Int) {
   audit(some_race(lab_seed), network_seed)
 }
 
 test "the generated races reach offers that are drawn out of order, and in the same minute" {
   var out_of_order = 0, tied = 0
   for seed in 0..1000 {
-    audit_as_it_runs(some_race(seed), seed)
     history = audit(some_race(seed), seed)
     for sample in history.samples {
       minutes = sample.attempts.filter_map(attempt => known_draw(history, attempt))
@@ -102,11 +84,10 @@ test "whenever a late report comes, a tie goes to the first instrument, and not 
     delay = lab.network.max_delay
     for until in drawn_at + 2..drawn_at + 20 + 4 * delay {
       lab.instruments[Int(first.instrument)].outages = [Period { from: drawn_at + 1, until }]
-      audit_as_it_runs(lab, seed)
+      history = audit(lab, seed)
       expect_no_luck(lab, seed, until)
 
       // A run ends with its last outcome, so a lone sample that's cleared twice had a tie.
-      history = simulation.run(lab, seed)
       if lab.samples.size == 1 and cleared_by(lab, history, SampleId(0)).size > 1 {
         if delay == 1 { ties_if_sound += 1 } else { ties_if_delayed += 1 }
       }
@@ -120,7 +101,6 @@ test "whenever a late report comes, a tie goes to the first instrument, and not 
 fn kinds_reached(generate: fn(Int) -> Scenario) -> Set<Text> {
   var seen = Set<Text>()
   for seed in 0..300 {
-    audit_as_it_runs(generate(seed), seed)
     for sample in audit(generate(seed), seed).samples {
       seen.add(if sample.outcome is some(:recollect(_, why)) { why.name } else { "released" })
       for attempt in sample.attempts {

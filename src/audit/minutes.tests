@@ -1,12 +1,51 @@
 // Audits a run a minute at a time, since its end doesn't show who was waiting, or what was sent.
-import ../entries { Entry }
 import ../lab { Minute }
 import ../messages { Offer }
 import ../samples { Obstacle, Sample }
 import ../scenario { Scenario }
 import ../simulation { History, World }
-import ./printed { audit_bottles, audit_failed_controls, audit_reasons }
 import ./reckoning { cleared_by, draws, fits, is_pulled_back, last_holder }
+
+// Returns the history at the end of the run.
+pub fn audit_minutes(lab: Scenario, seed: Int) -> History {
+  var world = World.new(lab, seed), history = world.history()
+  var first_offers = Map<(Int, Size), Offer>(), acknowledged = Set<(Int, Size)>()
+  var last_acknowledged = List.filled(lab.instruments.size, Size(0))
+  for now in 0..=1_000_000 {
+    sent = world.step(lab, now)
+    before = replace(edit history, world.history())
+    audit_minute(lab, now, before.samples, history)
+    for envelope in sent {
+      index = Int(envelope.instrument)
+      match envelope.message {
+        :acknowledge(next_number) => if acknowledged.add((index, next_number)) {
+          audit_acknowledgment(lab, history, index, next_number)
+          last_acknowledged[index] = next_number
+        }
+        :offer(offer) => if first_offers.get((index, offer.entry_number)) is some(first) {
+          expect offer.tickets == first.tickets.filter(ticket => offer.tickets.has(ticket))
+          for ticket in offer.tickets {
+            expect before.samples[Int(ticket.sample)].outcome is none
+            expect last_holder(history, history.samples[Int(ticket.sample)].attempts) != index
+          }
+        } else {
+          audit_new_offer(lab, now, history, index, offer)
+          first_offers[(index, offer.entry_number)] = offer
+        }
+      }
+    }
+
+    // The rest of the audit goes by `History.log_read`, as the report does. So check it against
+    // what the desk has told the instruments that it has read.
+    for index, log in history.logs {
+      expect history.log_read(index) == log[..last_acknowledged[index]]
+    }
+
+    if history.samples.all(sample => sample.outcome is not none) { break }
+  }
+
+  history
+}
 
 // When the desk would hear the closing control of a group that it offered now, at the latest.
 fn heard_by(lab: Scenario, now: Minute, index: Int, group_size: Int) -> Int {
@@ -130,42 +169,4 @@ fn audit_minute(lab: Scenario, now: Minute, before: [Sample], history: History) 
       }
     }
   }
-}
-
-// Watches a run a minute at a time, since its end doesn't show who was waiting, or what was sent.
-pub fn audit_as_it_runs(lab: Scenario, seed: Int) {
-  var world = World.new(lab, seed), history = world.history()
-  var first_offers = Map<(Int, Size), Offer>(), acknowledged = Set<(Int, Size)>()
-  var read_logs = List.filled(lab.instruments.size, List<Entry>())
-  for now in 0..=1_000_000 {
-    sent = world.step(lab, now)
-    before = replace(edit history, world.history())
-    audit_minute(lab, now, before.samples, history)
-    for envelope in sent {
-      index = Int(envelope.instrument)
-      match envelope.message {
-        :acknowledge(next_number) => if acknowledged.add((index, next_number)) {
-          audit_acknowledgment(lab, history, index, next_number)
-          read_logs[index] = history.logs[index][..next_number]
-        }
-        :offer(offer) => if first_offers.get((index, offer.entry_number)) is some(first) {
-          expect offer.tickets == first.tickets.filter(ticket => offer.tickets.has(ticket))
-          for ticket in offer.tickets {
-            expect before.samples[Int(ticket.sample)].outcome is none
-            expect last_holder(history, history.samples[Int(ticket.sample)].attempts) != index
-          }
-        } else {
-          audit_new_offer(lab, now, history, index, offer)
-          first_offers[(index, offer.entry_number)] = offer
-        }
-      }
-    }
-
-    if history.samples.all(sample => sample.outcome is not none) { break }
-  }
-
-  expect history == simulation.run(lab, seed)
-  audit_reasons(lab, history, read_logs)
-  audit_bottles(lab, history, read_logs)
-  audit_failed_controls(lab, history, read_logs)
 }

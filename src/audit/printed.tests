@@ -8,6 +8,14 @@ import ../simulation { History }
 import ./reckoning { attempt_to_name, draws, ends_group, is_good }
 import ./report_reader { printed_rows, rows_for }
 
+pub fn audit_printed(lab: Scenario, history: History) {
+  output = report.outcomes(lab, history.samples)
+  audit_rows(lab, history, output)
+  audit_reasons(lab, history, output)
+  audit_bottles(lab, history, output)
+  audit_failed_controls(lab, history)
+}
+
 pub table reason_words(was_overdue: Bool, flaw: Flaw?) -> Str? {
   false | none                  => none
   false | some(:failed_control) => "failed control"
@@ -50,7 +58,7 @@ fn expected_reruns(lab: Scenario, history: History) -> List<Text> {
 }
 
 // Each sample is printed once, as released or to be collected again, and so is each of its reruns.
-pub fn audit_report(lab: Scenario, history: History) {
+fn audit_rows(lab: Scenario, history: History, output: Str) {
   var released = List<Text>(), recollect = List<Text>()
   for index, given in lab.samples {
     sample = history.samples[index]
@@ -79,7 +87,6 @@ pub fn audit_report(lab: Scenario, history: History) {
     }
   }
 
-  output = report.outcomes(lab, history.samples)
   sections = output.split_text("\n\n").list()
   expect sections.size == 3
   expect printed_rows(sections[0], "Released") == released
@@ -88,13 +95,8 @@ pub fn audit_report(lab: Scenario, history: History) {
 }
 
 // Any reason that's true of an attempt, going by as much of each log as the desk has read.
-fn true_reasons(
-  lab: Scenario,
-  read_logs: [List<Entry>],
-  sample: SampleId,
-  attempt: Attempt,
-) -> List<Text> {
-  draw = draws(lab, read_logs[Int(attempt.instrument)], sample)
+fn true_reasons(lab: Scenario, history: History, sample: SampleId, attempt: Attempt) -> List<Text> {
+  draw = draws(lab, history.log_read(Int(attempt.instrument)), sample)
       .first_where(each => each.entries.any(entry => entry.number == attempt.entry_number))
     else return ["report overdue"]
   match draw.fate {
@@ -107,20 +109,19 @@ fn true_reasons(
 
 // Rule 7. A printed reason names the failed control or restart that ended its attempt, if the desk
 // has read it, and no other.
-pub fn audit_reasons(lab: Scenario, history: History, read_logs: [List<Entry>]) {
-  output = report.outcomes(lab, history.samples)
+fn audit_reasons(lab: Scenario, history: History, output: Str) {
   for sample in history.samples {
     name = lab.samples[Int(sample.id)].name
     for turn, row in rows_for(output, "Reruns", name) {
       reason = row[5].trim_suffix(unanswered_mark)
       before = attempt_to_name(history, sample.attempts[..=turn]) else panic("a rerun of nothing")
-      expect true_reasons(lab, read_logs, sample.id, before).has(reason)
+      expect true_reasons(lab, history, sample.id, before).has(reason)
     }
 
     [row] = rows_for(output, "Collect again", name) else continue
     last = attempt_to_name(history, sample.attempts) else continue
     meter = lab.instruments[Int(last.instrument)].name
-    reasons = true_reasons(lab, read_logs, sample.id, last)
+    reasons = true_reasons(lab, history, sample.id, last)
     if row[4].contains("(") {
       expect reasons.any(reason => row[4].ends_with(" ({reason} on {meter})"))
     } else {
@@ -131,8 +132,7 @@ pub fn audit_reasons(lab: Scenario, history: History, read_logs: [List<Entry>]) 
 
 // Rule 8. What's printed as left is what's in the bottle, but for the offers whose answers the desk
 // hasn't read. Just those reruns are marked, and the others were really drawn.
-pub fn audit_bottles(lab: Scenario, history: History, read_logs: [List<Entry>]) {
-  output = report.outcomes(lab, history.samples)
+fn audit_bottles(lab: Scenario, history: History, output: Str) {
   for sample in history.samples {
     given = lab.samples[Int(sample.id)]
     var in_bottle: Int = given.ml
@@ -144,7 +144,7 @@ pub fn audit_bottles(lab: Scenario, history: History, read_logs: [List<Entry>]) 
     reruns = rows_for(output, "Reruns", given.name)
     for turn, attempt in sample.attempts {
       index = Int(attempt.instrument)
-      is_unanswered = attempt.entry_number >= read_logs[index].size
+      is_unanswered = attempt.entry_number >= history.log_read(index).size
       was_drawn = history.logs[index].get(attempt.entry_number) is some(entry)
         and entry.event is :drew(ids)
         and ids.has(sample.id)
@@ -177,9 +177,10 @@ fn pulled_back_by(history: History, log: [Entry], ending: Entry) -> Int {
 
 // There's a row for each failed control that the desk has read, unless the one before it failed
 // too.
-pub fn audit_failed_controls(lab: Scenario, history: History, read_logs: [List<Entry>]) {
+fn audit_failed_controls(lab: Scenario, history: History) {
   var rows = List<(Int, Int, Text)>()
-  for index, log in read_logs {
+  for index in 0..lab.instruments.size {
+    log = history.log_read(index)
     controls = log.filter(entry => entry.event is :control(_))
     for turn, first in controls {
       if is_good(first) or (turn > 0 and not is_good(controls[turn - 1])) { continue }

@@ -8,7 +8,23 @@ import ./reckoning {
   attempt_to_name, bias, draws, fits, is_good, is_pulled_back, last_holder, working_minutes,
 }
 
-pub fn audit_outcome(lab: Scenario, history: History, sample: Sample) {
+pub fn audit_records(lab: Scenario, history: History) {
+  expect history.samples.size == lab.samples.size
+  for sample in history.samples {
+    audit_outcome(lab, history, sample)
+    audit_volume(lab, history, sample)
+    audit_attempts(lab, history, sample)
+  }
+
+  for index, log in history.logs {
+    audit_gaps(lab, index, log)
+    audit_work(lab, lab.instruments[index], log)
+  }
+}
+
+// Rules 1, 5 and 9. The outcome came by the deadline, and a result is one that was really measured
+// between two passing controls.
+fn audit_outcome(lab: Scenario, history: History, sample: Sample) {
   given = lab.samples[Int(sample.id)]
   match sample.outcome else panic("a sample has no outcome") {
     :recollect(at, _) => expect at <= given.deadline
@@ -31,8 +47,8 @@ pub fn audit_outcome(lab: Scenario, history: History, sample: Sample) {
   }
 }
 
-// The desk also holds back the volume of offers that were never answered.
-pub fn audit_volume(lab: Scenario, history: History, sample: Sample) {
+// Rule 2. The desk also holds back the volume of offers that were never answered.
+fn audit_volume(lab: Scenario, history: History, sample: Sample) {
   var left: Int = lab.samples[Int(sample.id)].ml
   for index, setup in lab.instruments {
     drawn = draws(lab, history.logs[index], sample.id).size
@@ -45,7 +61,9 @@ pub fn audit_volume(lab: Scenario, history: History, sample: Sample) {
   expect left == sample.left_ml and left >= 0
 }
 
-pub fn audit_attempts(lab: Scenario, history: History, sample: Sample) {
+// Rules 3, 4 and 10. Each draw was offered in time and to the right instrument, and was pulled back
+// only for what really happened.
+fn audit_attempts(lab: Scenario, history: History, sample: Sample) {
   for index in 1..sample.attempts.size {
     before = sample.attempts[..index]
     instrument = sample.attempts[index].instrument
@@ -86,7 +104,7 @@ pub fn audit_attempts(lab: Scenario, history: History, sample: Sample) {
 }
 
 // Rule 9. Every group fits, and an idle instrument starts a control just when none would.
-pub fn audit_gaps(lab: Scenario, index: Int, log: [Entry]) {
+fn audit_gaps(lab: Scenario, index: Int, log: [Entry]) {
   var is_idle = false
   for number, entry in log {
     before = log[..number]
@@ -110,7 +128,7 @@ pub fn audit_gaps(lab: Scenario, index: Int, log: [Entry]) {
 
 // Rule 11. An instrument writes only in its working minutes, and restarts in the first of them
 // after a power cut. Otherwise it measures all that it drew, in turn, and only those minutes count.
-pub fn audit_work(lab: Scenario, setup: InstrumentSetup, log: [Entry]) {
+fn audit_work(lab: Scenario, setup: InstrumentSetup, log: [Entry]) {
   var rack = List<SampleId>(), is_idle = false
   for number, entry in log {
     since = if number == 0 { 0 } else { log[number - 1].at }

@@ -97,6 +97,27 @@ test "whenever a late report comes, a tie goes to the first instrument, and not 
   expect ties_if_sound >= 3 and ties_if_delayed >= 3
 }
 
+// The endings of a sample, and the reasons for pulling an attempt back, that any lab can reach.
+const basic_kinds: List<Text> = [
+  "released",
+  "no_other_instrument",
+  "too_little_left",
+  "too_late",
+  "no_result",
+  "failed control",
+  "restart",
+  "report overdue",
+  "report overdue, then failed control",
+  "report overdue, then restart",
+]
+
+const arrival_kinds: List<Text> = ["not_here"]
+
+const pause_kinds: List<Text> = [
+  "controls too far apart",
+  "report overdue, then controls too far apart",
+]
+
 // Audits 300 labs, and returns the reasons for a pull-back and the endings that they reach.
 fn kinds_reached(generate: fn(Int) -> Scenario) -> Set<Text> {
   var seen = Set<Text>()
@@ -113,15 +134,15 @@ fn kinds_reached(generate: fn(Int) -> Scenario) -> Set<Text> {
 }
 
 test "the generated labs reach every reason that needs no pause, and every ending of a sample that's here" {
-  expect kinds_reached(some_lab).size == 10
+  expect kinds_reached(some_lab) == Set.of(basic_kinds)
 }
 
 test "the generated days reach every reason that needs no pause, and every ending" {
-  expect kinds_reached(some_day).size == 11
+  expect kinds_reached(some_day) == Set.of(basic_kinds + arrival_kinds)
 }
 
 test "the generated days with pauses reach every reason and every ending" {
-  expect kinds_reached(some_paused_day).size == 13
+  expect kinds_reached(some_paused_day) == Set.of(basic_kinds + arrival_kinds + pause_kinds)
 }
 
 test "with volume and time to spare, and two instruments that recover, every sample is released" (

@@ -2,7 +2,7 @@
 import ../entries { Entry }
 import ../lab { SampleId }
 import ../report
-import ../samples { Attempt, Flaw }
+import ../samples { Attempt, Flaw, Obstacle }
 import ../scenario { Scenario }
 import ../simulation { History }
 import ./reckoning { attempt_to_name, draws, ends_group, is_good }
@@ -16,6 +16,7 @@ pub fn audit_printed(lab: Scenario, history: History) {
   audit_failed_controls(lab, history)
 }
 
+// These two tables spell out the report's words again, so that a slip in its own is caught.
 pub table reason_words(was_overdue: Bool, flaw: Flaw?) -> Str? {
   false | none                  => none
   false | some(:failed_control) => "failed control"
@@ -29,13 +30,13 @@ pub table reason_words(was_overdue: Bool, flaw: Flaw?) -> Str? {
 
 const unanswered_mark = " (offer unanswered)"
 
-const obstacle_words = [
-  "no other instrument to rerun it",
-  "too little left",
-  "no instrument can finish in time",
-  "no result by the deadline",
-  "not here by the deadline",
-]
+table obstacle_words(obstacle: Obstacle) -> Str {
+  :no_other_instrument => "no other instrument to rerun it"
+  :too_little_left     => "too little left"
+  :too_late            => "no instrument can finish in time"
+  :no_result           => "no result by the deadline"
+  :not_here            => "not here by the deadline"
+}
 
 fn expected_reruns(lab: Scenario, history: History) -> List<Text> {
   var rows = List<(Int, Int, Int, Text)>()
@@ -76,7 +77,7 @@ fn audit_rows(lab: Scenario, history: History, output: Str) {
         released.push("{given.name}|{cleared.level}|{meter}|{controls}|{at}|{ending}")
       }
       :recollect(at, obstacle) => {
-        var row = "{given.name}|{at}|{ending}|{obstacle_words[Int(obstacle)]}"
+        var row = "{given.name}|{at}|{ending}|{obstacle_words(obstacle)}"
         if attempt_to_name(history, sample.attempts) is some(last)
             and reason_words(last.was_overdue, last.flaw) is some(reason) {
           row += " ({reason} on {lab.instruments[Int(last.instrument)].name})"

@@ -123,4 +123,4 @@ The desk stops the program if a log draws a sample that wasn't offered, closes a
 
 src/audit.tests runs generated labs with every kind of fault, with and without arrivals, `max_gap` and pauses, and labs in which an overdue offer or report races with its rerun. It checks the twelve rules against the scenario and the instruments' own logs, minute by minute and at the end, and reads back every printed row.
 
-A month in which 10,000 samples arrive one by one, on ten instruments, takes about 0.1 seconds, or about 2 if thousands are left waiting beside idle instruments (test/month.sh). If they're all there at once, 10,000 take about 0.2 seconds, and 100,000 take about 12. A backlog of tens of thousands of samples that lasts for months takes minutes to simulate. Waiting a million minutes for a deadline adds about a second, even with 20,000 samples (test/waiting.sh). A year with hourly faults on ten instruments takes about a second, and the time grows in step with the days, even if the faults overlap or are out of order (test/year.sh). It takes longer if a huge `patience` keeps a very large offer repeating, or if a sample is large enough to be rerun thousands of times: ten that are each rerun every hour for a year take about 11 seconds. Every control stays in its log, so a million minutes on ten instruments with a `max_gap` of 4 take about 260 MB.
+A month in which 10,000 samples arrive one by one, on ten instruments, takes about 0.1 seconds, or about 2 if thousands are left waiting beside idle instruments (test/month.sh). If they're all there at once, 10,000 take about 0.2 seconds (test/limits.sh), and 100,000 take about 12. A backlog of tens of thousands of samples that lasts for months takes minutes to simulate. Waiting a million minutes for a deadline adds about a second, even with 20,000 samples (test/waiting.sh). A year with hourly faults on ten instruments takes about a second, and the time grows in step with the days, even if the faults overlap or are out of order (test/year.sh). It takes longer if a huge `patience` keeps a very large offer repeating, or if a sample is large enough to be rerun thousands of times: ten that are each rerun every hour for a year take about 11 seconds. Every control stays in its log, so a million minutes on ten instruments with a `max_gap` of 4 take about 260 MB.

@@ -1,31 +1,24 @@
 #!/bin/sh
 # A month in which 10,000 samples arrive one by one, on ten instruments, takes seconds at most.
 set -eu
+. "$(dirname "$0")/labs.sh"
 
 # Each instrument drifts once a day. The arguments are the ml that all but the first instrument take,
 # the minutes that the first takes, and how long each sample has until its deadline.
 month() {
-  awk -v ml="$1" -v minutes="$2" -v allowed="$3" 'BEGIN {
-    print "{\"control\": {\"known\": 10, \"tolerance\": 1, \"max_gap\": 30},"
-    print "\"network\": {\"loss_percent\": 20, \"duplicate_percent\": 10, \"max_delay\": 3},"
-    print "\"instruments\": ["
+  awk -v network="$lossy_network" -v ml="$1" -v minutes="$2" -v allowed="$3" 'BEGIN {
+    print "control max_gap=30"
+    print network
     for (i = 0; i < 10; i++) {
-      printf "%s{\"name\": \"i%d\", \"group_size\": 10, ", i ? "," : "", i
-      printf "\"minutes\": %d, \"ml\": %d, \"drifts\": [", i ? 2 + i % 3 : minutes, i ? ml : 10
-      for (day = 0; day < 30; day++) {
-        from = 1440 * day + 100 * (i + 1)
-        printf "%s{\"from\": %d, \"until\": %d, \"bias\": 5}", day ? "," : "", from, from + 90
-      }
-      print "]}"
+      printf "instrument name=i%d minutes=%d ml=%d\n", i, i ? 2 + i % 3 : minutes, i ? ml : 10
+      for (from = 100 * (i + 1); from < 30 * 1440; from += 1440)
+        printf "drifts from=%d until=%d bias=5\n", from, from + 90
     }
-    print "], \"samples\": ["
     for (s = 0; s < 10000; s++) {
       arrives = int((s * 7919 % 10000) * 4.32)
-      printf "%s{\"name\": \"s%d\", \"ml\": 100, \"level\": 1, ", s ? "," : "", s
-      printf "\"arrives\": %d, \"deadline\": %d}\n", arrives, arrives + allowed
+      printf "sample name=s%d arrives=%d deadline=%d\n", s, arrives, arrives + allowed
     }
-    print "]}"
-  }'
+  }' | lab_json
 }
 
 # The lab keeps up, which takes about a tenth of a second, and every drift is caught.

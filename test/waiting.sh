@@ -2,20 +2,16 @@
 # A run that's only waiting for a far deadline mustn't take longer for each sample in the lab.
 # Each run here takes a second or two, and would take minutes if it did.
 set -eu
+. "$(dirname "$0")/labs.sh"
 
-# One of ten instruments goes silent for good, with ten samples that are too small to rerun.
+# One of ten instruments is cut off for good, with ten samples that are too small to rerun.
 awk 'BEGIN {
-  print "{\"control\": {\"known\": 10, \"tolerance\": 1}, \"instruments\": ["
-  for (i = 0; i < 10; i++) {
-    printf "%s{\"name\": \"i%d\", \"minutes\": 2, \"ml\": 10, \"group_size\": 10", i ? "," : "", i
-    print i ? "}" : ", \"outages\": [{\"from\": 5}]}"
-  }
-  print "], \"samples\": ["
-  for (s = 0; s < 20000; s++)
-    printf "%s{\"name\": \"s%d\", \"ml\": 10, \"deadline\": 1000000, \"level\": 1}\n", s ? "," : "", s
-  print "]}"
-}' > silent.json
-timeout 30 "$PROGRAM" silent.json > out
+  print "instrument name=i0"
+  print "outages from=5"
+  for (i = 1; i < 10; i++) printf "instrument name=i%d\n", i
+  for (s = 0; s < 20000; s++) printf "sample name=s%d ml=10 deadline=1000000\n", s
+}' | lab_json > cut_off.json
+timeout 30 "$PROGRAM" cut_off.json > out
 grep -qx 'Released: 19990' out
 test "$(grep -c 'no result by the deadline (report overdue on i0)$' out)" = 10
 
@@ -23,37 +19,39 @@ test "$(grep -c 'no result by the deadline (report overdue on i0)$' out)" = 10
 # network and on a poor one. Only the last ten samples are large enough for the `thirsty` one.
 # The `deaf` one never hears its offer, and nor does the `greedy` one, which is offered them all.
 instrument() {
-  minutes=2 ml=10 group_size=10 faults=
+  fields= fault=
   case $2 in
     sound) ;;
-    slow) minutes=40000 ;;
-    thirsty) ml=50 ;;
-    dead) faults=', "power_cuts": [{"from": 0}]' ;;
-    deaf) faults=', "outages": [{"from": 4}]' ;;
-    greedy) group_size=1000000 faults=', "outages": [{"from": 4}]' ;;
-    silent) faults=', "outages": [{"from": 30}]' ;;
-    drifting) faults=', "drifts": [{"from": 10, "bias": 5}]' ;;
+    slow) fields='minutes=40000' ;;
+    thirsty) fields='ml=50' ;;
+    dead) fault='power_cuts from=0' ;;
+    deaf) fault='outages from=4' ;;
+    greedy) fields='group_size=1000000' fault='outages from=4' ;;
+    cut_off) fault='outages from=30' ;;
+    drifting) fault='drifts from=10 bias=5' ;;
   esac
-  echo "{\"name\": \"$1\", \"minutes\": $minutes, \"ml\": $ml, \"group_size\": $group_size$faults}"
+  echo "instrument name=$1 $fields"
+  echo "$fault"
 }
 
 awk 'BEGIN {
   for (s = 0; s < 10000; s++)
-    printf "%s{\"name\": \"s%d\", \"ml\": %d, \"deadline\": %d, \"level\": 1}\n", s ? "," : "", s, s < 9990 ? 10 : 100, 1000000 - s % 7
+    printf "sample name=s%d ml=%d deadline=%d\n", s, s < 9990 ? 10 : 100, 1000000 - s % 7
 }' > samples
 
-poor='"loss_percent": 50, "duplicate_percent": 10, "max_delay": 5'
+poor='loss_percent=50 duplicate_percent=10 max_delay=5'
 for network in '' "$poor"; do
   partners=sound
-  for first in slow thirsty dead deaf greedy silent drifting; do
+  for first in slow thirsty dead deaf greedy cut_off drifting; do
     partners="$first $partners"
     for second in $partners; do
       echo "$first and $second, on the network {$network}"
       {
-        echo "{\"control\": {\"known\": 10, \"tolerance\": 1}, \"network\": {$network},"
-        echo "\"instruments\": [$(instrument A "$first"), $(instrument B "$second")],"
-        echo "\"samples\": [$(cat samples)]}"
-      } > waiting.json
+        echo "network $network"
+        instrument A "$first"
+        instrument B "$second"
+        cat samples
+      } | lab_json > waiting.json
       timeout 15 "$PROGRAM" waiting.json > out
       test "$(awk -F ': ' '/^(Released|Collect again):/ { n += $2 } END { print n }' out)" = 10000
     done

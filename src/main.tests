@@ -2,6 +2,9 @@
 import server/scenarios { CommandResult, run_command, start_command }
 import ./whole_labs/labs { Control, Instrument, Lab }
 
+const readme: [u8] = embed "../README.md"
+const first: [u8] = embed "../examples/first.json"
+const first_report: [u8] = embed "../examples/first.txt"
 const morning: [u8] = embed "../examples/morning.json"
 const morning_report: [u8] = embed "../examples/morning.txt"
 const day: [u8] = embed "../examples/day.json"
@@ -9,6 +12,19 @@ const day_report: [u8] = embed "../examples/day.txt"
 
 fn with_tool(scene: fn()) {
   scenarios.run(main, autostart: false, files: [("morning", morning.utf8_lossy())], scene)
+}
+
+fn is_shown_in_readme(text: Str) -> Bool {
+  indented = text.lines().map(line => if line.is_empty() { "" } else { "    {line}" })
+  readme.contains("\n\n" + indented.join("\n") + "\n\n")
+}
+
+test "the first example runs as README.md shows it" with scenarios {
+  expect is_shown_in_readme(first.utf8_lossy()) and is_shown_in_readme(first_report.utf8_lossy())
+  with_tool(() => {
+    expect run_command("-", input: first.utf8_lossy())
+      == CommandResult { stdout: first_report.utf8_lossy() }
+  })
 }
 
 test "the example's report, from a file or from standard input" with scenarios {
